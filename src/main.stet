@@ -1,0 +1,50 @@
+// slate STAGE COMMAND
+//
+// Reads the command line, runs the command, and turns its outcome into an exit code.
+import cli
+import io
+import system
+import ./names { Name }
+import ./stage { Recorders, Setup, Stage }
+import ./store
+
+// Lets recorders that are started separately agree on one take. STAGE is the folder that they
+// share.
+data Options { folder: cli.File, action: Action }
+
+type Action =
+  | setup(SetupOptions)  // make the folder a stage, or change its setup for later takes
+  | shot(name: Name?)    // name the shot for later takes, or print its name
+
+data SetupOptions {
+  required: Recorders,  // the recorders that a complete take needs
+  window: Window = 2s,  // how long the others have to join a take
+}
+
+type Window = Duration where 1ms <= it <= 24h, "has to be from 1ms to 24h"
+
+Options is cli.Cli { folder as "STAGE", action as "COMMAND" }
+SetupOptions is cli.Cli { required as "RECORDER" }
+
+const first_shot: Name = "untitled"
+
+fn set_up(folder: Path, options: SetupOptions) {
+  var required = List<Name>()
+  for recorder in options.required { required.push_unique(recorder) }
+  store.set_up(folder, Stage(Setup { required, window: options.window }, first_shot))
+}
+
+fn run(folder: Path, action: Action) -> u8 {
+  match action {
+    :setup(options) => set_up(folder, options)
+    :shot(some(name)) => store.change(folder, (edit current) => current.name_shot(name))
+    :shot(none) => Console.print(store.look(folder).shot)
+  }
+
+  0
+}
+
+fn main() -> u8 {
+  options = cli.read<Options>("slate") catch e { return cli.report(e) }
+  run(options.folder.path(), options.action) catch e { io.report(1, "slate: {e}") }
+}

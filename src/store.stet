@@ -1,0 +1,53 @@
+// Keeps a Stage in the shared folder. Every change happens under one lock, and is saved whole.
+import error
+import io
+import json
+import system
+import ./stage { Stage }
+
+// Saves `fresh` as the folder's stage if it has none, and otherwise gives the stage its setup.
+pub fn set_up(folder: Path, fresh: Stage) {
+  io.make_folders("{folder}/.slate")
+  _turn = take_turn(folder)
+  var current = load(folder) else fresh
+  current.set_up(fresh.setup)
+  save(folder, current)
+}
+
+pub fn change<T: Owned, E>(folder: Path, apply: fn(edit Stage) -> T fails E) -> T {
+  _turn = take_turn(folder)
+  var current = load(folder) else fail not_set_up(folder)
+  answer = apply(edit current)
+  save(folder, current)
+  answer
+}
+
+pub fn look(folder: Path) -> Stage { load(folder) else fail not_set_up(folder) }
+
+// Waits for the stage's lock, which lasts until the file is closed. It isn't `io.lock`, whose file
+// only one user could open.
+fn take_turn(folder: Path) -> io.File {
+  file = io.open_to_write(
+    "{folder}/.slate/lock",
+    durable: false,
+  ) catch io.Error { reason: :missing, .. } {
+    fail not_set_up(folder)
+  }
+
+  file.lock()
+  file
+}
+
+fn not_set_up(folder: Path) -> error.Error {
+  error.other("{folder} isn't a stage yet. Run its setup command first")
+}
+
+fn load(folder: Path) -> Stage? {
+  path: Path = "{folder}/.slate/stage.json"
+  saved = io.read(path) catch io.Error { reason: :missing, .. } { return none }
+  json.decode_saved<Stage>(saved) catch e { fail error.other("{path} is damaged: {e}") }
+}
+
+fn save(folder: Path, current: Stage) {
+  io.save("{folder}/.slate/stage.json", json.encode(current))
+}
