@@ -5,8 +5,9 @@ import cli
 import io
 import system
 import ./names { Name }
-import ./stage { Recorders, Setup, Stage }
+import ./stage { Stage }
 import ./store
+import ./takes { Recorders, Setup }
 
 // Lets recorders that are started separately agree on one take. STAGE is the folder that they
 // share.
