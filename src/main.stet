@@ -8,6 +8,7 @@ import ./names { Name }
 import ./stage { Stage }
 import ./store
 import ./takes { Recorders, Setup }
+import ./wrapper
 
 // Lets recorders that are started separately agree on one take. STAGE is the folder that they
 // share.
@@ -16,6 +17,13 @@ data Options { folder: cli.File, action: Action }
 type Action =
   | setup(SetupOptions)  // make the folder a stage, or change its setup for later takes
   | shot(name: Name?)    // name the shot for later takes, or print its name
+  | roll(RollOptions)    // run a recorder in the take that it belongs to
+
+data RollOptions {
+  recorder: Name,
+  program: cli.Setting,          // put -- before it, so that its options are left to it
+  arguments: List<cli.Setting>,  // {file}, {dir}, {take}, {shot}, {number} and {part} are filled in
+}
 
 data SetupOptions {
   required: Recorders,  // the recorders that a complete take needs
@@ -25,6 +33,11 @@ data SetupOptions {
 type Window = Duration where 1ms <= it <= 24h, "has to be from 1ms to 24h"
 
 Options is cli.Cli { folder as "STAGE", action as "COMMAND" }
+
+RollOptions is cli.Cli {
+  recorder as "RECORDER", program as "PROGRAM", arguments as "ARGUMENT"
+}
+
 SetupOptions is cli.Cli { required as "RECORDER" }
 
 const first_shot: Name = "untitled"
@@ -40,6 +53,12 @@ fn run(folder: Path, action: Action) -> u8 {
     :setup(options) => set_up(folder, options)
     :shot(some(name)) => store.change(folder, (edit current) => current.name_shot(name))
     :shot(none) => Console.print(store.look(folder).shot)
+    :roll(options) => return wrapper.roll(
+      folder,
+      options.recorder,
+      options.program.setting(),
+      options.arguments.map(argument => copy argument.text()),
+    )
   }
 
   0
@@ -47,5 +66,8 @@ fn run(folder: Path, action: Action) -> u8 {
 
 fn main() -> u8 {
   options = cli.read<Options>("slate") catch e { return cli.report(e) }
-  run(options.folder.path(), options.action) catch e { io.report(1, "slate: {e}") }
+
+  // `roll` exits with its recorder's code, so its own failures use one that recorders seldom do.
+  failure_code: u8 = if options.action is :roll(_) { 125 } else { 1 }
+  run(options.folder.path(), options.action) catch e { io.report(failure_code, "slate: {e}") }
 }

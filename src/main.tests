@@ -1,25 +1,32 @@
 // These tests run the real main on a simulated machine.
+import exec { Script }
 import server/scenarios {
-  CommandResult, check_all_or_nothing, check_concurrent, read_file, run_command, write_file,
+  CommandResult, check_all_or_nothing, check_concurrent, read_file, run_command, start_command,
+  wait, write_file,
 }
+
+with scenarios
 
 // Runs a scene on a stage that needs three recorders, and whose shot is 12A.
 fn on_stage(scene: fn()) {
-  scenarios.run(main, autostart: false, () => {
+  scenarios.run(main, autostart: false, files: [("/proc/sys/kernel/random/boot_id", "a\n")], () => {
+    Exec.register("quick", Script { steps: [:sleep(100ms)] })
+    Exec.register("steady", Script { steps: [:sleep(1h)] })
+    Exec.register("crashes", Script { steps: [:sleep(4s)], code: 3 })
     expect run_command("stage setup camera screens sound") == CommandResult {}
     expect run_command("stage shot 12A") == CommandResult {}
     scene()
   })
 }
 
-test "the shot is kept, even through a new setup" with scenarios {
+test "the shot is kept, even through a new setup" {
   on_stage(() => {
     expect run_command("stage setup camera --window 5s") == CommandResult {}
     expect run_command("stage shot") == CommandResult { stdout: "12A\n" }
   })
 }
 
-test "a mistaken command line is refused" with scenarios {
+test "a mistaken command line is refused" {
   on_stage(() => {
     for mistake in ["shot ../x", "setup", "setup a/b", "setup camera --window 0s"] {
       expect run_command("stage {mistake}").exit_code == 2
@@ -27,7 +34,7 @@ test "a mistaken command line is refused" with scenarios {
   })
 }
 
-test "a folder that isn't a stage is refused" with scenarios {
+test "a folder that isn't a stage is refused" {
   on_stage(() => {
     stderr = "slate: \"elsewhere\" isn't a stage yet. Run its setup command first\n"
     expect run_command(each("elsewhere shot", "elsewhere shot 3"))
@@ -35,7 +42,7 @@ test "a folder that isn't a stage is refused" with scenarios {
   })
 }
 
-test "a damaged record is reported, and isn't overwritten" with scenarios {
+test "a damaged record is reported, and isn't overwritten" {
   on_stage(() => {
     write_file("stage/.slate/stage.json", "\{")
     result = run_command(each("stage shot 3", "stage setup camera"))
@@ -44,10 +51,41 @@ test "a damaged record is reported, and isn't overwritten" with scenarios {
   })
 }
 
-test "a new shot and a new setup at once both take effect" with scenarios {
+test "a new shot and a new setup at once both take effect" {
   on_stage(() => check_concurrent("stage shot 3", "stage setup camera"))
 }
 
-test "whatever fails, the shot is the old one or the new one" with scenarios {
+test "whatever fails, the shot is the old one or the new one" {
   on_stage(() => check_all_or_nothing("stage shot 3", reads: ["stage shot"]))
+}
+
+test "a recorder is told its take, and its wrapper exits as it does" {
+  on_stage(() => {
+    expect run_command(`stage roll sound -- crashes -o {take}.{part} --help`)
+      == CommandResult { exit_code: 3, stderr: "slate: sound is in 12A_T001, part 1\n" }
+    expect Exec.calls == [["crashes", "-o", "12A_T001.1", "--help"]]
+  })
+}
+
+test "a signal to the wrapper stops the recorder" {
+  on_stage(() => {
+    camera = start_command("stage roll camera steady")
+    wait(5s)
+    camera.signal(:int)
+    expect camera.wait_for_exit(1s) == 130
+  })
+}
+
+test "a recorder that isn't installed is reported as a shell would" {
+  on_stage(() => {
+    Exec.only_scripts = true
+    expect run_command("stage roll camera absent").exit_code == 127
+  })
+}
+
+test "a take's folder keeps its number from being used, even if the record doesn't have it" {
+  on_stage(() => {
+    write_file("stage/12A/T041/camera.1/a.mov", "frames")
+    expect run_command("stage roll camera quick").stderr.contains("12A_T042")
+  })
 }

@@ -33,6 +33,10 @@ pub data PartId { take_at: Size, part_at: Size }
 
 pub data OutOfNumbers {}
 
+pub OutOfNumbers is Shown {
+  fn text(self) -> LogLine { "this shot has no take numbers left" }
+}
+
 pub fn Stage.new(setup: Setup, shot: Name) -> Stage { Stage { setup, shot } }
 
 pub fn Stage.set_up(edit self, setup: Setup) { @setup = setup }

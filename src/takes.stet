@@ -28,6 +28,11 @@ pub fn Take.has_part_of(self, recorder: Str) -> Bool {
   @parts.any(part => part.recorder == recorder)
 }
 
+// Each recorder's parts are numbered from 1.
+pub fn Take.part_number(self, part_at: Size) -> Int {
+  @parts[..part_at].count(part => part.recorder == @parts[part_at].recorder) + 1
+}
+
 // Wrappers read the clock before they queue for the lock, so either time may be the earlier one.
 pub fn Take.are_together(self, one: Moment, other: Moment) -> Bool {
   one - other <= @setup.window and other - one <= @setup.window

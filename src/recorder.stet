@@ -1,0 +1,94 @@
+// Runs a recorder's own program, and passes on the signals that stop it.
+import exec
+import io
+import sockets
+import system
+import tasks
+import unix
+
+// Something that the recorder is told, as `{word}` in its arguments and in a variable.
+pub data Fact { word: Text, variable: Setting, value: Text }
+
+pub data Invocation { program: Setting, arguments: List<Text>, facts: List<Fact> }
+
+// How long a recorder's processes have to close their files, once they're left with no wrapper or
+// with no parent.
+const orphan_grace = 10s
+
+// Runs the recorder to its end, and returns its exit code as a shell would.
+pub fn run(invocation: Invocation) -> u8 {
+  sockets.receive_signals([:int, :term, :hup, :quit], signals => match start(invocation) {
+    :started(child) => supervise(child, signals)
+    :failed(:missing) => io.report(127, "slate: can't find {invocation.program}")
+    :failed(cause) => io.report(126, "slate: can't run {invocation.program}: {cause}")
+    :not_runnable => io.report(126, "slate: {invocation.program} isn't a program")
+  })
+}
+
+fn start(invocation: Invocation) -> exec.StartResult {
+  arguments = invocation.arguments.map(argument => fill_in(argument, invocation.facts))
+  options = exec.Start {
+    // The recorder has a process group of its own, so reading the terminal would suspend it.
+    input: if Terminal.is_terminal(:input) { :discard } else { :inherit },
+    output: :inherit,
+    error: :inherit,
+    passes_inherited_fds: true,
+    env: invocation.facts.map(fact => exec.Variable { name: fact.variable, value: fact.value }),
+    // Nothing that it starts can go on writing after its part has ended.
+    group: :tree(0s),
+    ends_group: :after(orphan_grace),
+    parent_death_signal: :term,
+  }
+
+  exec.start(exec.any_program(invocation.program, arguments), options)
+}
+
+// Replaces each `{word}` that names a fact. Any other braces are the recorder's own.
+fn fill_in(argument: Str, facts: [Fact]) -> Text {
+  var filled = ""
+  for at, piece in argument.split('{').list() {
+    if at == 0 {
+      filled.add(piece)
+    } else if piece.cut('}') is (word, some(rest))
+        and facts.first_where(fact => fact.word == word) is some(fact) {
+      filled.add("{fact.value}{rest}")
+    } else {
+      filled.add("\{{piece}")
+    }
+  }
+
+  filled
+}
+
+fn supervise(child: exec.Child, signals: sockets.SignalQueue) -> u8 {
+  loop {
+    (status, signal) = tasks.race(() => Exec.wait(child), () => signals.next())
+    match status {
+      :exited(code) => return u8(code)
+      :killed(number) => return u8(128 + number)
+      :closed | :malformed => panic("lost track of the recorder's process")
+      :stopped(_) | :timed_out | :canceled => {}
+    }
+
+    if signal is some(kind) { pass_on(child, kind) }
+  }
+}
+
+fn pass_on(child: exec.Child, signal: unix.SignalKind) {
+  // A recorder that's suspended can't act on the signal until it's continued.
+  for kind in [signal, :cont] {
+    if Exec.signal(child, kind, true) is :failed(cause) {
+      Log.line("slate: can't signal the recorder: {cause}")
+    }
+  }
+}
+
+test "only the known words are filled in, and a value isn't read again" {
+  facts = [
+    Fact { word: "dir", variable: "DIR", value: `/a/{take}` },
+    Fact { word: "take", variable: "TAKE", value: "1_T001" },
+  ]
+
+  expect fill_in(`{dir}/{take}.wav`, facts) == `/a/{take}/1_T001.wav`
+  expect fill_in(`{"a":{take}} {other} take} {take`, facts) == `{"a":1_T001} {other} take} {take`
+}
