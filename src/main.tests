@@ -1,9 +1,10 @@
 // These tests run the real main on a simulated machine.
 import exec { Script }
 import server/scenarios {
-  CommandResult, check_all_or_nothing, check_concurrent, read_file, run_command, start_command,
-  wait, write_file,
+  CommandResult, check_all_or_nothing, check_concurrent, main_host, power_loss, read_file,
+  run_command, start_command, wait, write_file,
 }
+import ./progress
 
 with scenarios
 
@@ -87,5 +88,32 @@ test "a take's folder keeps its number from being used, even if the record doesn
   on_stage(() => {
     write_file("stage/12A/T041/camera.1/a.mov", "frames")
     expect run_command("stage roll camera quick").stderr.contains("12A_T042")
+  })
+}
+
+// Returns what the next command would find of the newest take's first part.
+fn first_progress() -> progress.Progress {
+  current = main_host().run_function(() => store.look("stage") catch e { panic("{e}") })
+  current.takes[current.takes.size - 1].parts[0].progress
+}
+
+test "a killed wrapper's part is lost, and keeps the time that it was seen to record" {
+  on_stage(() => {
+    camera = start_command("stage roll camera steady")
+    wait(5s)
+    expect first_progress().state == :running
+    camera.signal(:kill)
+    wait(1m)
+    expect first_progress().state == :lost
+    expect first_progress().recorded is some(stretch) and 4500ms <= stretch.to - stretch.from <= 5s
+  })
+}
+
+test "how a part ended outlasts a power cut" {
+  on_stage(() => {
+    expect run_command("stage roll camera crashes").exit_code == 3
+    power_loss()
+    expect first_progress().state == :crashed(3)
+    expect first_progress().recorded is some(stretch) and stretch.to - stretch.from == 4s
   })
 }

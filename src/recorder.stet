@@ -5,6 +5,7 @@ import sockets
 import system
 import tasks
 import unix
+import ./progress { Event, beat }
 
 // Something that the recorder is told, as `{word}` in its arguments and in a variable.
 pub data Fact { word: Text, variable: Setting, value: Text }
@@ -15,13 +16,19 @@ pub data Invocation { program: Setting, arguments: List<Text>, facts: List<Fact>
 // with no parent.
 const orphan_grace = 10s
 
-// Runs the recorder to its end, and returns its exit code as a shell would.
-pub fn run(invocation: Invocation) -> u8 {
-  sockets.receive_signals([:int, :term, :hup, :quit], signals => match start(invocation) {
-    :started(child) => supervise(child, signals)
-    :failed(:missing) => io.report(127, "slate: can't find {invocation.program}")
-    :failed(cause) => io.report(126, "slate: can't run {invocation.program}: {cause}")
-    :not_runnable => io.report(126, "slate: {invocation.program} isn't a program")
+// Runs the recorder to its end, and returns its exit code as a shell would. `witness` is told what
+// happens, at the times that `clock` gives.
+pub fn run(invocation: Invocation, clock: fn() -> Moment, witness: fn(Event)) -> u8 {
+  sockets.receive_signals([:int, :term, :hup, :quit], signals => {
+    code = match start(invocation) {
+      :started(child) => supervise(child, signals, clock, witness)
+      :failed(:missing) => io.report(127, "slate: can't find {invocation.program}")
+      :failed(cause) => io.report(126, "slate: can't run {invocation.program}: {cause}")
+      :not_runnable => io.report(126, "slate: {invocation.program} isn't a program")
+    }
+
+    witness(:exited(clock(), code))
+    code
   })
 }
 
@@ -60,17 +67,29 @@ fn fill_in(argument: Str, facts: [Fact]) -> Text {
   filled
 }
 
-fn supervise(child: exec.Child, signals: sockets.SignalQueue) -> u8 {
+fn supervise(
+  child: exec.Child,
+  signals: sockets.SignalQueue,
+  clock: fn() -> Moment,
+  witness: fn(Event),
+) -> u8 {
+  witness(:started(clock()))
   loop {
-    (status, signal) = tasks.race(() => Exec.wait(child), () => signals.next())
+    // A wait that doesn't see the recorder end shows only that it was alive when the wait began.
+    began = clock()
+    (status, signal) = tasks.race(() => Exec.wait(child), () => signals.next(wait: beat))
+    if signal is some(kind) {
+      if status is not :exited(_) | :killed(_) { pass_on(child, kind) }
+      witness(:told_to_stop(clock()))
+    }
+
     match status {
       :exited(code) => return u8(code)
       :killed(number) => return u8(128 + number)
+      :stopped(_) => witness(:suspended(clock()))
+      :timed_out | :canceled => witness(:seen_alive(began))
       :closed | :malformed => panic("lost track of the recorder's process")
-      :stopped(_) | :timed_out | :canceled => {}
     }
-
-    if signal is some(kind) { pass_on(child, kind) }
   }
 }
 

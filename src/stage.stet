@@ -1,6 +1,7 @@
 // What the wrappers on a stage agree on. This module has the rules, and uses no ports.
 import json { Json }
 import ./names { Name }
+import ./progress { Progress }
 import ./takes { Arrival, Label, Part, Setup, Take }
 
 pub type Stage {
@@ -45,6 +46,26 @@ pub fn Stage.name_shot(edit self, shot: Name) {
   claim @takes == old @takes
 
   @shot = shot
+}
+
+// Returns the parts that hadn't ended when they were last checked.
+pub fn Stage.alive_parts(self) -> List<PartId> {
+  var alive = List<PartId>()
+  for take_at, one in @takes {
+    for part_at, part in one.parts {
+      if part.progress.state.is_alive() { alive.push(PartId { take_at, part_at }) }
+    }
+  }
+
+  alive
+}
+
+pub fn Stage.part(self, id: PartId) -> read Part { @takes[id.take_at].parts[id.part_at] }
+
+pub fn Stage.part_key(self, id: PartId) -> Text { @takes[id.take_at].part_key(id.part_at) }
+
+pub fn Stage.set_progress(edit self, id: PartId, latest: Progress) {
+  @takes[id.take_at].parts[id.part_at].progress = latest
 }
 
 // Adds a part for the arrival, to the newest take or else to a new one. `highest_on_disk` is the

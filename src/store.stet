@@ -3,6 +3,7 @@ import error
 import io
 import json
 import system
+import ./presence
 import ./stage { Stage }
 
 // Saves `fresh` as the folder's stage if it has none, and otherwise gives the stage its setup.
@@ -16,19 +17,37 @@ pub fn set_up(folder: Path, fresh: Stage) {
 
 pub fn change<T: Owned, E>(folder: Path, apply: fn(edit Stage) -> T fails E) -> T {
   _turn = take_turn(folder)
-  var current = load(folder) else fail not_set_up(folder)
+  var current = load_latest(folder)
   answer = apply(edit current)
   save(folder, current)
   answer
 }
 
-pub fn look(folder: Path) -> Stage { load(folder) else fail not_set_up(folder) }
+// Saves how parts have ended, so that it outlasts a power cut, and clears away their presence.
+pub fn settle(folder: Path) {
+  _turn = take_turn(folder)
+  current = load_latest(folder)
+  save(folder, current)
+  presence.remove_all_but(folder, current.alive_parts().map(id => current.part_key(id)))
+}
+
+// This needs no right to write, so it works on an archived stage too.
+pub fn look(folder: Path) -> Stage {
+  file = io.open(lock_path(folder)) catch io.Error { reason: :missing, .. } {
+    fail not_set_up(folder)
+  }
+
+  file.lock(shared: true)
+  load_latest(folder)
+}
+
+fn lock_path(folder: Path) -> Path { "{folder}/.slate/lock" }
 
 // Waits for the stage's lock, which lasts until the file is closed. It isn't `io.lock`, whose file
 // only one user could open.
 fn take_turn(folder: Path) -> io.File {
   file = io.open_to_write(
-    "{folder}/.slate/lock",
+    lock_path(folder),
     durable: false,
   ) catch io.Error { reason: :missing, .. } {
     fail not_set_up(folder)
@@ -40,6 +59,19 @@ fn take_turn(folder: Path) -> io.File {
 
 fn not_set_up(folder: Path) -> error.Error {
   error.other("{folder} isn't a stage yet. Run its setup command first")
+}
+
+// Returns the saved stage, brought up to date with what its wrappers have done since.
+fn load_latest(folder: Path) -> Stage {
+  var current = load(folder) else fail not_set_up(folder)
+  for id in current.alive_parts() {
+    current.set_progress(
+      id,
+      presence.check(folder, current.part_key(id), current.part(id).progress),
+    )
+  }
+
+  current
 }
 
 fn load(folder: Path) -> Stage? {

@@ -2,6 +2,7 @@
 import time
 import ./clocks { Reading }
 import ./names { Name }
+import ./progress { Progress }
 
 pub type Recorders = List<Name> where it.size > 0, "needs at least one recorder"
 
@@ -16,7 +17,7 @@ pub data Label { shot: Name, number: Int }
 pub fn Label.name(self) -> Text { "{@shot}_T{@number.zero_pad(3)}" }
 
 // One run of one recorder.
-pub data Part { recorder: Name, arrived: Moment }
+pub data Part { recorder: Name, arrived: Moment, progress: Progress = Progress {} }
 
 // A take keeps the setup that it was opened with.
 pub data Take { label: Label, setup: Setup, opened: Reading, parts: List<Part> = [] }
@@ -32,6 +33,9 @@ pub fn Take.has_part_of(self, recorder: Str) -> Bool {
 pub fn Take.part_number(self, part_at: Size) -> Int {
   @parts[..part_at].count(part => part.recorder == @parts[part_at].recorder) + 1
 }
+
+// Names a part uniquely on its stage.
+pub fn Take.part_key(self, part_at: Size) -> Text { "{@label.name()}.{part_at}" }
 
 // Wrappers read the clock before they queue for the lock, so either time may be the earlier one.
 pub fn Take.are_together(self, one: Moment, other: Moment) -> Bool {

@@ -5,25 +5,60 @@ import unix { Process }
 import ./clocks { Reading }
 import ./layout
 import ./names { Name }
+import ./presence { Presence }
+import ./progress { Progress }
 import ./recorder { Fact, Invocation }
 import ./store
 import ./takes { Arrival, Take }
+
+// A wrapper's place in a take. Dropping it ends the part.
+type Place { joined: Take, part_at: Size, presence: Presence }
 
 // Returns the recorder's exit code.
 pub fn roll(folder: Path, name: Name, program: Setting, arguments: [Text]) -> u8 {
   // The clock is read first, so that queuing for the lock can't make a recorder late.
   arrival = Arrival { recorder: name, at: read_clocks(boot_id()) }
-  (joined, part_at) = store.change(folder, (edit current) => {
-    id = current.admit(arrival, layout.highest_number(folder, current.shot))
-    (copy current.takes[id.take_at], id.part_at)
-  })
+  code = record(folder, join(folder, arrival), arrival, program, arguments)
 
-  number = joined.part_number(part_at)
-  destination = layout.part_folder(folder, joined.label, name, number)
+  // The recording is over either way, and the next command will find how it ended.
+  store.settle(folder) catch e { Log.line("slate: can't save the end of the part: {e}") }
+  code
+}
+
+fn join(folder: Path, arrival: Arrival) -> Place {
+  store.change(folder, (edit current) => {
+    id = current.admit(arrival, layout.highest_number(folder, current.shot))
+    Place {
+      joined: current.takes[id.take_at],
+      part_at: id.part_at,
+      presence: presence.announce(folder, current.part_key(id)),
+    }
+  })
+}
+
+fn record(
+  folder: Path,
+  take place: Place,
+  arrival: Arrival,
+  program: Setting,
+  arguments: [Text],
+) -> u8 {
+  joined = take place.joined
+  number = joined.part_number(place.part_at)
+  destination = layout.part_folder(folder, joined.label, arrival.recorder, number)
   io.make_folders(destination)
-  facts = facts_for(joined, name, number, io.real_path(destination))
-  Log.line("slate: {name} is in {joined.label.name()}, part {number}")
-  recorder.run(Invocation { program, arguments, facts })
+  facts = facts_for(joined, arrival.recorder, number, io.real_path(destination))
+  Log.line("slate: {arrival.recorder} is in {joined.label.name()}, part {number}")
+
+  var latest = Progress {}
+  recorder.run(
+    Invocation { program, arguments, facts },
+    () => read_clocks(arrival.at.boot).on_clock_of(joined.opened),
+    event => {
+      latest.note(event)
+      place.presence.publish(latest)
+    },
+  )
 }
 
 fn facts_for(joined: Take, name: Str, part_number: Int, destination: Str) -> List<Fact> {

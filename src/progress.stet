@@ -1,0 +1,96 @@
+// How far one run of a recorder has got, and the time that it's known to have recorded.
+import json { Json }
+
+pub data Stretch { from: Moment, to: Moment }
+
+pub type State =
+  | running
+  | stopping           // Its wrapper was told to stop it, and it hasn't exited yet.
+  | stopped(code: u8)  // It was told to stop, or exited with 0.
+  | crashed(code: u8)
+  | lost  // Its wrapper died.
+
+pub table State.is_alive(self) -> Bool {
+  :running or :stopping               => true
+  :stopped(_) or :crashed(_) or :lost => false
+}
+
+pub data Progress {
+  state: State = :running,
+  // This is none until the recorder's program has started.
+  recorded: Stretch? = none,
+  was_suspended: Bool = false,
+}
+
+pub Progress is Json { is_saved = true }
+
+// How often a wrapper checks on its recorder.
+pub const beat = 200ms
+
+// What a wrapper sees its recorder do.
+pub type Event =
+  | started(Moment)
+  | seen_alive(Moment)
+  | suspended(Moment)
+  | told_to_stop(Moment)
+  | exited(Moment, code: u8)
+
+pub fn Progress.note(edit self, event: Event) {
+  // Time spent closing files after a stop, or after a suspension, is never counted as recorded.
+  claim if (old @state is not :running or old @was_suspended) and event is not :started(_) {
+    @recorded == old @recorded
+  }
+
+  match event {
+    :started(now) => @recorded = Stretch { from: now, to: now }
+    :seen_alive(then) => @count_until(then)
+    :suspended(now) => {
+      @count_last_beat(now)
+      @was_suspended = true
+    }
+    :told_to_stop(now) => {
+      @count_last_beat(now)
+      @state = :stopping
+    }
+    :exited(now, code) => {
+      @count_last_beat(now)
+      @state = if code == 0 or @state is :stopping { :stopped(code) } else { :crashed(code) }
+    }
+  }
+}
+
+fn Progress.count_until(edit self, time: Moment) {
+  if @state is not :running or @was_suspended { return }
+  if edit @recorded is some(stretch) { stretch.to = time }
+}
+
+// A wrapper that was itself held up, as by Ctrl-Z, can't tell when in that time its recorder ended.
+fn Progress.count_last_beat(edit self, now: Moment) {
+  if @recorded is some(stretch) and now - stretch.to <= beat * 3 { @count_until(now) }
+}
+
+fn at(ms: Int) -> Moment { Moment.from_ms(ms) }
+
+fn after_running(events: [Event]) -> Progress {
+  var progress = Progress {}
+  progress.note(:started(at(0)))
+  progress.note(:seen_alive(at(1000)))
+  for event in events { progress.note(event) }
+  progress
+}
+
+test "any exit after a stop is on purpose, and so is an exit with 0" {
+  expect after_running([:exited(at(1100), 0)]).state == :stopped(0)
+  expect after_running([:exited(at(1100), 255)]).state == :crashed(255)
+  expect after_running([:told_to_stop(at(1100)), :exited(at(5000), 255)]).state == :stopped(255)
+}
+
+test "recording ends at the first exit, stop or suspension" {
+  first: Event = each(:exited(at(1100), 1), :told_to_stop(at(1100)), :suspended(at(1100)))
+  expect after_running([first, :seen_alive(at(1300))]).recorded
+    == Stretch { from: at(0), to: at(1100) }
+}
+
+test "time that the wrapper didn't witness isn't counted" {
+  expect after_running([:exited(at(9000), 0)]).recorded == Stretch { from: at(0), to: at(1000) }
+}
