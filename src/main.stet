@@ -20,6 +20,7 @@ type Action =
   | roll(RollOptions)    // run a recorder in the take that it belongs to
 
 data RollOptions {
+  rejoin: Bool,  // this is a restart, so join the newest take if anyone is still recording it
   recorder: Name,
   program: cli.Setting,          // put -- before it, so that its options are left to it
   arguments: List<cli.Setting>,  // {file}, {dir}, {take}, {shot}, {number} and {part} are filled in
@@ -48,17 +49,17 @@ fn set_up(folder: Path, options: SetupOptions) {
   store.set_up(folder, Stage(Setup { required, window: options.window }, first_shot))
 }
 
+fn roll(folder: Path, options: RollOptions) -> u8 {
+  arguments = options.arguments.map(argument => copy argument.text())
+  wrapper.roll(folder, options.recorder, options.rejoin, options.program.setting(), arguments)
+}
+
 fn run(folder: Path, action: Action) -> u8 {
   match action {
     :setup(options) => set_up(folder, options)
     :shot(some(name)) => store.change(folder, (edit current) => current.name_shot(name))
     :shot(none) => Console.print(store.look(folder).shot)
-    :roll(options) => return wrapper.roll(
-      folder,
-      options.recorder,
-      options.program.setting(),
-      options.arguments.map(argument => copy argument.text()),
-    )
+    :roll(options) => return roll(folder, options)
   }
 
   0

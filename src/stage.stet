@@ -2,7 +2,7 @@
 import json { Json }
 import ./names { Name }
 import ./progress { Progress }
-import ./takes { Arrival, Label, Part, Setup, Take }
+import ./takes { Arrival, Label, Part, Setup, Straggler, Take }
 
 pub type Stage {
   pub readonly setup: Setup,
@@ -71,10 +71,49 @@ pub fn Stage.set_progress(edit self, id: PartId, latest: Progress) {
 // Adds a part for the arrival, to the newest take or else to a new one. `highest_on_disk` is the
 // highest number that has a folder in the current shot, which this record may not know of.
 pub fn Stage.admit(edit self, arrival: Arrival, highest_on_disk: Int) -> PartId {
+  spec count = old @takes.size
+
+  // The part goes in the newest take, and no earlier part is touched.
+  claim if succeeds {
+    result.take_at == @takes.size - 1
+      and @takes[result.take_at].parts.size == result.part_at + 1
+      and @takes[result.take_at].parts[result.part_at].recorder == arrival.recorder
+  }
+
+  claim every at, was in old @takes {
+    if succeeds and at == result.take_at {
+      @takes[at].parts[..result.part_at] == was.parts
+    } else {
+      @takes[at] == was
+    }
+  }
+
+  // A new take is in the current shot, and doesn't take over a folder.
+  claim if succeeds and result.take_at >= count {
+    @takes[result.take_at].label.shot == @shot
+      and @takes[result.take_at].label.number > highest_on_disk
+  }
+
+  // Whoever starts within the window joins, whatever the others have done since.
+  claim if (old @takes).last() is some(newest)
+      and starts_within(newest, newest.opened.date, arrival)
+      and every part in newest.parts { part.recorder != arrival.recorder } {
+    succeeds and result.take_at == count - 1
+  }
+
+  // Until the cut, so does whoever starts together with the one before.
+  claim if (old @takes).last() is some(newest)
+      and newest.parts.last() is some(latest)
+      and starts_within(newest, latest.arrived, arrival)
+      and not newest.is_cut() {
+    succeeds and result.take_at == count - 1
+  }
+
   if not (@takes.last() is some(newest) and newest.accepts(arrival)) {
     number = max(highest_number(@takes, @shot), highest_on_disk).checked_add(1)
       else fail OutOfNumbers {}
-    @takes.push(Take { label: Label { shot: @shot, number }, setup: @setup, opened: arrival.at })
+    label = Label { shot: @shot, number }
+    @takes.push(Take { label, setup: @setup, stragglers: @stragglers(), opened: arrival.at })
   }
 
   take_at = @takes.size - 1
@@ -85,6 +124,16 @@ pub fn Stage.admit(edit self, arrival: Arrival, highest_on_disk: Int) -> PartId 
   })
 
   PartId { take_at, part_at: joined.parts.size - 1 }
+}
+
+spec fn starts_within(one: Take, other_start: Moment, arrival: Arrival) -> Bool {
+  now = arrival.at.on_clock_of(one.opened)
+  (if now >= other_start { now - other_start } else { other_start - now }) <= one.setup.window
+}
+
+fn Stage.stragglers(self) -> List<Straggler> {
+  @alive_parts()
+    .map(id => Straggler { recorder: @part(id).recorder, finishing: @takes[id.take_at].label })
 }
 
 fn highest_number(all: [Take], shot: Str) -> Int {

@@ -1,4 +1,5 @@
 import ./clocks { Reading }
+import ./progress { State }
 
 fn stage_needing(required: takes.Recorders) -> Stage {
   Stage(Setup { required, window: 2s }, "12A")
@@ -14,6 +15,20 @@ fn reading(time: Duration) -> Reading {
 fn Stage.start(edit self, recorder: Name, time: Duration, highest_on_disk: Int = 0) -> Text {
   id = @admit(Arrival { recorder, at: reading(time) }, highest_on_disk)
   @takes[id.take_at].label.name()
+}
+
+// Changes the state of every part of this recorder's that's alive.
+fn Stage.mark(edit self, recorder: Str, state: State) {
+  for id in @alive_parts() {
+    if @part(id).recorder == recorder { @set_progress(id, Progress { state }) }
+  }
+}
+
+// Returns a stage on which every required recorder has been rolling 12A_T001 since time 0.
+fn rolling(required: takes.Recorders = ["camera", "screens", "sound"]) -> Stage {
+  var current = stage_needing(required)
+  for recorder in required { _ = current.start(recorder, 0s) }
+  current
 }
 
 test "recorders that start within the window share a take, whoever got the lock first" {
@@ -43,4 +58,116 @@ test "a number that has a folder isn't used again" {
   var current = stage_of_three()
   expect current.start("camera", 10s, highest_on_disk: 999) == "12A_T1000"
   expect current.start("camera", 20s, highest_on_disk: Int.max_value()) fails OutOfNumbers {}
+}
+
+test "a recorder that restarts while the others roll adds a part, under the take's old name" {
+  var current = rolling()
+  current.name_shot("13")
+  current.mark("sound", each(:crashed(1), :lost, :stopping, :stopped(0)))
+  expect current.start("sound", 1m) == "12A_T001"
+  expect current.takes[0].part_number(3) == 2 and current.takes[0].made_roll("sound")
+}
+
+test "a recorder that's still finishing is kept apart from the next take" {
+  var current = rolling()
+  current.mark("camera", each(:stopped(0), :stopping, :crashed(1)))
+  current.mark("sound", :stopped(0))
+  current.mark("screens", each(:running, :stopping))
+  expect current.start(each("camera", "screens", "sound", "stills"), 1m) == "12A_T002"
+  expect current.takes[0].parts.size == 3 and current.takes[1].parts.size == 1
+  expect current.takes[1].stragglers.has(Straggler {
+    recorder: "screens",
+    finishing: current.takes[0].label,
+  })
+}
+
+test "of two recorders, one that crashed rejoins, and one that was stopped has to ask" {
+  var current = rolling(["camera", "sound"])
+  current.mark("sound", :crashed(1))
+  expect current.start("sound", 1m) == "12A_T001"
+  current.mark("sound", :stopped(0))
+  expect current.admit(Arrival { recorder: "sound", at: reading(2m), rejoins: true }, 0).take_at
+    == 0
+  current.mark("sound", :stopped(0))
+  expect current.start("sound", 3m) == "12A_T002"
+}
+
+test "a take that nobody is recording can't be rejoined" {
+  var current = rolling(["camera"])
+  current.mark("camera", each(:crashed(1), :lost, :stopping, :stopped(0)))
+  expect current.admit(Arrival { recorder: "camera", at: reading(1m), rejoins: true }, 0).take_at
+    == 1
+}
+
+test "a recorder that starts after the window is filed with the take, but has missed the roll" {
+  var current = stage_of_three()
+  expect current.start("camera", 0s) == "12A_T001"
+  expect current.start("screens", 2s) == "12A_T001" and current.takes[0].made_roll("screens")
+  expect current.start("sound", each(2001ms, 1m)) == "12A_T001"
+  expect not current.takes[0].made_roll("sound")
+}
+
+test "a false start is over at once, even within its window" {
+  var current = rolling()
+  for recorder in ["camera", "screens"] { current.mark(recorder, :stopped(0)) }
+  current.mark("sound", :crashed(1))
+  expect current.start("sound", 1900ms) == "12A_T002"
+  expect current.start("camera", 2100ms) == "12A_T002"
+}
+
+test "a recorder that's started twice at once doesn't split the take" {
+  var current = rolling()
+  expect current.start("camera", 1s) == "12A_T001"
+}
+
+test "a recorder that isn't required can't cut a take, or keep it rolling" {
+  var current = rolling(["camera", "sound"])
+  for recorder in ["stills", "witness"] { _ = current.start(recorder, 0s) }
+  current.mark("stills", :stopped(0))
+  current.mark("sound", :crashed(1))
+  expect current.start("sound", 1m) == "12A_T001"
+  current.mark("camera", :stopped(0))
+  expect current.start("camera", 2m) == "12A_T002"
+}
+
+// What one of the three recorders does in a take, in which the camera always rolls to the end.
+type Mishap = no_mishap | absent | crashes | restarts | finishes_slowly
+
+test "over a day of takes, everyone gets the number that's on the clapperboard" (
+  day: List<(Mishap, Mishap, u8)>,
+) {
+  var current = stage_of_three()
+  for at, (of_screens, of_sound, order) in day {
+    roll = 10m * at
+    expected = "12A_T{(at + 1).zero_pad(3)}"
+    crew: List<(Name, Mishap)> = [
+      ("camera", :no_mishap),
+      ("screens", of_screens),
+      ("sound", of_sound),
+    ]
+    for turn in 0..3 {
+      (recorder, mishap) = crew[(Int(order) + turn) % 3]
+      if mishap is not :absent {
+        expect current.start(recorder, roll + 900ms * turn) == expected
+      }
+    }
+
+    for id in current.alive_parts() {
+      if id.take_at < at { current.set_progress(id, Progress { state: :stopped(0) }) }
+    }
+
+    for (recorder, mishap) in crew {
+      if mishap is :crashes | :restarts { current.mark(recorder, :crashed(1)) }
+      if mishap is :restarts { expect current.start(recorder, roll + 1m) == expected }
+    }
+
+    // The screens' wrapper isn't told to stop, so they finish with no sign that they're doing so.
+    for (recorder, mishap) in crew {
+      if mishap is not :finishes_slowly {
+        current.mark(recorder, :stopped(0))
+      } else if recorder == "sound" {
+        current.mark(recorder, :stopping)
+      }
+    }
+  }
 }

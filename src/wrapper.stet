@@ -15,9 +15,9 @@ import ./takes { Arrival, Take }
 type Place { joined: Take, part_at: Size, presence: Presence }
 
 // Returns the recorder's exit code.
-pub fn roll(folder: Path, name: Name, program: Setting, arguments: [Text]) -> u8 {
+pub fn roll(folder: Path, name: Name, rejoins: Bool, program: Setting, arguments: [Text]) -> u8 {
   // The clock is read first, so that queuing for the lock can't make a recorder late.
-  arrival = Arrival { recorder: name, at: read_clocks(boot_id()) }
+  arrival = Arrival { recorder: name, at: read_clocks(boot_id()), rejoins }
   code = record(folder, join(folder, arrival), arrival, program, arguments)
 
   // The recording is over either way, and the next command will find how it ended.
@@ -49,6 +49,9 @@ fn record(
   io.make_folders(destination)
   facts = facts_for(joined, arrival.recorder, number, io.real_path(destination))
   Log.line("slate: {arrival.recorder} is in {joined.label.name()}, part {number}")
+  if not joined.made_roll(arrival.recorder) {
+    Log.line("slate: {arrival.recorder} missed the roll, and won't count toward this take")
+  }
 
   var latest = Progress {}
   recorder.run(
