@@ -1,7 +1,6 @@
 // How far one run of a recorder has got, and the time that it's known to have recorded.
 import json { Json }
-
-pub data Stretch { from: Moment, to: Moment }
+import ./stretches { Stretch }
 
 pub type State =
   | running

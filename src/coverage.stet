@@ -1,0 +1,87 @@
+// Judges a take by what its recorders covered.
+import ./stretches { Stretch, covers, has_no_empty, includes }
+import ./takes { Take }
+
+pub data File { path: Text, size: Int }
+
+// A take, and the files that were found for each of its parts.
+pub data Findings { of: Take, files: List<List<File>> } where files.size == of.parts.size
+
+pub type Verdict = rolling | finishing | complete | incomplete
+
+// The spec's words: at this instant, the recorder was recording something that we have.
+spec fn was_recording(found: Findings, recorder: Str, time: Moment, part_count: Int) -> Bool {
+  any at in 0..min(part_count, found.of.parts.size) {
+    found.of.parts[at].recorder == recorder
+      and found.of.parts[at].progress.recorded is some(stretch)
+      and includes(stretch, time)
+      and any file in found.files[at] { file.size > 0 }
+  }
+}
+
+spec fn counted_at(found: Findings, recorder: Str, time: Moment) -> Bool {
+  was_recording(found, recorder, time, found.of.parts.size) and any part in found.of.parts {
+    part.recorder == recorder and part.arrived - found.of.opened.date <= found.of.setup.window
+  }
+}
+
+spec fn all_counted_at(found: Findings, recorders: [Text], time: Moment) -> Bool {
+  every recorder in recorders { counted_at(found, recorder, time) }
+}
+
+// Returns the time that counts for this recorder.
+pub fn Findings.covered_by(self, recorder: Str) -> List<Stretch> {
+  claim every time: Moment { covers(result, time) == counted_at(self, recorder, time) }
+  claim has_no_empty(result)
+
+  var covered = List<Stretch>()
+  if not @of.made_roll(recorder) { return covered }
+  for at, part in @of.parts {
+    invariant has_no_empty(covered)
+    invariant every time: Moment {
+      covers(covered, time) == was_recording(self, recorder, time, at)
+    }
+
+    has_data = @files[at].any(file => file.size > 0)
+    if part.recorder == recorder and has_data and part.progress.recorded is some(stretch) {
+      covered = stretches.plus(covered, stretch)
+    }
+  }
+
+  covered
+}
+
+// Returns the time that every required recorder covered, in no particular order.
+pub fn Findings.common(self) -> List<Stretch> {
+  claim every time: Moment {
+    covers(result, time) == all_counted_at(self, @of.setup.required, time)
+  }
+
+  claim has_no_empty(result)
+
+  required = @of.setup.required
+  var common = @covered_by(required[0])
+  for at in 1..required.size {
+    invariant has_no_empty(common)
+    invariant every time: Moment {
+      covers(common, time) == all_counted_at(self, required[..at], time)
+    }
+
+    common = stretches.overlap(common, @covered_by(required[at]))
+  }
+
+  common
+}
+
+pub fn Findings.verdict(self) -> Verdict {
+  // A take is complete exactly when it's over, and there was a time that everyone covered.
+  claim (result is :complete)
+    == ((every part in @of.parts { part.progress.state is not :running | :stopping })
+      and any time: Moment { all_counted_at(self, @of.setup.required, time) })
+
+  if @of.has_anyone_recording() and not @of.is_cut() { return :rolling }
+  if @of.parts.any(part => part.progress.state.is_alive()) { return :finishing }
+  common = @common()
+  prove if common.size > 0 { covers(common, common[0].from) }
+  if common.is_empty() { :incomplete } else { :complete }
+}
