@@ -2,9 +2,12 @@
 //
 // Reads the command line, runs the command, and turns its outcome into an exit code.
 import cli
+import error
 import io
 import system
+import ./layout
 import ./names { Name }
+import ./sheet
 import ./stage { Stage }
 import ./store
 import ./takes { Recorders, Setup }
@@ -18,6 +21,7 @@ type Action =
   | setup(SetupOptions)  // make the folder a stage, or change its setup for later takes
   | shot(name: Name?)    // name the shot for later takes, or print its name
   | roll(RollOptions)    // run a recorder in the take that it belongs to
+  | sheet(name: Text?)   // print the sheet of one take or shot, or of every take
 
 data RollOptions {
   rejoin: Bool,  // this is a restart, so join the newest take if anyone is still recording it
@@ -54,12 +58,24 @@ fn roll(folder: Path, options: RollOptions) -> u8 {
   wrapper.roll(folder, options.recorder, options.rejoin, options.program.setting(), arguments)
 }
 
+fn print_sheets(folder: Path, name: Text?) {
+  current = store.look(folder)
+  chosen =
+    current.takes.filter(one => name is none or name == one.label.shot or name == one.label.name())
+  if name is some(unknown) and chosen.is_empty() { fail error.other("no take matches {unknown}") }
+  for at, one in chosen {
+    if at > 0 { Console.print("") }
+    Console.print(sheet.text(layout.inspect(folder, one)))
+  }
+}
+
 fn run(folder: Path, action: Action) -> u8 {
   match action {
     :setup(options) => set_up(folder, options)
     :shot(some(name)) => store.change(folder, (edit current) => current.name_shot(name))
     :shot(none) => Console.print(store.look(folder).shot)
     :roll(options) => return roll(folder, options)
+    :sheet(name) => print_sheets(folder, name)
   }
 
   0

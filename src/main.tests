@@ -1,8 +1,8 @@
 // These tests run the real main on a simulated machine.
 import exec { Script }
 import server/scenarios {
-  CommandResult, check_all_or_nothing, check_concurrent, main_host, power_loss, read_file,
-  run_command, start_command, wait, write_file,
+  CommandResult, check_all_or_nothing, check_concurrent, HostProcess, main_host, move_clock,
+  power_loss, read_file, run_command, start_command, wait, write_file,
 }
 import ./progress
 
@@ -16,6 +16,7 @@ fn on_stage(scene: fn()) {
     Exec.register("crashes", Script { steps: [:sleep(4s)], code: 3 })
     expect run_command("stage setup camera screens sound") == CommandResult {}
     expect run_command("stage shot 12A") == CommandResult {}
+    Exec.register("stubborn", Script { steps: [:sleep(1m)], ignores_signals: true })
     scene()
   })
 }
@@ -115,5 +116,126 @@ test "how a part ended outlasts a power cut" {
     power_loss()
     expect first_progress().state == :crashed(3)
     expect first_progress().recorded is some(stretch) and stretch.to - stretch.from == 4s
+  })
+}
+
+// Starts a recorder, and writes the file that it would, in the folder that it was given.
+fn start(recorder: Str, program: Str = "steady") -> HostProcess {
+  process = start_command("stage roll {recorder} {program} \{dir}")
+  wait(100ms)
+  call = Exec.calls.last() else panic("the recorder didn't start")
+  write_file("{call[1]}/clip", "data")
+  process
+}
+
+fn stop(processes: [HostProcess]) {
+  for process in processes { process.signal(:term) }
+  wait(1s)
+}
+
+// Returns a sheet with no date, and with its times cut to whole seconds.
+fn sheet_of(name: Str) -> Text {
+  result = run_command("stage sheet {name}")
+  expect result.exit_code == 0
+  var lines = List<Text>()
+  for line in result.stdout.lines() {
+    words = line.split(' ').filter(word => not word.ends_with("Z"))
+    lines.push(words.map(without_fraction).join(" ").trim_end())
+  }
+
+  lines.join("\n")
+}
+
+fn without_fraction(word: Str) -> Text {
+  if word.cut('.') is (whole, some(rest)) and rest.get(3) == 's' {
+    "{whole}{rest[3..]}"
+  } else {
+    word
+  }
+}
+
+test "the sheet shows a restart, under the name that the take began with" {
+  on_stage(() => {
+    (camera, screens) = (start("camera"), start("screens"))
+    _ = start("sound", "crashes")
+    expect run_command("stage shot 13").exit_code == 0
+    wait(6s)
+    sound = start("sound")
+    expect sheet_of("12A").starts_with("12A_T001  rolling")
+    wait(4s)
+    stop([camera, screens, sound])
+    expect sheet_of("") == """
+      12A_T001  complete
+        common: 0s to 4s (4s)
+        common: 6s to 10s (4s)
+        camera part 1: 0s to 10s, stopped with code 143
+          12A/T001/camera.1/clip  4 bytes
+        screens part 1: 0s to 10s, stopped with code 143
+          12A/T001/screens.1/clip  4 bytes
+        sound part 1: 0s to 4s, failed with code 3
+          12A/T001/sound.1/clip  4 bytes
+        sound part 2: 6s to 10s, stopped with code 143
+          12A/T001/sound.2/clip  4 bytes
+      """
+  })
+}
+
+test "the sheet says who was still finishing, and who missed the roll" {
+  on_stage(() => {
+    stop([start("camera"), start("sound"), start("screens", "stubborn")])
+    (camera, stills) = (start("camera"), start("stills"))
+    wait(3s)
+    sound = start("sound")
+    expect sound.stderr().contains("sound missed the roll")
+    stop([camera, stills, sound])
+    expect sheet_of("12A_T001").starts_with("12A_T001  finishing")
+    expect sheet_of("12A_T002") == """
+      12A_T002  incomplete
+        common: none
+        missing: screens (was still finishing 12A_T001)
+        missing: sound (missed the roll)
+        camera part 1: 0s to 3s, stopped with code 143
+          12A/T002/camera.1/clip  4 bytes
+        sound part 1: 3s to 3s, stopped with code 143, late
+          12A/T002/sound.1/clip  4 bytes
+        stills part 1: 0s to 3s, stopped with code 143, not required
+          12A/T002/stills.1/clip  4 bytes
+      """
+    wait(1m)
+    expect sheet_of("12A_T001").starts_with("12A_T001  complete")
+  })
+}
+
+test "a take is judged by the setup that it was opened with" {
+  on_stage(() => {
+    expect run_command("stage roll camera quick").exit_code == 0
+    expect run_command("stage setup camera").exit_code == 0
+    expect sheet_of("") == """
+      12A_T001  incomplete
+        common: none
+        missing: camera (nothing recorded)
+        missing: screens (didn't start)
+        missing: sound (didn't start)
+        camera part 1: 0s to 0s, stopped
+      """
+  })
+}
+
+test "setting the date neither splits a take nor stretches it" {
+  on_stage(() => {
+    (camera, screens) = (start("camera"), start("screens"))
+    move_clock(each(1h, 0s - 1h))
+    sound = start("sound")
+    wait(5s)
+    stop([camera, screens, sound])
+    expect sheet_of("").starts_with("12A_T001  complete\n  common: 0s to 5s (5s)\n")
+  })
+}
+
+test "a sheet that's asked for by name has to exist" {
+  on_stage(() => {
+    expect run_command("stage sheet") == CommandResult {}
+    expect run_command("stage sheet 99")
+      == CommandResult { exit_code: 1, stderr: "slate: no take matches 99\n" }
   })
 }
