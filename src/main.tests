@@ -1,8 +1,10 @@
 // These tests run the real main on a simulated machine.
 import exec { Script }
+import sim
+import tasks
 import server/scenarios {
   CommandResult, check_all_or_nothing, check_concurrent, HostProcess, main_host, move_clock,
-  power_loss, read_file, run_command, start_command, wait, write_file,
+  power_loss, read_file, run_command, set_disk_fault, start_command, wait, write_file,
 }
 import ./progress
 
@@ -237,5 +239,65 @@ test "a sheet that's asked for by name has to exist" {
     expect run_command("stage sheet") == CommandResult {}
     expect run_command("stage sheet 99")
       == CommandResult { exit_code: 1, stderr: "slate: no take matches 99\n" }
+  })
+}
+
+// Returns the take that each recorder so far was told to record.
+fn takes_given() -> List<Text> { Exec.calls.map(call => call[1]) }
+
+test "three wrappers that race, with a change of shot, agree on one take" {
+  on_stage(() => {
+    sim.set_max_delay(4s)  // This is longer than the window.
+    commands: List<Text> = ["roll camera", "roll screens", "roll sound"].map(
+      roll => "{roll} quick \{take}"
+    ) + ["shot 13"]
+    results =
+      simulate(only: [], () => tasks.map(commands, command => run_command("stage {command}")))
+    expect results.all(result => result.exit_code == 0)
+    given = takes_given()
+    expect given.size == 3 and given.all(name => name == given[0])
+    expect given[0] is "12A_T001" | "13_T001"
+  })
+}
+
+test "whatever fails during a take, its number isn't given out again" {
+  on_stage(() => {
+    expect run_command(`stage roll camera quick {take}`).exit_code == 0
+    _ = simulate(() => run_command(`stage roll camera quick {take}`))
+    wait(1m)
+
+    // With the recordings gone, only the record can remember their numbers.
+    main_host().run_function(() => io.remove_tree("stage/12A") catch e { panic("{e}") })
+    expect run_command(`stage roll camera quick {take}`).exit_code == 0
+    expect Set.of(takes_given()).size == takes_given().size
+    expect not sheet_of("").contains("running")
+  })
+}
+
+test "a disk that fills up doesn't stop a recording" {
+  on_stage(() => {
+    camera = start("camera")
+    set_disk_fault(:full)
+    wait(5s)
+    expect camera.exit_code() is none
+    expect camera.stderr().count("can't note the recorder's progress") == 1
+    set_disk_fault(:ok)
+    stop([camera])
+    expect sheet_of("").contains("camera part 1: 0s to 5s, stopped")
+  })
+}
+
+test "a sheet that's printed as a part ends never shows it as lost" {
+  on_stage(() => {
+    _ = simulate(
+      only: [],
+      () => tasks.all(
+        () => run_command("stage roll camera quick"),
+        () => for _ in 0..3 {
+          expect not sheet_of("").contains("lost")
+          wait(50ms)
+        },
+      ),
+    )
   })
 }

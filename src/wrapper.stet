@@ -1,4 +1,5 @@
 // The roll command: finds the recorder's take, and then runs the recorder in it.
+import exec
 import io
 import system
 import unix { Process }
@@ -16,8 +17,12 @@ type Place { joined: Take, part_at: Size, presence: Presence }
 
 // Returns the recorder's exit code.
 pub fn roll(folder: Path, name: Name, rejoins: Bool, program: Setting, arguments: [Text]) -> u8 {
-  // The clock is read first, so that queuing for the lock can't make a recorder late.
-  arrival = Arrival { recorder: name, at: read_clocks(boot_id()), rejoins }
+  // No recorder starts until the take that it's given has been saved.
+  claim before exec.start(_, _) { io.save returned _ }
+
+  // The clocks are read before any file, so that a slow disk or a busy lock can't make it late.
+  launched = read_clocks(boot: "")
+  arrival = Arrival { recorder: name, at: Reading { ..launched, boot: boot_id() }, rejoins }
   code = record(folder, join(folder, arrival), arrival, program, arguments)
 
   // The recording is over either way, and the next command will find how it ended.

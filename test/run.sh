@@ -1,12 +1,110 @@
 #!/bin/sh
-# Tries the built program, $PROGRAM, in an empty folder.
+# Runs real recorders under the built program, $PROGRAM, for what a simulation can't show: signals,
+# process trees and the kernel's locks. It starts in an empty folder.
 set -eu
 
-"$PROGRAM" stage setup camera sound
-"$PROGRAM" stage shot 12A
-test "$("$PROGRAM" stage shot)" = 12A
+wrappers=
+trap 'kill -KILL $wrappers 2> /dev/null || true' EXIT
 
-"$PROGRAM" stage roll camera -- sh -c 'echo frames > "$SLATE_FILE.mov"'
-echo samples | "$PROGRAM" stage roll sound -- tee -a '{file}.wav'
-test -s stage/12A/T001/camera.1/12A_T001_camera_p1.mov
-test -s stage/12A/T001/sound.1/12A_T001_sound_p1.wav
+# This recorder saves its process id as its file. Once it's told to stop, it closes that file when
+# there's no file named `hold.PID`.
+cat > recorder <<'END'
+#!/bin/sh
+trap 'while [ -e "hold.$$" ]; do sleep 0.05; done; echo closed >> "$SLATE_DIR/clip"; exit 0' TERM INT
+echo $$ > "$SLATE_DIR/clip"
+for _ in $(seq 1200); do sleep 0.05; done
+END
+chmod +x recorder
+
+slate() { "$PROGRAM" stage "$@"; }
+
+# Starts a wrapper in the background, and sets $wrapper to its process id.
+start() {
+  "$PROGRAM" stage roll "$1" ./recorder 2>> log &
+  wrapper=$!
+  wrappers="$wrappers $wrapper"
+}
+
+eventually() {
+  for _ in $(seq 400); do
+    if "$@"; then return; fi
+    sleep 0.05
+  done
+  echo "never true: $*"
+  slate sheet
+  exit 1
+}
+
+sheet_has() { slate sheet "$1" 2>> log | grep -q -- "$2"; }
+recorder_of() { head -n 1 "stage/$1/clip"; }
+is_up() { eventually test -s "stage/$1/clip"; }
+
+expect_exit() {
+  expected=$1
+  shift
+  code=0
+  "$@" 2>> log || code=$?
+  [ "$code" = "$expected" ] || { echo "$*: exited with $code, and not $expected"; exit 1; }
+}
+
+slate setup camera screens sound --window 30s
+slate shot 12A
+
+echo "Three start together, and one crashes and restarts after the shot has changed."
+start camera; camera=$wrapper
+start screens; screens=$wrapper
+start sound; sound=$wrapper
+for name in camera screens sound; do is_up 12A/T001/$name.1; done
+slate shot 13
+kill -KILL "$(recorder_of 12A/T001/sound.1)"
+expect_exit 137 wait $sound
+start sound; sound=$wrapper
+is_up 12A/T001/sound.2
+
+echo "The screens are slow to finish, and are kept apart from the next take."
+touch "hold.$(recorder_of 12A/T001/screens.1)"
+kill -INT $camera $screens $sound
+wait $camera
+wait $sound
+start camera; camera=$wrapper
+start sound; sound=$wrapper
+for name in camera sound; do is_up 13/T001/$name.1; done
+sheet_has 13 'missing: screens (was still finishing 12A_T001)'
+eventually sheet_has 12A '^12A_T001  finishing'
+rm hold.*
+wait $screens
+sheet_has 12A '^12A_T001  complete'
+sheet_has 12A '12A/T001/sound.2/clip'
+
+echo "A recorder whose wrapper is killed gets to close its file."
+kill -KILL $camera
+eventually sheet_has 13 'camera part 1: .*lost its wrapper'
+eventually grep -q closed stage/13/T001/camera.1/clip
+
+echo "A suspended recorder is noticed, and can still be stopped."
+kill -STOP "$(recorder_of 13/T001/sound.1)"
+eventually sheet_has 13 'sound part 1: .*was suspended'
+kill -TERM $sound
+wait $sound
+sheet_has 13 '^13_T001  incomplete'
+test -z "$(ls stage/.slate/live)"
+
+echo "Input, arguments and exit codes pass through."
+slate shot 14
+echo samples | slate roll sound -- tee -a '{file}.wav' > heard 2>> log
+cmp heard stage/14/T001/sound.1/14_T001_sound_p1.wav
+odd=$(printf 'a \377 b')
+test "$(slate roll camera printf %s "$odd" 2>> log)" = "$odd"
+expect_exit 7 slate roll camera -- sh -c 'exit 7'
+expect_exit 127 slate roll camera ./absent
+expect_exit 125 "$PROGRAM" elsewhere roll camera true
+
+echo "Fifty that start at once get one take."
+"$PROGRAM" crowded setup r1 --window 60s
+crowd=
+for n in $(seq 50); do
+  "$PROGRAM" crowded roll "r$n" echo '{take}' >> given 2>> log &
+  crowd="$crowd $!"
+done
+for one in $crowd; do wait "$one"; done
+test "$(grep -cx untitled_T001 given)" = 50
