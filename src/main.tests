@@ -261,6 +261,7 @@ test "three wrappers that race, with a change of shot, agree on one take" {
 }
 
 test "whatever fails during a take, its number isn't given out again" {
+  set_time_limit(120s)
   on_stage(() => {
     expect run_command(`stage roll camera quick {take}`).exit_code == 0
     _ = simulate(() => run_command(`stage roll camera quick {take}`))

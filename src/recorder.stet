@@ -4,7 +4,7 @@ import io
 import sockets
 import system
 import tasks
-import unix
+import unix { Machine }
 import ./progress { Event, beat }
 
 // Something that the recorder is told, as `{word}` in its arguments and in a variable.
@@ -87,10 +87,16 @@ fn supervise(
       :exited(code) => return u8(code)
       :killed(number) => return u8(128 + number)
       :stopped(_) => witness(:suspended(clock()))
-      :timed_out | :canceled => witness(:seen_alive(began))
+      :timed_out | :canceled => if is_running(child) { witness(:seen_alive(began)) }
       :closed | :malformed => panic("lost track of the recorder's process")
     }
   }
+}
+
+// A wait lasts until the recorder's leftover processes have gone too, and those aren't recording.
+fn is_running(child: exec.Child) -> Bool {
+  pid = Exec.pid(child)
+  pid > 0 and Machine.process(pid) is not :failed(:missing)
 }
 
 fn pass_on(child: exec.Child, signal: unix.SignalKind) {

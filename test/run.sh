@@ -89,6 +89,11 @@ wait $sound
 sheet_has 13 '^13_T001  incomplete'
 test -z "$(ls stage/.slate/live)"
 
+echo "A process that a recorder leaves behind doesn't count as recording."
+"$PROGRAM" littered setup camera
+"$PROGRAM" littered roll camera -- sh -c 'trap "" TERM; sleep 6 &' 2>> log
+"$PROGRAM" littered sheet | grep -q 'camera part 1: .* to [0-4]\.[0-9]*s, stopped'
+
 echo "Input, arguments and exit codes pass through."
 slate shot 14
 echo samples | slate roll sound -- tee -a '{file}.wav' > heard 2>> log
