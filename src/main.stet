@@ -53,6 +53,14 @@ fn set_up(folder: Path, options: SetupOptions) {
   store.set_up(folder, Stage(Setup { required, window: options.window }, first_shot))
 }
 
+fn name_shot(folder: Path, name: Name) {
+  store.change(folder, (edit current) => {
+    // Every roll lists the shot's folder, so find out now if it can't, and not on "action".
+    _ = layout.highest_number(folder, name)
+    current.name_shot(name)
+  })
+}
+
 fn roll(folder: Path, options: RollOptions) -> u8 {
   arguments = options.arguments.map(argument => copy argument.text())
   wrapper.roll(folder, options.recorder, options.rejoin, options.program.setting(), arguments)
@@ -72,7 +80,7 @@ fn print_sheets(folder: Path, name: Text?) {
 fn run(folder: Path, action: Action) -> u8 {
   match action {
     :setup(options) => set_up(folder, options)
-    :shot(some(name)) => store.change(folder, (edit current) => current.name_shot(name))
+    :shot(some(name)) => name_shot(folder, name)
     :shot(none) => Console.print(store.look(folder).shot)
     :roll(options) => return roll(folder, options)
     :sheet(name) => print_sheets(folder, name)

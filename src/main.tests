@@ -55,6 +55,14 @@ test "a damaged record is reported, and isn't overwritten" {
   })
 }
 
+test "a shot that can't have a folder is refused before anyone rolls" {
+  on_stage(() => {
+    write_file("stage/notes.txt", "lunch at one")
+    expect run_command("stage shot notes.txt").exit_code == 1
+    expect run_command("stage shot").stdout == "12A\n"
+  })
+}
+
 test "a new shot and a new setup at once both take effect" {
   on_stage(() => check_concurrent("stage shot 3", "stage setup camera"))
 }
