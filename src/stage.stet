@@ -88,6 +88,10 @@ pub fn Stage.admit(edit self, arrival: Arrival, highest_on_disk: Int) -> PartId 
     }
   }
 
+  // The take that it joins keeps its name and its setup, and at most one is opened.
+  claim @takes.size <= count + 1
+  claim every at, was in old @takes { @takes[at] == Take { ..was, parts: @takes[at].parts } }
+
   // A new take is in the current shot, and doesn't take over a folder.
   claim if succeeds and result.take_at >= count {
     @takes[result.take_at].label.shot == @shot

@@ -48,6 +48,18 @@ pub fn Take.part_number(self, part_at: Size) -> Int {
   @parts[..part_at].count(part => part.recorder == @parts[part_at].recorder) + 1
 }
 
+// So a restart never gets the folder of an earlier part.
+pub proof fn later_parts_have_higher_numbers(one: Take, earlier: Size, later: Size) {
+  require earlier < later < one.parts.size
+  require one.parts[earlier].recorder == one.parts[later].recorder
+  claim if one.part_number(earlier) returns first and one.part_number(later) returns second {
+    first < second
+  }
+
+  prove one.parts[..later]
+    == one.parts[..earlier] + [one.parts[earlier]] + one.parts[earlier + 1..later]
+}
+
 // Names a part uniquely on its stage.
 pub fn Take.part_key(self, part_at: Size) -> Text { "{@label.name()}.{part_at}" }
 
