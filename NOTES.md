@@ -16,3 +16,19 @@
 4. Changing the shot name never relabels a take that's already rolling.
 5. A recorder that restarts midway adds a part, and never overwrites an earlier one.
 6. A recorder that's still finishing the last take neither holds up the next one nor counts toward it.
+
+## Other rules that a user would notice
+- A name of a shot or a recorder is 1 to 100 ASCII letters, digits, `.`, `-` or `_`, and begins with a letter or digit. Case matters. The window is from 1 ms to 24 h.
+- The shot is `untitled` until it's named. A shot that comes back goes on with its numbers.
+- Numbers also skip past any take folder that the shot has, in case the record was lost. A take whose recorder couldn't start still uses up its number.
+- A damaged record is reported and never overwritten, and nothing rolls until it's mended or removed.
+- A recorder that isn't required may join. It's on the sheet, but has no say in the cut or the common stretch.
+- A part's time runs from the start of its program until it exits, is told to stop, or is first suspended. slate can't see a recorder's own warm-up.
+- A wrapper checks on its recorder every 200 ms. If the wrapper is killed, the part is credited up to the last check. After a power cut it may get no credit.
+- On one machine, a take's times come from the uptime, so setting the date doesn't affect them.
+- A sheet lists the regular files that are there when it's printed, so a take whose files are moved away becomes incomplete.
+- SIGINT, SIGTERM, SIGHUP and SIGQUIT go to the recorder's whole process group, and the recorder may take as long as it needs to exit.
+- If the wrapper is killed, or the recorder exits and leaves processes behind, those get SIGTERM and then 10 s to end. After a stop they get up to 60 s, so a script should `exec` a recorder that's slow to finish.
+- A recorder gets the wrapper's standard input, unless that's a terminal.
+- A full disk doesn't make the wrapper stop a recorder that has started.
+- Commands wait for the stage's lock for as long as it takes. The wait doesn't make a recorder late.
