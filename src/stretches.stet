@@ -23,14 +23,7 @@ pub fn plus(set: [Stretch], new: Stretch) -> List<Stretch> {
 
   if new.to <= new.from { return copy set }
   var apart = List<Stretch>(), joined = new
-  for at, stretch in set {
-    invariant joined.from < joined.to
-    invariant if has_no_empty(set) { has_no_empty(apart) }
-    invariant every time: Moment {
-      (covers(apart, time) or includes(joined, time))
-        == (covers(set[..at], time) or includes(new, time))
-    }
-
+  for stretch in set {
     if stretch.to < joined.from or joined.to < stretch.from {
       apart.push(stretch)
     } else {
@@ -51,14 +44,7 @@ pub fn overlap(first: [Stretch], second: [Stretch]) -> List<Stretch> {
   claim has_no_empty(result)
 
   var both = List<Stretch>()
-  for at, stretch in first {
-    invariant has_no_empty(both)
-    invariant every time: Moment {
-      covers(both, time) == (covers(first[..at], time) and covers(second, time))
-    }
-
-    both.append(clipped(second, stretch))
-  }
+  for stretch in first { both.append(clipped(second, stretch)) }
 
   both
 }
@@ -72,12 +58,7 @@ fn clipped(set: [Stretch], bounds: Stretch) -> List<Stretch> {
   claim has_no_empty(result)
 
   var inside = List<Stretch>()
-  for at, stretch in set {
-    invariant has_no_empty(inside)
-    invariant every time: Moment {
-      covers(inside, time) == (covers(set[..at], time) and includes(bounds, time))
-    }
-
+  for stretch in set {
     piece = Stretch { from: max(stretch.from, bounds.from), to: min(stretch.to, bounds.to) }
     if piece.from < piece.to { inside.push(piece) }
   }

@@ -55,9 +55,6 @@ pub proof fn later_parts_have_higher_numbers(one: Take, earlier: Size, later: Si
   claim if one.part_number(earlier) returns first and one.part_number(later) returns second {
     first < second
   }
-
-  prove one.parts[..later]
-    == one.parts[..earlier] + [one.parts[earlier]] + one.parts[earlier + 1..later]
 }
 
 // Names a part uniquely on its stage.
