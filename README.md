@@ -59,7 +59,7 @@ These are proved of the record that the wrappers share, and of how a take is jud
 - A new take's number is higher than any other that's recorded for its shot. No take is ever dropped or relabeled, and naming a shot changes no take.
 - A start adds a part to the newest take, and changes no earlier part. A restart has a higher part number than that recorder's earlier parts.
 - A take is complete exactly when all its parts have ended, and there's an instant at which every required recorder was recording. That takes a recorder that made the roll, and a part that has a file that isn't empty. The common stretches are exactly those instants.
-- A part gets no credit for time after its wrapper has noted a stop or a suspension.
+- Once its recorder has started, a part gets no more credit after its wrapper has noted a stop, an exit or a suspension.
 - A wrapper doesn't start its recorder until a save has succeeded.
 
 ## What's only tested

@@ -40,6 +40,13 @@ pub fn Progress.note(edit self, event: Event) {
     @recorded == old @recorded
   }
 
+  // A stop or a suspension always takes effect, and nothing undoes it.
+  claim if event is :told_to_stop(_) | :exited(_, _) or old @state is not :running {
+    @state is not :running
+  }
+
+  claim if event is :suspended(_) or old @was_suspended { @was_suspended }
+
   match event {
     :started(now) => @recorded = Stretch { from: now, to: now }
     :seen_alive(then) => @count_until(then)
