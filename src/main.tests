@@ -216,6 +216,29 @@ test "the sheet says who was still finishing, and who missed the roll" {
   })
 }
 
+test "a take that's rolled afresh is complete, and keeps its false start, name and times" {
+  on_stage(() => {
+    expect run_command("stage setup camera sound --window 10s").exit_code == 0
+    stop([start("camera")])
+    expect run_command("stage shot 13").exit_code == 0
+    wait(4s)
+    (sound, camera) = (start("sound"), start("camera"))
+    expect sheet_of("").starts_with("12A_T001  rolling")
+    wait(3s)
+    stop([camera, sound])
+    expect sheet_of("") == """
+      12A_T001  complete
+        common: 5s to 8s (3s)
+        camera part 1: 0s to 0s, stopped with code 143
+          12A/T001/camera.1/clip  4 bytes
+        camera part 2: 5s to 8s, stopped with code 143
+          12A/T001/camera.2/clip  4 bytes
+        sound part 1: 5s to 8s, stopped with code 143
+          12A/T001/sound.1/clip  4 bytes
+      """
+  })
+}
+
 test "a take is judged by the setup that it was opened with" {
   on_stage(() => {
     expect run_command("stage roll camera quick").exit_code == 0
@@ -265,6 +288,20 @@ test "three wrappers that race, with a change of shot, agree on one take" {
     given = takes_given()
     expect given.size == 3 and given.all(name => name == given[0])
     expect given[0] is "12A_T001" | "13_T001"
+  })
+}
+
+test "two wrappers that race after a false start agree on one take" {
+  on_stage(() => {
+    expect run_command("stage setup camera sound --window 10s").exit_code == 0
+    expect run_command(`stage roll camera quick {take}`).exit_code == 0
+    crew: List<Text> = ["camera", "sound"]
+    _ = simulate(
+      only: [],
+      () => tasks.map(crew, recorder => run_command("stage roll {recorder} stubborn \{take}")),
+    )
+    given = takes_given()
+    expect given.size == 3 and given[1] == given[2]
   })
 }
 

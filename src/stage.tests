@@ -115,6 +115,26 @@ test "a false start is over at once, even within its window" {
   expect current.start("camera", 2100ms) == "12A_T002"
 }
 
+test "after a false start, both get one take, whichever is first" {
+  var current = stage_needing(["camera", "sound"])
+  _ = current.start("camera", 0s)
+  current.mark("camera", each(:stopping, :stopped(0)))
+  (first, second, expected): (Name, Name, Str) =
+    each(("sound", "camera", "12A_T001"), ("camera", "sound", "12A_T002"))
+  expect current.start(first, 1s) == expected
+  expect current.start(second, 1s) == expected
+}
+
+test "after a false start, those who start on either side of its window's end all make the roll" {
+  var current = stage_of_three()
+  _ = current.start("sound", 0s)
+  current.mark("sound", :stopped(0))
+  expect current.start("camera", 1800ms) == "12A_T001"
+  crew: List<Name> = each(["screens", "sound"], ["sound", "screens"])
+  for recorder in crew { expect current.start(recorder, 2200ms) == "12A_T001" }
+  expect current.setup.required.all(recorder => current.takes[0].made_roll(recorder))
+}
+
 test "a recorder that's started twice at once doesn't split the take" {
   var current = rolling()
   expect current.start("camera", 1s) == "12A_T001"

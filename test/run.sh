@@ -104,6 +104,20 @@ expect_exit 7 slate roll camera -- sh -c 'exit 7'
 expect_exit 127 slate roll camera ./absent
 expect_exit 125 "$PROGRAM" elsewhere roll camera true
 
+echo "A recorder that's new to a false start rolls it afresh, and only later stops cut it."
+# Rolls recorder $1, which exits with $2, and checks that it's given the take and part in $3.
+rolls_as() {
+  expect_exit "$2" "$PROGRAM" afresh roll "$1" -- sh -c 'echo $SLATE_TAKE $SLATE_PART; exit '"$2" > told
+  [ "$(cat told)" = "$3" ] || { echo "$1 was given $(cat told), and not $3"; exit 1; }
+}
+"$PROGRAM" afresh setup camera sound --window 1h
+rolls_as camera 0 'untitled_T001 1'
+rolls_as sound 3 'untitled_T001 1'
+rolls_as camera 0 'untitled_T001 2'
+rolls_as camera 0 'untitled_T002 1'
+rolls_as sound 0 'untitled_T002 1'
+rolls_as sound 0 'untitled_T003 1'
+
 echo "Fifty that start at once get one take."
 "$PROGRAM" crowded setup r1 --window 60s
 crowd=
