@@ -105,13 +105,15 @@ pub fn Stage.admit(edit self, arrival: Arrival, highest_on_disk: Int) -> PartId 
     succeeds and result.take_at == count - 1
   }
 
-  // Until the cut, so does whoever starts together with the one before.
+  // Until the cut, so does whoever starts together with anyone who's in it.
   claim if (old @takes).last() is some(newest)
-      and newest.parts.last() is some(latest)
-      and starts_within(newest, latest.arrived, arrival)
+      and (any part in newest.parts { starts_within(newest, part.arrived, arrival) })
       and not newest.is_cut() {
     succeeds and result.take_at == count - 1
   }
+
+  // Nobody is left in a take that's cut, where those who start with it couldn't follow.
+  claim if succeeds and not arrival.rejoins { not @takes[result.take_at].is_cut() }
 
   if not (@takes.last() is some(newest) and newest.accepts(arrival)) {
     number = max(highest_number(@takes, @shot), highest_on_disk).checked_add(1)
@@ -133,6 +135,23 @@ pub fn Stage.admit(edit self, arrival: Arrival, highest_on_disk: Int) -> PartId 
 spec fn starts_within(one: Take, other_start: Moment, arrival: Arrival) -> Bool {
   now = arrival.at.on_clock_of(one.opened)
   (if now >= other_start { now - other_start } else { other_start - now }) <= one.setup.window
+}
+
+// Whatever went before, those who start within the window of the first of them all get its take,
+// in any order, so long as nothing stops in between. This is here to be proved, and isn't called.
+pub fn crew_stays_together(take current: Stage, first: Arrival, others: [Arrival]) -> Bool {
+  require not first.rejoins and others.all(other => not other.rejoins)
+  claim if succeeds { result }
+
+  take_at = current.admit(first, 0).take_at
+  shared = copy current.takes[take_at]
+  began = first.at.on_clock_of(shared.opened)
+  for other in others {
+    if (other.at.on_clock_of(shared.opened) - began).abs() > shared.setup.window { continue }
+    if current.admit(other, 0).take_at != take_at { return false }
+  }
+
+  true
 }
 
 fn Stage.stragglers(self) -> List<Straggler> {
