@@ -10,7 +10,7 @@
 - **Has a recorder that wrote nothing covered anything?** We say no.
 
 ## Rules that must always hold
-1. Recorders that start together get the same take number.
+1. Recorders that start within the window of each other get the same take number, whichever is first, so long as no recorder stops or ends between their starts, and none uses `--rejoin`.
 2. A number is never used twice within a shot, whatever crashes or is deleted.
 3. A take is called complete only if every required recorder covered a common stretch.
 4. Changing the shot name never relabels a take that's already rolling.
@@ -22,7 +22,7 @@
 - The shot is `untitled` until it's named. A shot that comes back goes on with its numbers.
 - Numbers also skip past any take folder that the shot has, in case the record was lost. A take whose recorder couldn't start still uses up its number.
 - A damaged record is reported and never overwritten, and nothing rolls until it's mended or removed.
-- A recorder that isn't required may join. It's on the sheet, but has no say in the cut or the common stretch.
+- A recorder that isn't required may join. It's on the sheet, but has no vote on the cut, and no say in the common stretch.
 - A part's time runs from the start of its program until it exits, is told to stop, or is first suspended. slate can't see a recorder's own warm-up.
 - A wrapper checks on its recorder every 200 ms. If the wrapper is killed, the part is credited up to the last check. After a power cut it may get no credit.
 - On one machine, a take's times come from the uptime, so setting the date doesn't affect them.
@@ -32,3 +32,6 @@
 - A recorder gets the wrapper's standard input, unless that's a terminal.
 - A full disk doesn't make the wrapper stop a recorder that has started.
 - Commands wait for the stage's lock for as long as it takes. The wait doesn't make a recorder late.
+- Starts and stops are judged in the order that they reach the record. A stop that's noted while a start waits for the lock counts as before that start, and only the take that's newest by then can be joined.
+- A stop dates from when the wrapper was signaled, so a recorder that was finishing before a fresh roll doesn't cut the take when it exits.
+- A recorder that made the roll before a take was rolled afresh has still made it.

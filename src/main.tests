@@ -239,6 +239,41 @@ test "a take that's rolled afresh is complete, and keeps its false start, name a
   })
 }
 
+// This was saved before takes could be rolled afresh. Sound joined T001 after its cut, and the
+// camera was put in a take that only a witness was recording.
+const earlier_record: [u8] = embed "earlier_stage.json"
+
+test "a stage that an earlier version saved has the same sheets" {
+  on_stage(() => {
+    write_file("stage/.slate/stage.json", earlier_record)
+    for part in ["T001/camera.1", "T001/sound.1", "T002/camera.1", "T002/witness.1"] {
+      write_file("stage/12A/{part}/clip", "data\n")
+    }
+
+    sheets = """
+      12A_T001  incomplete  2027-01-07T22:16:29.905Z
+        common: none
+        camera part 1: 0.013s to 0.515s, stopped
+          12A/T001/camera.1/clip  5 bytes
+        sound part 1: 1.521s to 2.523s, stopped
+          12A/T001/sound.1/clip  5 bytes
+
+      12A_T002  incomplete  2027-01-07T22:16:32.430Z
+        common: none
+        missing: camera (missed the roll)
+        missing: sound (didn't start)
+        camera part 1: 3.003s to 3.505s, stopped, late
+          12A/T002/camera.1/clip  5 bytes
+        witness part 1: 0.001s to 4.003s, stopped, not required
+          12A/T002/witness.1/clip  5 bytes
+
+      """
+    expect run_command("stage sheet").stdout == sheets
+    expect run_command("stage roll camera quick").stderr.contains("12A_T003")
+    expect run_command("stage sheet").stdout.starts_with(sheets)
+  })
+}
+
 test "a take is judged by the setup that it was opened with" {
   on_stage(() => {
     expect run_command("stage roll camera quick").exit_code == 0

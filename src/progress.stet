@@ -14,6 +14,9 @@ pub table State.is_alive(self) -> Bool {
   :stopped(_) or :crashed(_) or :lost => false
 }
 
+// Says whether the recorder was stopped on purpose.
+pub fn State.is_stop(self) -> Bool { self is :stopping | :stopped(_) }
+
 pub data Progress {
   state: State = :running,
   // This is none until the recorder's program has started.

@@ -2,7 +2,7 @@
 import json { Json }
 import ./names { Name }
 import ./progress { Progress }
-import ./takes { Arrival, Label, Part, Setup, Straggler, Take }
+import ./takes { Arrival, Label, Part, Setup, Straggler, Take, window_start }
 
 pub type Stage {
   pub readonly setup: Setup,
@@ -77,7 +77,10 @@ pub fn Stage.admit(edit self, arrival: Arrival, highest_on_disk: Int) -> PartId 
   claim if succeeds {
     result.take_at == @takes.size - 1
       and @takes[result.take_at].parts.size == result.part_at + 1
-      and @takes[result.take_at].parts[result.part_at].recorder == arrival.recorder
+      and @takes[result.take_at].parts[result.part_at] == Part {
+        recorder: arrival.recorder,
+        arrived: arrival.at.on_clock_of(@takes[result.take_at].opened),
+      }
   }
 
   claim every at, was in old @takes {
@@ -88,9 +91,24 @@ pub fn Stage.admit(edit self, arrival: Arrival, highest_on_disk: Int) -> PartId 
     }
   }
 
-  // The take that it joins keeps its name and its setup, and at most one is opened.
+  // The take that it joins keeps its name, setup and opening, and at most one is opened.
   claim @takes.size <= count + 1
-  claim every at, was in old @takes { @takes[at] == Take { ..was, parts: @takes[at].parts } }
+  claim every at, was in old @takes {
+    @takes[at] == Take { ..was, parts: @takes[at].parts, fresh_roll: @takes[at].fresh_roll }
+  }
+
+  // The window only runs again for a newcomer to a take that's cut, and never closes any earlier.
+  claim every at, was in old @takes {
+    if succeeds
+        and at == result.take_at
+        and was.is_cut()
+        and is_in_window(was, arrival)
+        and is_new_to(was, arrival) {
+      window_start(@takes[at]) == max(window_start(was), arrival.at.on_clock_of(was.opened))
+    } else {
+      @takes[at].fresh_roll == was.fresh_roll
+    }
+  }
 
   // A new take is in the current shot, and doesn't take over a folder.
   claim if succeeds and result.take_at >= count {
@@ -100,8 +118,8 @@ pub fn Stage.admit(edit self, arrival: Arrival, highest_on_disk: Int) -> PartId 
 
   // Whoever starts within the window joins, whatever the others have done since.
   claim if (old @takes).last() is some(newest)
-      and starts_within(newest, newest.opened.date, arrival)
-      and every part in newest.parts { part.recorder != arrival.recorder } {
+      and is_in_window(newest, arrival)
+      and is_new_to(newest, arrival) {
     succeeds and result.take_at == count - 1
   }
 
@@ -124,17 +142,22 @@ pub fn Stage.admit(edit self, arrival: Arrival, highest_on_disk: Int) -> PartId 
 
   take_at = @takes.size - 1
   edit joined = @takes[take_at]
-  joined.parts.push(Part {
-    recorder: arrival.recorder,
-    arrived: arrival.at.on_clock_of(joined.opened),
-  })
-
+  joined.join(arrival)
   PartId { take_at, part_at: joined.parts.size - 1 }
 }
 
 spec fn starts_within(one: Take, other_start: Moment, arrival: Arrival) -> Bool {
   now = arrival.at.on_clock_of(one.opened)
   (if now >= other_start { now - other_start } else { other_start - now }) <= one.setup.window
+}
+
+spec fn is_in_window(one: Take, arrival: Arrival) -> Bool {
+  now = arrival.at.on_clock_of(one.opened)
+  one.opened.date - now <= one.setup.window and now - window_start(one) <= one.setup.window
+}
+
+spec fn is_new_to(one: Take, arrival: Arrival) -> Bool {
+  every part in one.parts { part.recorder != arrival.recorder }
 }
 
 // Whatever went before, those who start within the window of the first of them all get its take,
@@ -146,7 +169,16 @@ pub fn crew_stays_together(take current: Stage, first: Arrival, others: [Arrival
   take_at = current.admit(first, 0).take_at
   shared = copy current.takes[take_at]
   began = first.at.on_clock_of(shared.opened)
+  spec first_at = shared.parts.size - 1
+  prove shared.parts[first_at].arrived == began
   for other in others {
+    invariant take_at == current.takes.size - 1
+    invariant current.takes[take_at].opened == shared.opened
+      and current.takes[take_at].setup == shared.setup
+    invariant not current.takes[take_at].is_cut()
+    invariant first_at < current.takes[take_at].parts.size
+      and current.takes[take_at].parts[first_at].arrived == began
+
     if (other.at.on_clock_of(shared.opened) - began).abs() > shared.setup.window { continue }
     if current.admit(other, 0).take_at != take_at { return false }
   }

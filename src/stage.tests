@@ -135,6 +135,60 @@ test "after a false start, those who start on either side of its window's end al
   expect current.setup.required.all(recorder => current.takes[0].made_roll(recorder))
 }
 
+// Returns a stage whose sound was told to stop at once, and whose take was rolled afresh at 1.8 s.
+fn rolled_afresh_by(newcomer: Name) -> Stage {
+  var current = stage_of_three()
+  _ = current.start("sound", 0s)
+  current.mark("sound", :stopping)
+  expect current.start(newcomer, 1800ms) == "12A_T001"
+  current
+}
+
+test "the window runs again from a fresh roll, whether or not its recorder is required" {
+  newcomer: Name = each("camera", "witness")
+  var current = rolled_afresh_by(newcomer)
+  current.mark(newcomer, :stopped(0))
+  (time, is_in_time) = each((3800ms, true), (3801ms, false))
+  _ = current.start("screens", time)
+  expect current.takes[0].made_roll("screens") == is_in_time
+}
+
+test "a stop from before a fresh roll doesn't count once its recorder exits, but later ones do" {
+  var current = rolled_afresh_by("camera")
+  current.mark("sound", :stopped(0))
+  expect not current.takes[0].is_cut()
+  expect current.start("sound", 2s) == "12A_T001"
+  current.mark(each("camera", "sound"), :stopping)
+  expect current.start("sound", 3s) == "12A_T002"
+}
+
+test "a recorder that rolls on through a fresh roll can cut the take, and it can roll afresh again" {
+  var current = stage_of_three()
+  for recorder in ["camera", "sound"] { _ = current.start(recorder, 0s) }
+  current.mark("sound", :stopped(0))
+  expect current.start("witness", 2s) == "12A_T001" and not current.takes[0].is_cut()
+  current.mark("camera", :stopped(0))
+  expect current.takes[0].is_cut()
+  expect current.start("screens", 4s) == "12A_T001" and not current.takes[0].is_cut()
+  expect current.start("stills", 6s) == "12A_T001" and current.takes[0].made_roll("stills")
+}
+
+test "a fresh roll that was slow to get the lock doesn't make anyone late" {
+  var current = stage_of_three()
+  _ = current.start("sound", 10s)
+  _ = current.start("screens", 12s)
+  current.mark("sound", :stopped(0))
+  expect current.start("camera", 9s) == "12A_T001" and not current.takes[0].is_cut()
+  expect current.takes[0].made_roll("screens")
+}
+
+test "a start that was slow to get the lock doesn't split two others" {
+  var current = rolling(["camera"])
+  expect current.start("witness", 10s) == "12A_T001"
+  expect current.start("stills", 8500ms) == "12A_T001"
+  expect current.start("camera", 11s) == "12A_T001"
+}
+
 test "a recorder that's started twice at once doesn't split the take" {
   var current = rolling()
   expect current.start("camera", 1s) == "12A_T001"

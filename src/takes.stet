@@ -8,7 +8,7 @@ pub type Recorders = List<Name> where it.size > 0, "needs at least one recorder"
 
 pub data Setup {
   required: Recorders,
-  // How long after a take opens a recorder may start, and still have made the roll.
+  // How long after a take rolls a recorder may start, and still have made the roll.
   window: time.Milliseconds,
 }
 
@@ -22,6 +22,14 @@ pub data Part { recorder: Name, arrived: Moment, progress: Progress = Progress {
 // A recorder that was still busy with an earlier take.
 pub data Straggler { recorder: Name, finishing: Label }
 
+// A take that was cut is rolled afresh by a recorder that joins it within its window.
+pub data FreshRoll {
+  // When the window began to run again.
+  at: Moment,
+  // The positions of the parts that had been stopped by then. They no longer count toward a cut.
+  earlier_stops: List<Size>,
+}
+
 pub data Take {
   label: Label,
   // The stage's setup and stragglers, as they were when this take opened.
@@ -29,6 +37,8 @@ pub data Take {
   stragglers: List<Straggler>,
   opened: Reading,
   parts: List<Part> = [],
+  // The latest, if there have been several.
+  fresh_roll: FreshRoll? = none,
 }
 
 // A wrapper that wants a take to record in.
@@ -61,13 +71,21 @@ pub proof fn later_parts_have_higher_numbers(one: Take, earlier: Size, later: Si
 pub fn Take.part_key(self, part_at: Size) -> Text { "{@label.name()}.{part_at}" }
 
 // Wrappers read the clock before they queue for the lock, so either time may be the earlier one.
-pub fn Take.are_together(self, one: Moment, other: Moment) -> Bool {
+fn Take.are_together(self, one: Moment, other: Moment) -> Bool {
   one - other <= @setup.window and other - one <= @setup.window
 }
 
-// Only a recorder that started within the window counts toward the take.
+// The spec's words: the window runs from the opening, and again from a start that rolls afresh.
+pub spec fn window_start(one: Take) -> Moment {
+  if one.fresh_roll is some(roll) { roll.at } else { one.opened.date }
+}
+
+// Returns the time that the window runs from.
+fn Take.rolled(self) -> Moment { @fresh_roll?.at else @opened.date }
+
+// Only a recorder that started before the window closed counts toward the take.
 pub fn Take.made_roll(self, recorder: Str) -> Bool {
-  @parts.any(part => part.recorder == recorder and part.arrived - @opened.date <= @setup.window)
+  @parts.any(part => part.recorder == recorder and part.arrived - @rolled() <= @setup.window)
 }
 
 fn Take.is_recording(self, recorder: Str) -> Bool {
@@ -78,9 +96,29 @@ pub fn Take.has_anyone_recording(self) -> Bool {
   @parts.any(part => part.progress.state is :running)
 }
 
+// A part that was stopped before a fresh roll has no say in the cut.
+fn Take.speaks_for(self, part_at: Int, recorder: Str) -> Bool {
+  @parts.get(part_at)?.recorder == recorder
+    and not (@fresh_roll is some(roll) and roll.earlier_stops.any(at => at == part_at))
+}
+
 fn Take.was_stopped_on_purpose(self, recorder: Str) -> Bool {
-  latest = @parts.last_where(part => part.recorder == recorder) else return false
-  latest.progress.state is :stopping | :stopped(_) and not @is_recording(recorder)
+  claim result
+    == (not @is_recording(recorder) and any at, part in @parts {
+      @speaks_for(at, recorder)
+        and part.progress.state.is_stop()
+        and every later in at + 1..@parts.size { not @speaks_for(later, recorder) }
+    })
+
+  for at, part in reverse @parts {
+    invariant every later in at..@parts.size { not @speaks_for(later, recorder) }
+
+    if @speaks_for(at, recorder) {
+      return part.progress.state.is_stop() and not @is_recording(recorder)
+    }
+  }
+
+  false
 }
 
 // A recorder that's slow to finish looks just like one that's recording, so the required recorders
@@ -91,14 +129,68 @@ pub fn Take.is_cut(self) -> Bool {
   stopped > 0 and stopped >= @setup.required.count(recorder => @is_recording(recorder))
 }
 
+// Says whether the arrival isn't in this take yet, and starts within its window.
+fn Take.awaits(self, arrival: Arrival) -> Bool {
+  now = arrival.at.on_clock_of(@opened)
+  @opened.date - now <= @setup.window
+    and now - @rolled() <= @setup.window
+    and not @has_part_of(arrival.recorder)
+}
+
 // Says whether the arrival belongs to this take, which is the newest, and not to the next.
 pub fn Take.accepts(self, arrival: Arrival) -> Bool {
   now = arrival.at.on_clock_of(@opened)
-  if @are_together(@opened.date, now) and not @has_part_of(arrival.recorder) { return true }
+  if @awaits(arrival) { return true }
   if arrival.rejoins and @has_anyone_recording() { return true }
   if @is_cut() { return false }
-  if @parts.last() is some(latest) and @are_together(latest.arrived, now) { return true }
+  if @parts.any(part => @are_together(part.arrived, now)) { return true }
 
   // It's restarting or late, unless its own last run is still going, and so must be finishing.
   @has_anyone_recording() and not @is_recording(arrival.recorder)
+}
+
+// Adds a part for an arrival that this take accepts, or that has just opened it.
+pub fn Take.join(edit self, arrival: Arrival) {
+  // A start never cuts a take, and a fresh roll always undoes the cut.
+  claim if not (old self).is_cut() or (old self).awaits(arrival) { not @is_cut() }
+
+  spec was = self
+  now = arrival.at.on_clock_of(@opened)
+  if @awaits(arrival) and @is_cut() {
+    positions = List.filled_by(@parts.size, at => Size(at))
+    @fresh_roll = FreshRoll {
+      // A start that was slow to get the lock mustn't close the window early.
+      at: max(now, @rolled()),
+      earlier_stops: positions.filter(at => @parts[at].progress.state.is_stop()),
+    }
+  }
+
+  @parts.push(Part { recorder: arrival.recorder, arrived: now })
+  prove every recorder in @setup.required {
+    if was.is_recording(recorder) { @is_recording(recorder) }
+  }
+
+  prove if was.awaits(arrival) and was.is_cut() {
+    every at, part in @parts {
+      if part.progress.state.is_stop() { not @speaks_for(at, part.recorder) }
+    }
+  }
+
+  prove if was.awaits(arrival) and was.is_cut() {
+    every recorder in @setup.required { not @was_stopped_on_purpose(recorder) }
+  }
+
+  prove if not was.is_cut() {
+    every recorder in @setup.required {
+      if @was_stopped_on_purpose(recorder) { was.was_stopped_on_purpose(recorder) }
+    }
+  }
+
+  prove if not was.is_cut() {
+    @setup.required.count(recorder => @was_stopped_on_purpose(recorder))
+      <= @setup.required.count(recorder => was.was_stopped_on_purpose(recorder))
+  }
+
+  prove @setup.required.count(recorder => @is_recording(recorder))
+    >= @setup.required.count(recorder => was.is_recording(recorder))
 }
