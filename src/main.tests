@@ -239,6 +239,26 @@ test "a take that's rolled afresh is complete, and keeps its false start, name a
   })
 }
 
+test "a witness that starts early is alone in its take, which is still rolling" {
+  on_stage(() => {
+    expect run_command("stage setup camera sound").exit_code == 0
+    _ = start("witness")
+    wait(3s)
+    crew = [start("camera"), start("sound")]
+    wait(2500ms)
+    stop(crew)
+    expect sheet_of("12A_T001") == """
+      12A_T001  rolling
+        common: none
+        missing: camera (didn't start)
+        missing: sound (didn't start)
+        witness part 1: 0s to 6s, running, not required
+          12A/T001/witness.1/clip  4 bytes
+      """
+    expect sheet_of("12A_T002").starts_with("12A_T002  complete")
+  })
+}
+
 // This was saved before takes could be rolled afresh. Sound joined T001 after its cut, and the
 // camera was put in a take that only a witness was recording.
 const earlier_record: [u8] = embed "earlier_stage.json"

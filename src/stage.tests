@@ -204,6 +204,14 @@ test "a recorder that isn't required can't cut a take, or keep it rolling" {
   expect current.start("camera", 2m) == "12A_T002"
 }
 
+test "a witness that runs on doesn't merge two takes" {
+  var current = rolling(["camera", "sound"])
+  _ = current.start("witness", 0s)
+  for recorder in ["camera", "sound"] { current.mark(recorder, each(:crashed(255), :lost)) }
+  expect current.start("camera", 4s) == "12A_T002"
+  expect current.start("sound", 4s) == "12A_T002"
+}
+
 // What one of the three recorders does in a take, in which the camera always rolls to the end.
 type Mishap = no_mishap | absent | crashes | restarts | finishes_slowly
 
