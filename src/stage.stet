@@ -130,6 +130,18 @@ pub fn Stage.admit(edit self, arrival: Arrival, highest_on_disk: Int) -> PartId 
     succeeds and result.take_at == count - 1
   }
 
+  // Past the windows, only a required recorder keeps a take open, and it does so until the cut.
+  claim if succeeds
+      and (old @takes).last() is some(newest)
+      and not arrival.rejoins
+      and not is_in_window(newest, arrival)
+      and every part in newest.parts { not starts_within(newest, part.arrived, arrival) } {
+    (result.take_at == count - 1)
+      == (not newest.is_cut()
+        and not is_running(newest, arrival.recorder)
+        and any recorder in newest.setup.required { is_running(newest, recorder) })
+  }
+
   // Nobody is left in a take that's cut, where those who start with it couldn't follow.
   claim if succeeds and not arrival.rejoins { not @takes[result.take_at].is_cut() }
 
@@ -158,6 +170,12 @@ spec fn is_in_window(one: Take, arrival: Arrival) -> Bool {
 
 spec fn is_new_to(one: Take, arrival: Arrival) -> Bool {
   every part in one.parts { part.recorder != arrival.recorder }
+}
+
+spec fn is_running(one: Take, recorder: Str) -> Bool {
+  any part in one.parts {
+    part.recorder == recorder and part.progress.state is :running
+  }
 }
 
 // Whatever went before, those who start within the window of the first of them all get its take,
