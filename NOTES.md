@@ -16,6 +16,7 @@
 4. Changing the shot name never relabels a take that's already rolling.
 5. A recorder that restarts midway adds a part, and never overwrites an earlier one.
 6. A recorder that's still finishing the last take neither holds up the next one nor counts toward it.
+7. A recorder that isn't required never keeps a take open past a window, except for `--rejoin`.
 
 ## Other rules that a user would notice
 - A name of a shot or a recorder is 1 to 100 ASCII letters, digits, `.`, `-` or `_`, and begins with a letter or digit. Case matters. The window is from 1 ms to 24 h.

@@ -48,7 +48,7 @@ A recorder is *stopped on purpose* if its wrapper is signaled, or if it exits wi
 | with `--rejoin`, while anyone is recording that take | adds a part to it |
 | after that take was cut | opens the next take |
 | within the window of any start in that take | adds a part to it |
-| while others are recording that take, and it isn't | adds a part to it |
+| while a required recorder is recording that take, and it isn't | adds a part to it |
 | at any other time | opens the next take |
 
 A take is *rolled afresh* so that a false start doesn't split the crew. Any recorder can do it, required or not. Stops from before its start no longer count toward a cut, and the window runs again from that start, both for joining and for making the roll. The take keeps its name, setup and earlier parts, and the sheet's times still count from its opening.
@@ -60,6 +60,7 @@ These are proved of the record that the wrappers share, and of how a take is jud
 - Recorders that start within the window of the first of them all get its take, whatever went before, so long as nothing stops or ends in between and none uses `--rejoin`.
 - A recorder that starts within the newest take's window, and isn't in it yet, joins it. If the take was cut, then it no longer is, and its window runs again. No other start moves the window.
 - Until the cut, a recorder that starts within the window of any start in the newest take joins it.
+- Past those windows, and without `--rejoin`, a recorder joins the newest take exactly when it isn't cut, a required recorder is recording it, and this one isn't. So one that isn't required doesn't keep it open by running on.
 - A new take's number is higher than any other that's recorded for its shot. No take is ever dropped or relabeled, and naming a shot changes no take.
 - A start adds a part to the newest take, and changes no earlier part. A restart has a higher part number than that recorder's earlier parts.
 - A take is complete exactly when all its parts have ended, and there's an instant at which every required recorder was recording. That takes a recorder that made the roll, and a part that has a file that isn't empty. The common stretches are exactly those instants.

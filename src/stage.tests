@@ -212,6 +212,16 @@ test "a witness that runs on doesn't merge two takes" {
   expect current.start("sound", 4s) == "12A_T002"
 }
 
+test "a take that only a witness is recording can be joined within a window, or rejoined" {
+  var current = stage_of_three()
+  _ = current.start("witness", 0s)
+  expect current.start("stills", 2s) == "12A_T001"
+  expect current.start("camera", 4s) == "12A_T001"
+  current.mark("camera", :crashed(1))
+  expect current.admit(Arrival { recorder: "camera", at: reading(1m), rejoins: true }, 0).take_at
+    == 0
+}
+
 // What one of the three recorders does in a take, in which the camera always rolls to the end.
 type Mishap = no_mishap | absent | crashes | restarts | finishes_slowly
 

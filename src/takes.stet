@@ -146,7 +146,7 @@ pub fn Take.accepts(self, arrival: Arrival) -> Bool {
   if @parts.any(part => @are_together(part.arrived, now)) { return true }
 
   // It's restarting or late, unless its own last run is still going, and so must be finishing.
-  @has_anyone_recording() and not @is_recording(arrival.recorder)
+  @setup.required.any(recorder => @is_recording(recorder)) and not @is_recording(arrival.recorder)
 }
 
 // Adds a part for an arrival that this take accepts, or that has just opened it.
