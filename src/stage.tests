@@ -263,3 +263,103 @@ test "over a day of takes, everyone gets the number that's on the clapperboard" 
     }
   }
 }
+
+// The first three are required.
+type Member = camera | screens | sound | stills | witness
+
+type Step =
+  | starts(Member)
+  | rejoins(Member)
+  | is_told_to_stop(Member)
+  | exits(Member, is_clean: Bool)
+  | one_second_passes
+
+// A plain model of the newest take, from README.md's rules. It orders events by their step.
+data Run { member: Member, began: Int, is_recording: Bool = true, stopped_in_step: Int? = none }
+
+data Model {
+  number: Int = 0,
+  runs: List<Run> = [],
+  rolled: Int = 0,
+  rolled_in_step: Int = 0,
+  made_roll: Set<Member> = Set(),
+}
+
+const required_members: List<Member> = [:camera, :screens, :sound]
+
+fn Model.records(self, member: Member) -> Bool {
+  @runs.any(run => run.member == member and run.is_recording)
+}
+
+fn Model.is_cut(self) -> Bool {
+  runs = @runs.filter(run => not (run.stopped_in_step is some(step) and step < @rolled_in_step))
+  stopped = required_members.count(member => {
+    runs.last_where(run => run.member == member) is some(latest)
+      and latest.stopped_in_step is not none
+      and not @records(member)
+  })
+
+  stopped > 0 and stopped >= required_members.count(member => @records(member))
+}
+
+fn Model.start(edit self, member: Member, rejoins: Bool, second: Int, step: Int) {
+  is_held = required_members.any(other => @records(other)) and not @records(member)
+  if @number > 0 and second <= @rolled + 2 and @runs.all(run => run.member != member) {
+    if @is_cut() {
+      @rolled = second
+      @rolled_in_step = step
+    }
+  } else if not (rejoins and @runs.any(run => run.is_recording))
+      and (@is_cut() or not (is_held or @runs.any(run => second <= run.began + 2))) {
+    self = Model { number: @number + 1, rolled: second }
+  }
+
+  @runs.push(Run { member, began: second })
+  if second <= @rolled + 2 { @made_roll.add(member) }
+}
+
+fn Model.end(edit self, member: Member, is_on_purpose: Bool, step: Int) {
+  for edit run in @runs {
+    if run.member == member and run.is_recording {
+      run.is_recording = false
+      if is_on_purpose { run.stopped_in_step = step }
+    }
+  }
+}
+
+fn Stage.observe(edit self, member: Member, event: progress.Event) {
+  for id in @alive_parts() {
+    var latest = copy @part(id).progress
+    if @part(id).recorder == member.name { latest.note(event) }
+    @set_progress(id, latest)
+  }
+}
+
+test "whoever starts and stops, the stage agrees with a plain model" (steps: List<Step>) {
+  var current = stage_of_three(), model = Model {}, second = 0
+  for at, step in steps {
+    now = reading(1s * second)
+    match step {
+      :starts(member) | :rejoins(member) => {
+        rejoins = step is :rejoins(_)
+        id = current.admit(Arrival { recorder: member.name, at: now, rejoins }, 0)
+        model.start(member, rejoins, second, at)
+        expect current.takes[id.take_at].label.number == model.number
+      }
+      :is_told_to_stop(member) => {
+        current.observe(member, :told_to_stop(now.date))
+        model.end(member, true, at)
+      }
+      :exits(member, is_clean) => {
+        current.observe(member, :exited(now.date, if is_clean { 0 } else { 255 }))
+        model.end(member, is_clean, at)
+      }
+      :one_second_passes => second += 1
+    }
+
+    if current.takes.last() is some(newest) {
+      expect newest.is_cut() == model.is_cut()
+      expect Member.all.all(member => newest.made_roll(member.name) == model.made_roll.has(member))
+    }
+  }
+}
