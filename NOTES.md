@@ -1,13 +1,7 @@
 # Notes
 
 ## Open questions about the spec
-- **How is a restart told from the next take?** Both look like one recorder starting while another still runs. We count the required recorders. A take is *cut* once some were stopped on purpose, and they're at least as many as those still recording. A start before that is a restart, and one after it opens the next take. Two cases can't be told from outside:
-  - With two required recorders, stopping one on purpose and starting it again opens a new take, unless it's started with `--rejoin`.
-  - If most recorders are finishing and their wrappers weren't signaled, the take still looks as if it's rolling, and the next start adds a part to it.
-- **What becomes of a recorder that misses the window?** It still records, and its files go with the take that's rolling. But it missed the roll, so it's listed as missing and the take isn't complete.
-- **Does "kept apart" stop a recorder from starting while its last run is finishing?** We say no. The old run stays in the old take, and the new run joins the new one at once.
-- **How long must a common stretch be?** Any length above zero counts, and the sheet shows the length.
-- **Has a recorder that wrote nothing covered anything?** We say no.
+- **May recorders that aren't required keep a take open by starting again and again?** We say yes, since rule 1 needs each start to take in whoever starts within a window of it. So we read rule 7 as a window from such a recorder's latest start. A witness that's restarted more often than that keeps an uncut take open for as long as it goes on.
 
 ## Rules that must always hold
 1. Recorders that start within the window of each other get the same take number, whichever is first, so long as no recorder stops or ends between their starts, and none uses `--rejoin`.
@@ -19,6 +13,11 @@
 7. A recorder that isn't required never keeps a take open past a window, except for `--rejoin`.
 
 ## Other rules that a user would notice
+- A restart is told from the next take by a vote of the required recorders, which README.md gives with its two limits.
+- A recorder that misses the window still records, and its files go with the take that it joins. But it missed the roll, so if it's required, it's listed as missing and the take isn't complete.
+- A recorder may start while its last run is finishing. The old run stays in the old take, and the new run joins the new one at once.
+- A common stretch of any length above zero counts, and the sheet shows the length.
+- A recorder that wrote nothing hasn't covered anything.
 - A name of a shot or a recorder is 1 to 100 ASCII letters, digits, `.`, `-` or `_`, and begins with a letter or digit. Case matters. The window is from 1 ms to 24 h.
 - The shot is `untitled` until it's named. A shot that comes back goes on with its numbers.
 - Numbers also skip past any take folder that the shot has, in case the record was lost. A take whose recorder couldn't start still uses up its number.
@@ -36,3 +35,4 @@
 - Starts and stops are judged in the order that they reach the record. A stop that's noted while a start waits for the lock counts as before that start, and only the take that's newest by then can be joined.
 - A stop dates from when the wrapper was signaled, so a recorder that was finishing before a fresh roll doesn't cut the take when it exits.
 - A recorder that made the roll before a take was rolled afresh has still made it.
+- A take that was complete can be rolled afresh too, by an extra recorder that starts within its window. So the window should be shorter than a take.

@@ -55,9 +55,13 @@ A take is *rolled afresh* so that a false start doesn't split the crew. Any reco
 
 A recorder whose first part began after the window has missed the roll. Its files are kept with the take, but it's listed as missing.
 
+The vote on the cut has two limits:
+- With two required recorders, stopping one on purpose cuts the take. So a deliberate restart needs `--rejoin`, or it opens the next take.
+- Recorders that are finishing with no signal to their wrappers look as if they're recording. If most are, the take isn't cut, and the next start adds a part to it.
+
 ## What's proved
 These are proved of the record that the wrappers share, and of how a take is judged from it.
-- Recorders that start within the window of the first of them all get its take, whatever went before, so long as nothing stops or ends in between and none uses `--rejoin`.
+- If a recorder starts, and the next ones all start within the window of it, they all get its take, whatever went before. That's so long as nothing stops or ends in between, and none uses `--rejoin`.
 - A recorder that starts within the newest take's window, and isn't in it yet, joins it. If the take was cut, then it no longer is, and its window runs again. No other start moves the window.
 - Until the cut, a recorder that starts within the window of any start in the newest take joins it.
 - Past those windows, and without `--rejoin`, a recorder joins the newest take exactly when it isn't cut, a required recorder is recording it, and this one isn't. So one that isn't required doesn't keep it open by running on.
@@ -68,7 +72,7 @@ These are proved of the record that the wrappers share, and of how a take is jud
 - A wrapper doesn't start its recorder until a save has succeeded.
 
 ## What's only tested
-- Deciding that a take is cut, and so telling a restart from the next take.
+- Deciding that a take is cut, and so telling a restart from the next take. That's compared with a plain model, and includes which stops count after a fresh roll.
 - Measuring time, noticing that a recorder or its wrapper has died, passing on signals, finding files and wording the sheet.
 - That the record holds up when wrappers race, are killed or lose power, and when the disk fails. Those are simulated. test/run.sh uses real processes, including 50 that start at once.
 
