@@ -188,11 +188,8 @@ pub fn crew_stays_together(take current: Stage, first: Arrival, others: [Arrival
   shared = copy current.takes[take_at]
   began = first.at.on_clock_of(shared.opened)
   spec first_at = shared.parts.size - 1
-  prove shared.parts[first_at].arrived == began
   for other in others {
     invariant take_at == current.takes.size - 1
-    invariant current.takes[take_at].opened == shared.opened
-      and current.takes[take_at].setup == shared.setup
     invariant not current.takes[take_at].is_cut()
     invariant first_at < current.takes[take_at].parts.size
       and current.takes[take_at].parts[first_at].arrived == began

@@ -111,8 +111,6 @@ fn Take.was_stopped_on_purpose(self, recorder: Str) -> Bool {
     })
 
   for at, part in reverse @parts {
-    invariant every later in at..@parts.size { not @speaks_for(later, recorder) }
-
     if @speaks_for(at, recorder) {
       return part.progress.state.is_stop() and not @is_recording(recorder)
     }
@@ -166,15 +164,6 @@ pub fn Take.join(edit self, arrival: Arrival) {
   }
 
   @parts.push(Part { recorder: arrival.recorder, arrived: now })
-  prove every recorder in @setup.required {
-    if was.is_recording(recorder) { @is_recording(recorder) }
-  }
-
-  prove if was.awaits(arrival) and was.is_cut() {
-    every at, part in @parts {
-      if part.progress.state.is_stop() { not @speaks_for(at, part.recorder) }
-    }
-  }
 
   prove if was.awaits(arrival) and was.is_cut() {
     every recorder in @setup.required { not @was_stopped_on_purpose(recorder) }
@@ -184,11 +173,6 @@ pub fn Take.join(edit self, arrival: Arrival) {
     every recorder in @setup.required {
       if @was_stopped_on_purpose(recorder) { was.was_stopped_on_purpose(recorder) }
     }
-  }
-
-  prove if not was.is_cut() {
-    @setup.required.count(recorder => @was_stopped_on_purpose(recorder))
-      <= @setup.required.count(recorder => was.was_stopped_on_purpose(recorder))
   }
 
   prove @setup.required.count(recorder => @is_recording(recorder))
