@@ -353,7 +353,7 @@ test "two wrappers that race after a false start agree on one take" {
     crew: List<Text> = ["camera", "sound"]
     _ = simulate(
       only: [],
-      () => tasks.map(crew, recorder => run_command("stage roll {recorder} stubborn \{take}")),
+      () => tasks.map(crew, recorder => run_command("stage roll {recorder} crashes \{take}")),
     )
     given = takes_given()
     expect given.size == 3 and given[1] == given[2]
