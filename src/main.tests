@@ -216,6 +216,19 @@ test "the sheet says who was still finishing, and who missed the roll" {
   })
 }
 
+test "a stop still cuts the take if its wrapper is killed before the recorder exits" {
+  on_stage(() => {
+    (camera, sound) = (start("camera", "stubborn"), start("sound", "stubborn"))
+    _ = start("screens")  // It finishes with no signal, so the others have to outvote it.
+    wait(5s)
+    stop([camera, sound])
+    for wrapper in [camera, sound] { wrapper.signal(:kill) }
+    wait(15s)
+    expect start("camera").stderr() == "slate: camera is in 12A_T002, part 1\n"
+    expect sheet_of("12A_T001").contains("camera part 1: 0s to 5s, lost its wrapper\n")
+  })
+}
+
 test "a take that's rolled afresh is complete, and keeps its false start, name and times" {
   on_stage(() => {
     expect run_command("stage setup camera sound --window 10s").exit_code == 0

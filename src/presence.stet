@@ -40,7 +40,7 @@ pub fn check(stage: Path, key: Str, saved: Progress) -> Progress {
 
   // This file isn't synced, so a power cut may leave it unreadable.
   var latest = json.try_decode<Progress>(published.utf8_lossy()) else saved
-  if latest.state.is_alive() and not has_wrapper { latest.state = :lost }
+  if not has_wrapper { latest.lose_wrapper() }
   latest
 }
 

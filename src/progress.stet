@@ -7,15 +7,16 @@ pub type State =
   | stopping           // Its wrapper was told to stop it, and it hasn't exited yet.
   | stopped(code: u8)  // It was told to stop, or exited with 0.
   | crashed(code: u8)
-  | lost  // Its wrapper died.
+  | lost           // Its wrapper died.
+  | lost_stopping  // Its wrapper died after it was told to stop.
 
 pub table State.is_alive(self) -> Bool {
-  :running or :stopping               => true
-  :stopped(_) or :crashed(_) or :lost => false
+  :running or :stopping                                 => true
+  :stopped(_) or :crashed(_) or :lost or :lost_stopping => false
 }
 
 // Says whether the recorder was stopped on purpose.
-pub fn State.is_stop(self) -> Bool { self is :stopping | :stopped(_) }
+pub fn State.is_stop(self) -> Bool { self is :stopping | :stopped(_) | :lost_stopping }
 
 pub data Progress {
   state: State = :running,
@@ -50,6 +51,14 @@ pub fn Progress.note(edit self, event: Event) {
 
   claim if event is :suspended(_) or old @was_suspended { @was_suspended }
 
+  // A recorder is stopped on purpose if its wrapper is signaled, or if it exits with 0.
+  claim if (old @state).is_alive() {
+    @state.is_stop() == ((old @state).is_stop() or event is :told_to_stop(_) | :exited(_, 0))
+  }
+
+  // Of all that its wrapper sees, only its exit ends the part.
+  claim if (old @state).is_alive() { @state.is_alive() == (event is not :exited(_, _)) }
+
   match event {
     :started(now) => @recorded = Stretch { from: now, to: now }
     :seen_alive(then) => @count_until(then)
@@ -65,6 +74,18 @@ pub fn Progress.note(edit self, event: Event) {
       @count_last_beat(now)
       @state = if code == 0 or @state is :stopping { :stopped(code) } else { :crashed(code) }
     }
+  }
+}
+
+pub fn Progress.lose_wrapper(edit self) {
+  // The part is over, and keeps its credit. If it was stopped on purpose, it still was.
+  claim not @state.is_alive() and @recorded == old @recorded
+  claim @state.is_stop() == (old @state).is_stop()
+
+  match @state {
+    :running => @state = :lost
+    :stopping => @state = :lost_stopping
+    :stopped(_) | :crashed(_) | :lost | :lost_stopping => {}
   }
 }
 

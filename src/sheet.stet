@@ -61,7 +61,7 @@ fn describe(state: State) -> Text {
     :stopped(0) => "stopped"
     :stopped(code) => "stopped with code {code}"
     :crashed(code) => "failed with code {code}"
-    :lost => "lost its wrapper"
+    :lost | :lost_stopping => "lost its wrapper"
   }
 }
 

@@ -272,6 +272,7 @@ type Step =
   | rejoins(Member)
   | is_told_to_stop(Member)
   | exits(Member, is_clean: Bool)
+  | loses_wrapper(Member)
   | one_second_passes
 
 // A plain model of the newest take, from README.md's rules. It orders events by their step.
@@ -327,10 +328,10 @@ fn Model.end(edit self, member: Member, is_on_purpose: Bool, step: Int) {
   }
 }
 
-fn Stage.observe(edit self, member: Member, event: progress.Event) {
+fn Stage.observe(edit self, member: Member, happen: fn(edit Progress)) {
   for id in @alive_parts() {
     var latest = copy @part(id).progress
-    if @part(id).recorder == member.name { latest.note(event) }
+    if @part(id).recorder == member.name { happen(edit latest) }
     @set_progress(id, latest)
   }
 }
@@ -347,12 +348,17 @@ test "whoever starts and stops, the stage agrees with a plain model" (steps: Lis
         expect current.takes[id.take_at].label.number == model.number
       }
       :is_told_to_stop(member) => {
-        current.observe(member, :told_to_stop(now.date))
+        current.observe(member, (edit latest) => latest.note(:told_to_stop(now.date)))
         model.end(member, true, at)
       }
       :exits(member, is_clean) => {
-        current.observe(member, :exited(now.date, if is_clean { 0 } else { 255 }))
+        code: u8 = if is_clean { 0 } else { 255 }
+        current.observe(member, (edit latest) => latest.note(:exited(now.date, code)))
         model.end(member, is_clean, at)
+      }
+      :loses_wrapper(member) => {
+        current.observe(member, (edit latest) => latest.lose_wrapper())
+        model.end(member, false, at)
       }
       :one_second_passes => second += 1
     }
