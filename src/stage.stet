@@ -3,6 +3,7 @@ import json { Json }
 import ./names { Name }
 import ./progress { Progress }
 import ./takes { Arrival, Label, Part, Setup, Straggler, Take, window_start }
+import ./vote { is_running }
 
 pub type Stage {
   pub readonly setup: Setup,
@@ -110,6 +111,18 @@ pub fn Stage.admit(edit self, arrival: Arrival, highest_on_disk: Int) -> PartId 
     }
   }
 
+  // Such a fresh roll sets aside every stop so far, and no other part, so later stops still count.
+  claim if succeeds
+      and (old @takes).last() is some(was)
+      and was.is_cut()
+      and is_in_window(was, arrival)
+      and is_new_to(was, arrival) {
+    every at: Int {
+      vote.is_set_aside(@takes[result.take_at], at)
+        == (0 <= at < was.parts.size and vote.is_stopped_part(was.parts[at]))
+    }
+  }
+
   // A new take is in the current shot, and doesn't take over a folder.
   claim if succeeds and result.take_at >= count {
     @takes[result.take_at].label.shot == @shot
@@ -170,12 +183,6 @@ spec fn is_in_window(one: Take, arrival: Arrival) -> Bool {
 
 spec fn is_new_to(one: Take, arrival: Arrival) -> Bool {
   every part in one.parts { part.recorder != arrival.recorder }
-}
-
-spec fn is_running(one: Take, recorder: Str) -> Bool {
-  any part in one.parts {
-    part.recorder == recorder and part.progress.state is :running
-  }
 }
 
 // Whatever went before, those who start within the window of the first of them all get its take,

@@ -3,6 +3,7 @@ import time
 import ./clocks { Reading }
 import ./names { Name }
 import ./progress { Progress }
+import ./vote
 
 pub type Recorders = List<Name> where it.size > 0, "needs at least one recorder"
 
@@ -103,12 +104,7 @@ fn Take.speaks_for(self, part_at: Int, recorder: Str) -> Bool {
 }
 
 fn Take.was_stopped_on_purpose(self, recorder: Str) -> Bool {
-  claim result
-    == (not @is_recording(recorder) and any at, part in @parts {
-      @speaks_for(at, recorder)
-        and part.progress.state.is_stop()
-        and every later in at + 1..@parts.size { not @speaks_for(later, recorder) }
-    })
+  claim result == vote.was_stopped(self, recorder)
 
   for at, part in reverse @parts {
     if @speaks_for(at, recorder) {
@@ -123,6 +119,8 @@ fn Take.was_stopped_on_purpose(self, recorder: Str) -> Bool {
 // vote. One that crashed has no vote. A tie is a cut, because a take that's wrongly split shows on
 // the sheet, whereas two that are wrongly merged could pass for a complete one.
 pub fn Take.is_cut(self) -> Bool {
+  claim result == vote.cuts(self)
+
   stopped = @setup.required.count(recorder => @was_stopped_on_purpose(recorder))
   stopped > 0 and stopped >= @setup.required.count(recorder => @is_recording(recorder))
 }
