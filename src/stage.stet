@@ -66,7 +66,21 @@ pub fn Stage.part(self, id: PartId) -> read Part { @takes[id.take_at].parts[id.p
 pub fn Stage.part_key(self, id: PartId) -> Text { @takes[id.take_at].part_key(id.part_at) }
 
 pub fn Stage.set_progress(edit self, id: PartId, latest: Progress) {
+  // More credit for a recorder doesn't change the vote.
+  claim if latest.state == (old @takes)[id.take_at].parts[id.part_at].progress.state {
+    vote.cuts(@takes[id.take_at]) == vote.cuts((old @takes)[id.take_at])
+  }
+
+  spec earlier = @takes
   @takes[id.take_at].parts[id.part_at].progress = latest
+  spec was = earlier[id.take_at]
+  spec now = @takes[id.take_at]
+  prove if latest.state == was.parts[id.part_at].progress.state {
+    every recorder in was.setup.required {
+      is_running(now, recorder) == is_running(was, recorder)
+        and vote.was_stopped(now, recorder) == vote.was_stopped(was, recorder)
+    }
+  }
 }
 
 // Adds a part for the arrival, to the newest take or else to a new one. `highest_on_disk` is the
@@ -158,6 +172,11 @@ pub fn Stage.admit(edit self, arrival: Arrival, highest_on_disk: Int) -> PartId 
   // Nobody is left in a take that's cut, where those who start with it couldn't follow.
   claim if succeeds and not arrival.rejoins { not @takes[result.take_at].is_cut() }
 
+  // Not even a `--rejoin` cuts a take.
+  claim if succeeds and (old @takes).last() is some(newest) and not newest.is_cut() {
+    not @takes[result.take_at].is_cut()
+  }
+
   if not (@takes.last() is some(newest) and newest.accepts(arrival)) {
     number = max(highest_number(@takes, @shot), highest_on_disk).checked_add(1)
       else fail OutOfNumbers {}
@@ -183,29 +202,6 @@ spec fn is_in_window(one: Take, arrival: Arrival) -> Bool {
 
 spec fn is_new_to(one: Take, arrival: Arrival) -> Bool {
   every part in one.parts { part.recorder != arrival.recorder }
-}
-
-// Whatever went before, those who start within the window of the first of them all get its take,
-// in any order, so long as nothing stops in between. This is here to be proved, and isn't called.
-pub fn crew_stays_together(take current: Stage, first: Arrival, others: [Arrival]) -> Bool {
-  require not first.rejoins and others.all(other => not other.rejoins)
-  claim if succeeds { result }
-
-  take_at = current.admit(first, 0).take_at
-  shared = copy current.takes[take_at]
-  began = first.at.on_clock_of(shared.opened)
-  spec first_at = shared.parts.size - 1
-  for other in others {
-    invariant take_at == current.takes.size - 1
-    invariant not current.takes[take_at].is_cut()
-    invariant first_at < current.takes[take_at].parts.size
-      and current.takes[take_at].parts[first_at].arrived == began
-
-    if (other.at.on_clock_of(shared.opened) - began).abs() > shared.setup.window { continue }
-    if current.admit(other, 0).take_at != take_at { return false }
-  }
-
-  true
 }
 
 fn Stage.stragglers(self) -> List<Straggler> {

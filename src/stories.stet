@@ -1,0 +1,58 @@
+// Rules that span several changes to a stage. Each function plays them out, and claims that the
+// rule held. They're here to be proved, and aren't called.
+import ./names { Name }
+import ./progress { Progress }
+import ./stage { PartId, Stage }
+import ./takes { Arrival, Setup }
+
+// Every way that a stage can change.
+pub type Change =
+  | starts(Arrival, highest_on_disk: Int)
+  | names_shot(Name)
+  | sets_up(Setup)
+  | progresses(PartId, Progress)
+
+// Whatever went before, those who start within the window of the first of them all get its take,
+// in any order, and none is refused. The shot, the setup and the folders on disk may change in
+// between. The window is that take's own.
+pub fn crew_stays_together(
+  take current: Stage,
+  first: Arrival,
+  first_highest_on_disk: Int,
+  changes: [Change],
+) -> Bool {
+  require not first.rejoins
+  claim if succeeds { result }
+
+  take_at = current.admit(first, first_highest_on_disk).take_at
+  shared = copy current.takes[take_at]
+  began = first.at.on_clock_of(shared.opened)
+  spec first_at = shared.parts.size - 1
+  for change in changes {
+    invariant take_at == current.takes.size - 1
+    invariant not current.takes[take_at].is_cut()
+    invariant current.takes[take_at].opened == shared.opened
+    invariant current.takes[take_at].setup == shared.setup
+    invariant first_at < current.takes[take_at].parts.size
+      and current.takes[take_at].parts[first_at].arrived == began
+
+    match change {
+      :starts(other, highest_on_disk) => {
+        is_crew = (other.at.on_clock_of(shared.opened) - began).abs() <= shared.setup.window
+        id = current.admit(other, highest_on_disk) catch _ { return not is_crew }
+
+        // A start outside the window may open the next take, and then this one can't be joined.
+        if id.take_at != take_at { return not is_crew }
+      }
+      :names_shot(shot) => current.name_shot(shot)
+      :sets_up(setup) => current.set_up(setup)
+      :progresses(id, latest) => {
+        // The rule lasts until one of this take's recorders stops or ends.
+        if id.take_at == take_at and latest.state != current.part(id).progress.state { break }
+        current.set_progress(id, latest)
+      }
+    }
+  }
+
+  true
+}
