@@ -17,6 +17,10 @@ pub type Stage {
     @takes.size >= (old @takes).size
       and every at, was in old @takes { @takes[at].label == was.label }
   }
+  // A take keeps its setup, its opening and its parts, so a part never moves to a later take.
+  claim every method {
+    every at, was in old @takes { at < @takes.size and continues(was, @takes[at]) }
+  }
   // A new take's number is above all the others in its shot.
   claim every method {
     every at in (old @takes).size..@takes.size {
@@ -29,6 +33,17 @@ pub type Stage {
   }
 
 pub Stage is Json { is_saved = true }
+
+// The same take, perhaps with more parts or more progress.
+pub spec fn continues(was: Take, now: Take) -> Bool {
+  now.label == was.label
+    and now.setup == was.setup
+    and now.opened == was.opened
+    and now.parts.size >= was.parts.size
+    and every at, part in was.parts {
+      now.parts[at].recorder == part.recorder and now.parts[at].arrived == part.arrived
+    }
+}
 
 // Where a part is kept: the position of its take in the stage, and its own in that take.
 pub data PartId { take_at: Size, part_at: Size }
@@ -66,8 +81,19 @@ pub fn Stage.part(self, id: PartId) -> read Part { @takes[id.take_at].parts[id.p
 pub fn Stage.part_key(self, id: PartId) -> Text { @takes[id.take_at].part_key(id.part_at) }
 
 pub fn Stage.set_progress(edit self, id: PartId, latest: Progress) {
-  // More credit for a recorder doesn't change the vote.
-  claim if latest.state == (old @takes)[id.take_at].parts[id.part_at].progress.state {
+  // What a recorder does counts for its own part, and for no other part or take.
+  claim @takes.size == old @takes.size
+  claim every take_at, was in old @takes {
+    @takes[take_at] == Take { ..was, parts: @takes[take_at].parts }
+      and @takes[take_at].parts.size == was.parts.size
+      and every part_at, part in was.parts {
+        @takes[take_at].parts[part_at].progress
+          == if take_at == id.take_at and part_at == id.part_at { latest } else { part.progress }
+      }
+  }
+
+  // Neither more credit for a recorder nor its exit after a stop changes the vote.
+  claim if vote.are_alike((old @takes)[id.take_at].parts[id.part_at].progress.state, latest.state) {
     vote.cuts(@takes[id.take_at]) == vote.cuts((old @takes)[id.take_at])
   }
 
@@ -75,7 +101,7 @@ pub fn Stage.set_progress(edit self, id: PartId, latest: Progress) {
   @takes[id.take_at].parts[id.part_at].progress = latest
   spec was = earlier[id.take_at]
   spec now = @takes[id.take_at]
-  prove if latest.state == was.parts[id.part_at].progress.state {
+  prove if vote.are_alike(was.parts[id.part_at].progress.state, latest.state) {
     every recorder in was.setup.required {
       is_running(now, recorder) == is_running(was, recorder)
         and vote.was_stopped(now, recorder) == vote.was_stopped(was, recorder)
@@ -133,7 +159,7 @@ pub fn Stage.admit(edit self, arrival: Arrival, highest_on_disk: Int) -> PartId 
       and is_new_to(was, arrival) {
     every at: Int {
       vote.is_set_aside(@takes[result.take_at], at)
-        == (0 <= at < was.parts.size and vote.is_stopped_part(was.parts[at]))
+        == (0 <= at < was.parts.size and vote.is_on_purpose(was.parts[at].progress.state))
     }
   }
 
@@ -141,6 +167,34 @@ pub fn Stage.admit(edit self, arrival: Arrival, highest_on_disk: Int) -> PartId 
   claim if succeeds and result.take_at >= count {
     @takes[result.take_at].label.shot == @shot
       and @takes[result.take_at].label.number > highest_on_disk
+  }
+
+  // A new take has the current setup, and only this part, whoever is still finishing.
+  claim if succeeds and result.take_at >= count {
+    result.part_at == 0
+      and @takes[result.take_at].setup == old @setup
+      and @takes[result.take_at].opened == arrival.at
+      and @takes[result.take_at].fresh_roll is none
+  }
+
+  // After the cut, a start opens the next take at once, unless it rolls this one afresh or rejoins.
+  claim if succeeds
+      and (old @takes).last() is some(newest)
+      and vote.cuts(newest)
+      and not (is_in_window(newest, arrival) and is_new_to(newest, arrival))
+      and not can_rejoin(newest, arrival) {
+    result.take_at == count
+  }
+
+  claim if (old @takes).last() is some(newest) and can_rejoin(newest, arrival) {
+    succeeds and result.take_at == count - 1
+  }
+
+  // A start is only refused if its shot has used the highest number that there is.
+  claim if fails {
+    highest_on_disk == Int.max_value() or any one in old @takes {
+      one.label.shot == @shot and one.label.number == Int.max_value()
+    }
   }
 
   // Whoever starts within the window joins, whatever the others have done since.
@@ -160,7 +214,7 @@ pub fn Stage.admit(edit self, arrival: Arrival, highest_on_disk: Int) -> PartId 
   // Past the windows, only a required recorder keeps a take open, and it does so until the cut.
   claim if succeeds
       and (old @takes).last() is some(newest)
-      and not arrival.rejoins
+      and not can_rejoin(newest, arrival)
       and not is_in_window(newest, arrival)
       and every part in newest.parts { not starts_within(newest, part.arrived, arrival) } {
     (result.take_at == count - 1)
@@ -204,6 +258,10 @@ spec fn is_new_to(one: Take, arrival: Arrival) -> Bool {
   every part in one.parts { part.recorder != arrival.recorder }
 }
 
+spec fn can_rejoin(one: Take, arrival: Arrival) -> Bool {
+  arrival.rejoins and any part in one.parts { part.progress.state is :running }
+}
+
 fn Stage.stragglers(self) -> List<Straggler> {
   @alive_parts()
     .map(id => Straggler { recorder: @part(id).recorder, finishing: @takes[id.take_at].label })
@@ -211,6 +269,7 @@ fn Stage.stragglers(self) -> List<Straggler> {
 
 fn highest_number(all: [Take], shot: Str) -> Int {
   claim result >= 0
+  claim result == 0 or any one in all { one.label.shot == shot and one.label.number == result }
   claim every one in all {
     if one.label.shot == shot { one.label.number <= result }
   }

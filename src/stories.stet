@@ -56,3 +56,24 @@ pub fn crew_stays_together(
 
   true
 }
+
+// A recorder that's still finishing holds up nobody: a start gets the take that it would have got
+// if that recorder had exited. It's finishing if it was told to stop, or if a later take has
+// opened.
+pub fn finishing_holds_up_nobody(
+  take waiting: Stage,
+  slow: PartId,
+  exited: Progress,
+  arrival: Arrival,
+  highest_on_disk: Int,
+) -> Bool {
+  require slow.take_at < waiting.takes.size
+    and slow.part_at < waiting.takes[slow.take_at].parts.size
+  require slow.take_at < waiting.takes.size - 1
+    or (waiting.part(slow).progress.state is :stopping and exited.state.is_stop())
+  claim if succeeds { result }
+
+  var finished = copy waiting
+  finished.set_progress(slow, exited)
+  waiting.admit(arrival, highest_on_disk) == finished.admit(arrival, highest_on_disk)
+}

@@ -1,6 +1,7 @@
 // The vote on the cut, in README.md's words. It's only for claims, and calls none of the code that
 // they check.
-import ./takes { Part, Take }
+import ./progress { State }
+import ./takes { Take }
 
 // Some required recorders were stopped on purpose, and they're at least as many as those still
 // recording.
@@ -19,7 +20,7 @@ pub spec fn is_running(one: Take, recorder: Str) -> Bool {
 pub spec fn was_stopped(one: Take, recorder: Str) -> Bool {
   not is_running(one, recorder) and any at, part in one.parts {
     part.recorder == recorder
-      and is_stopped_part(part)
+      and is_on_purpose(part.progress.state)
       and not is_set_aside(one, at)
       and every later in at + 1..one.parts.size {
         one.parts[later].recorder != recorder or is_set_aside(one, later)
@@ -27,8 +28,12 @@ pub spec fn was_stopped(one: Take, recorder: Str) -> Bool {
   }
 }
 
-pub spec fn is_stopped_part(part: Part) -> Bool {
-  part.progress.state is :stopping | :stopped(_) | :lost_stopping
+pub spec fn is_on_purpose(state: State) -> Bool {
+  state is :stopping | :stopped(_) | :lost_stopping
+}
+
+pub spec fn are_alike(one: State, other: State) -> Bool {
+  one == other or (is_on_purpose(one) and is_on_purpose(other))
 }
 
 pub spec fn is_set_aside(one: Take, part_at: Int) -> Bool {
