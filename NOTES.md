@@ -5,7 +5,7 @@
 
 ## Rules that must always hold
 1. Recorders that start within the window of each other get the same take number, whichever is first, so long as no recorder stops or ends between their starts, and none uses `--rejoin`.
-2. A number is never used twice within a shot, whatever crashes or is deleted.
+2. A number is never used twice within a shot, whatever crashes or is deleted, so long as either the record or that take's folder still has it. The owner accepts that limit.
 3. A take is called complete only if every required recorder covered a common stretch.
 4. Changing the shot name never relabels a take that's already rolling.
 5. A recorder that restarts midway adds a part, and never overwrites an earlier one.

@@ -59,6 +59,9 @@ The vote on the cut has two limits:
 - With two required recorders, stopping one on purpose cuts the take. So a deliberate restart needs `--rejoin`, or it opens the next take.
 - Recorders that are finishing with no signal to their wrappers look as if they're recording. If most are, the take isn't cut, and the next start adds a part to it.
 
+## Take numbers
+A new take is numbered past every take of its shot that's in the record, STAGE/.slate/stage.json, or that has a folder. So either can be deleted. If both are, nothing remembers the number: with the record and the shot's folder gone, a new `setup` gives out T001 again.
+
 ## What's proved
 These are proved of the record that the wrappers share, and of how a take is judged from it.
 - If a recorder starts, and the next ones all start within the window of it, they all get its take, whatever went before. That's so long as nothing stops or ends in between, and none uses `--rejoin`.

@@ -3,9 +3,13 @@ import io
 import ./coverage { File, Findings }
 import ./takes { Label, Take }
 
+fn take_folder_name(number: Int) -> Text { "T{number.zero_pad(3)}" }
+
 fn part_place(label: Label, recorder: Str, part_number: Int) -> Text {
-  "{label.shot}/T{label.number.zero_pad(3)}/{recorder}.{part_number}"
+  "{label.shot}/{take_folder_name(label.number)}/{recorder}.{part_number}"
 }
+
+fn shot_folder(stage: Path, shot: Str) -> Path { "{stage}/{shot}" }
 
 pub fn part_folder(stage: Path, label: Label, recorder: Str, part_number: Int) -> Path {
   stage.inside(part_place(label, recorder, part_number)) else panic("a Name stays in its folder")
@@ -28,6 +32,42 @@ pub fn inspect(stage: Path, of: Take) -> Findings {
 
 // Returns the highest take number that has a folder in this shot, or 0.
 pub fn highest_number(stage: Path, shot: Str) -> Int {
-  found = io.list_names("{stage}/{shot}") catch io.Error { reason: :missing, .. } { return 0 }
-  found.filter_map(name => (try name.strip_prefix("T")).to_int()).max() else 0
+  // Only a shot with no folder counts as empty. Any other failure to list it is passed on.
+  claim if succeeds {
+    (any io.list_names(listed) returned found {
+      listed == shot_folder(stage, shot) and is_highest_among(found, result)
+    })
+      or (result == 0 and any io.list_names(listed) failed io.Error { reason: :missing, .. } {
+        listed == shot_folder(stage, shot)
+      })
+  }
+
+  found = io.list_names(shot_folder(stage, shot)) catch io.Error { reason: :missing, .. } {
+    return 0
+  }
+
+  highest_among(found)
 }
+
+// No take with a higher number has one of these folders, and the number isn't made up.
+spec fn is_highest_among(folders: [Text], highest: Int) -> Bool {
+  (every folder in folders {
+    every number: Int {
+      if folder == take_folder_name(number) { number <= highest }
+    }
+  }) and (highest == 0 or any folder in folders { number_of(folder) == highest })
+}
+
+fn highest_among(folders: [Text]) -> Int {
+  claim is_highest_among(folders, result)
+
+  prove every number: Int { number_of(take_folder_name(number)) == number } by {
+    reads_back(number)
+  }
+
+  folders.filter_map(folder => number_of(folder)).max() else 0
+}
+
+fn number_of(folder: Str) -> Int? { (try folder.strip_prefix("T")).to_int() }
+
+proof fn reads_back(number: Int) { claim number_of(take_folder_name(number)) == number }

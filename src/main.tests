@@ -102,6 +102,37 @@ test "a take's folder keeps its number from being used, even if the record doesn
   })
 }
 
+test "folders are compared by their numbers, and only those of the current shot's takes count" {
+  on_stage(() => {
+    for folder in ["12A/T999", "12A/T1000", "12A/Tests", "12A/2000", "12A/T-3000", "13/T4000"] {
+      write_file("stage/{folder}/a.mov", "frames")
+    }
+
+    expect run_command("stage roll camera quick").stderr
+      == "slate: camera is in 12A_T1001, part 1\n"
+  })
+}
+
+fn delete(path: Path) {
+  main_host().run_function(() => io.remove_tree(path) catch e { panic("{e}") })
+}
+
+test "a number is only given out again if both the record and its folder are deleted" {
+  (loses_record, loses_folder, next) =
+    each((true, false, "12A_T002"), (false, true, "12A_T002"), (true, true, "12A_T001"))
+  on_stage(() => {
+    expect run_command(`stage roll camera quick {take}`).exit_code == 0
+    power_loss()
+    if loses_record { delete("stage/.slate") }
+    if loses_folder { delete("stage/12A") }
+    for command in ["setup camera", "shot 12A", `roll camera quick {take}`] {
+      expect run_command("stage {command}").exit_code == 0
+    }
+
+    expect takes_given() == ["12A_T001", next]
+  })
+}
+
 // Returns what the next command would find of the newest take's first part.
 fn first_progress() -> progress.Progress {
   current = main_host().run_function(() => store.look("stage") catch e { panic("{e}") })
@@ -381,7 +412,7 @@ test "whatever fails during a take, its number isn't given out again" {
     wait(1m)
 
     // With the recordings gone, only the record can remember their numbers.
-    main_host().run_function(() => io.remove_tree("stage/12A") catch e { panic("{e}") })
+    delete("stage/12A")
     expect run_command(`stage roll camera quick {take}`).exit_code == 0
     expect Set.of(takes_given()).size == takes_given().size
     expect not sheet_of("").contains("running")

@@ -9,6 +9,7 @@ import ./names { Name }
 import ./presence { Presence }
 import ./progress { Progress }
 import ./recorder { Fact, Invocation }
+import ./stage { Stage }
 import ./store
 import ./takes { Arrival, Take }
 
@@ -19,6 +20,14 @@ type Place { joined: Take, part_at: Size, presence: Presence }
 pub fn roll(folder: Path, name: Name, rejoins: Bool, program: Setting, arguments: [Text]) -> u8 {
   // No recorder starts until the take that it's given has been saved.
   claim before exec.start(_, _) { io.save returned _ }
+
+  // A take is numbered past the folders of the shot that it's opened in.
+  claim before Stage.admit(current, _, highest) {
+    last layout.highest_number(searched, shot) returned found
+      and searched == folder
+      and shot == current.shot
+      and found == highest
+  }
 
   // The clocks are read before any file, so that a slow disk or a busy lock can't make it late.
   launched = read_clocks(boot: "")
