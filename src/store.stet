@@ -41,6 +41,8 @@ pub fn look(folder: Path) -> Stage {
   load_latest(folder)
 }
 
+pub fn record_path(folder: Path) -> Path { "{folder}/.slate/stage.json" }
+
 fn lock_path(folder: Path) -> Path { "{folder}/.slate/lock" }
 
 // Waits for the stage's lock, which lasts until the file is closed. It isn't `io.lock`, whose file
@@ -75,11 +77,9 @@ fn load_latest(folder: Path) -> Stage {
 }
 
 fn load(folder: Path) -> Stage? {
-  path: Path = "{folder}/.slate/stage.json"
+  path = record_path(folder)
   saved = io.read(path) catch io.Error { reason: :missing, .. } { return none }
   json.decode_saved<Stage>(saved) catch e { fail error.other("{path} is damaged: {e}") }
 }
 
-fn save(folder: Path, current: Stage) {
-  io.save("{folder}/.slate/stage.json", json.encode(current))
-}
+fn save(folder: Path, current: Stage) { io.save(record_path(folder), json.encode(current)) }

@@ -1,6 +1,7 @@
 // The roll command: finds the recorder's take, and then runs the recorder in it.
 import exec
 import io
+import json
 import system
 import unix { Process }
 import ./clocks { Reading }
@@ -18,8 +19,17 @@ type Place { joined: Take, part_at: Size, presence: Presence }
 
 // Returns the recorder's exit code.
 pub fn roll(folder: Path, name: Name, rejoins: Bool, program: Setting, arguments: [Text]) -> u8 {
-  // No recorder starts until the take that it's given has been saved.
-  claim before exec.start(_, _) { io.save returned _ }
+  // No recorder starts until the record with its part in it has been saved, and synced.
+  claim never uses programs except [record]
+  claim before record(_, place, arrival, _, _) {
+    arrival.recorder == name
+      and last io.save(path, saved, durable) returned _
+      and path == store.record_path(folder)
+      and durable
+      and any current: Stage {
+        json.spells(saved, current) and has_new_part(current, place, name)
+      }
+  }
 
   // A take is numbered past the folders of the shot that it's opened in.
   claim before Stage.admit(current, _, highest) {
@@ -37,6 +47,18 @@ pub fn roll(folder: Path, name: Name, rejoins: Bool, program: Setting, arguments
   // The recording is over either way, and the next command will find how it ended.
   store.settle(folder) catch e { Log.line("slate: can't save the end of the part: {e}") }
   code
+}
+
+// The place is in the stage's newest take, whose last part is this recorder's and has yet to start.
+spec fn has_new_part(current: Stage, place: Place, name: Str) -> Bool {
+  current.takes.last() == place.joined
+    and place.part_at == place.joined.parts.size - 1
+    and place.joined.parts[place.part_at].recorder == name
+    and place.joined.parts[place.part_at].progress == Progress {}
+}
+
+spec fn tells(told: [exec.Variable], name: Str, value: [u8]) -> Bool {
+  any variable in told { variable.name.text() == name and variable.value == value }
 }
 
 fn join(folder: Path, arrival: Arrival) -> Place {
@@ -57,6 +79,20 @@ fn record(
   program: Setting,
   arguments: [Text],
 ) -> u8 {
+  spec label = (old place.joined).label
+  spec part = (old place.joined).part_number(old place.part_at)
+
+  // The recorder is told the take and the part of its place.
+  claim before exec.start(_, options) { tells(options.env, "SLATE_TAKE", label.name()) }
+  claim before exec.start(_, options) { tells(options.env, "SLATE_PART", signed_decimal(part)) }
+
+  // Its folder is on disk by then, which keeps the take's number if the record is lost.
+  claim before exec.start(_, _) {
+    any io.make_folders(made, durable) returned _ {
+      made == layout.part_folder(folder, label, arrival.recorder, part) and durable
+    }
+  }
+
   joined = take place.joined
   number = joined.part_number(place.part_at)
   destination = layout.part_folder(folder, joined.label, arrival.recorder, number)
