@@ -3,10 +3,12 @@
 // Reads the command line, runs the command, and turns its outcome into an exit code.
 import cli
 import error
+import exec
 import io
 import system
 import ./layout
 import ./names { Name }
+import ./presence
 import ./sheet
 import ./stage { Stage }
 import ./store
@@ -44,6 +46,27 @@ RollOptions is cli.Cli {
 }
 
 SetupOptions is cli.Cli { required as "RECORDER" }
+
+// No command drops or relabels a take that it loaded, or saves over a record that it couldn't read.
+claim before store.save(folder, now) {
+  last store.load(loaded_from) returned loaded
+    and loaded_from == folder
+    and if loaded is some(was) { stage.keeps_takes(was, now) }
+}
+
+// Besides the record, it only writes folders, the stage's lock and the wrappers' presence. A
+// recorder may write anything.
+claim never uses files except [
+  files.read,
+  io.make_folders,
+  io.File.lock,
+  store.save,
+  store.take_turn,
+  presence.announce,
+  presence.Presence.publish,
+  presence.remove_all_but,
+  exec.start,
+]
 
 const first_shot: Name = "untitled"
 

@@ -49,8 +49,11 @@ test "a folder that isn't a stage is refused" {
 test "a damaged record is reported, and isn't overwritten" {
   on_stage(() => {
     write_file("stage/.slate/stage.json", "\{")
-    result = run_command(each("stage shot 3", "stage setup camera"))
-    expect result.exit_code == 1 and result.stderr.contains("is damaged")
+    (command, code) =
+      each(("shot 3", 1), ("setup camera", 1), ("sheet", 1), ("roll camera quick", 125))
+    result = run_command("stage {command}")
+    expect result.exit_code == code and result.stderr.contains("is damaged")
+    expect Exec.calls.is_empty()
     expect read_file("stage/.slate/stage.json") == "\{"
   })
 }

@@ -18,9 +18,7 @@ pub type Stage {
       and every at, was in old @takes { @takes[at].label == was.label }
   }
   // A take keeps its setup, its opening and its parts, so a part never moves to a later take.
-  claim every method {
-    every at, was in old @takes { at < @takes.size and continues(was, @takes[at]) }
-  }
+  claim every method { keeps_takes(old self, self) }
   // A new take's number is above all the others in its shot.
   claim every method {
     every at in (old @takes).size..@takes.size {
@@ -34,8 +32,12 @@ pub type Stage {
 
 pub Stage is Json { is_saved = true }
 
+pub spec fn keeps_takes(was: Stage, now: Stage) -> Bool {
+  every at, one in was.takes { at < now.takes.size and continues(one, now.takes[at]) }
+}
+
 // The same take, perhaps with more parts or more progress.
-pub spec fn continues(was: Take, now: Take) -> Bool {
+spec fn continues(was: Take, now: Take) -> Bool {
   now.label == was.label
     and now.setup == was.setup
     and now.opened == was.opened
@@ -56,10 +58,14 @@ pub OutOfNumbers is Shown {
 
 pub fn Stage.new(setup: Setup, shot: Name) -> Stage { Stage { setup, shot } }
 
-pub fn Stage.set_up(edit self, setup: Setup) { @setup = setup }
+pub fn Stage.set_up(edit self, setup: Setup) {
+  claim @setup == setup and @shot == old @shot and @takes == old @takes
+
+  @setup = setup
+}
 
 pub fn Stage.name_shot(edit self, shot: Name) {
-  claim @takes == old @takes
+  claim @shot == shot and @setup == old @setup and @takes == old @takes
 
   @shot = shot
 }

@@ -77,6 +77,9 @@ fn load_latest(folder: Path) -> Stage {
 }
 
 fn load(folder: Path) -> Stage? {
+  // A record that's damaged or can't be read never passes for a missing one.
+  claim if succeeds and result is none { io.read failed io.Error { reason: :missing, .. } }
+
   path = record_path(folder)
   saved = io.read(path) catch io.Error { reason: :missing, .. } { return none }
   json.decode_saved<Stage>(saved) catch e { fail error.other("{path} is damaged: {e}") }
