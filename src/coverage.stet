@@ -29,6 +29,20 @@ spec fn all_counted_at(found: Findings, recorders: [Text], time: Moment) -> Bool
   every recorder in recorders { counted_at(found, recorder, time) }
 }
 
+// It's over, and there was a time that every required recorder covered.
+pub spec fn is_complete(found: Findings) -> Bool {
+  is_over(found.of) and any time: Moment { all_counted_at(found, found.of.setup.required, time) }
+}
+
+spec fn is_over(one: Take) -> Bool {
+  every part in one.parts { part.progress.state is not :running | :stopping }
+}
+
+// There's no time that counts for it.
+pub spec fn is_missing(found: Findings, recorder: Str) -> Bool {
+  every time: Moment { not counted_at(found, recorder, time) }
+}
+
 // Returns the time that counts for this recorder.
 pub fn Findings.covered_by(self, recorder: Str) -> List<Stretch> {
   claim every time: Moment { covers(result, time) == counted_at(self, recorder, time) }
@@ -67,11 +81,17 @@ pub fn Findings.common(self) -> List<Stretch> {
   common
 }
 
+pub fn Findings.lacks(self, recorder: Str) -> Bool {
+  claim result == is_missing(self, recorder)
+
+  covered = @covered_by(recorder)
+  prove if covered.first() is some(stretch) { covers(covered, stretch.from) }
+  covered.is_empty()
+}
+
 pub fn Findings.verdict(self) -> Verdict {
-  // A take is complete exactly when it's over, and there was a time that everyone covered.
-  claim (result is :complete)
-    == ((every part in @of.parts { part.progress.state is not :running | :stopping })
-      and any time: Moment { all_counted_at(self, @of.setup.required, time) })
+  claim (result is :complete) == is_complete(self)
+  claim (result is :complete | :incomplete) == is_over(@of)
 
   if @of.has_anyone_recording() and not @of.is_cut() { return :rolling }
   if @of.parts.any(part => part.progress.state.is_alive()) { return :finishing }

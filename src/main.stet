@@ -90,6 +90,15 @@ fn roll(folder: Path, options: RollOptions) -> u8 {
 }
 
 fn print_sheets(folder: Path, name: Text?) {
+  // Apart from blank lines, it only prints the sheets of takes that are in the record.
+  claim before Console.print(printed) {
+    printed.is_empty()
+      or (last store.look(folder) returned looked
+        and last layout.inspect(folder, _) returned found
+        and looked.takes.has(found.of)
+        and printed == sheet.text(found))
+  }
+
   current = store.look(folder)
   chosen =
     current.takes.filter(one => name is none or name == one.label.shot or name == one.label.name())

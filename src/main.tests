@@ -341,6 +341,21 @@ test "a stage that an earlier version saved has the same sheets" {
   })
 }
 
+test "a file's name can't add a line to the sheet, and a recorder that's named twice is listed once" {
+  on_stage(() => {
+    expect run_command("stage setup camera sound sound").exit_code == 0
+    expect run_command("stage roll camera quick").exit_code == 0
+    write_file("stage/12A/T001/camera.1/reel/a\n  missing: camera", "data")
+    expect sheet_of("") == """
+      12A_T001  incomplete
+        common: none
+        missing: sound (didn't start)
+        camera part 1: 0s to 0s, stopped
+          12A/T001/camera.1/reel/a�  missing: camera  4 bytes
+      """
+  })
+}
+
 test "a take is judged by the setup that it was opened with" {
   on_stage(() => {
     expect run_command("stage roll camera quick").exit_code == 0

@@ -1,40 +1,109 @@
 // Words the take sheet. Its times are seconds since the take opened.
 import printf
-import ./coverage { Findings }
+import ./coverage { Findings, is_complete, is_missing }
 import ./progress { State }
 import ./stretches { Stretch }
 import ./takes { Take }
 
 pub fn text(found: Findings) -> Text {
-  var lines: List<Text> = [
-    "{found.of.label.name()}  {found.verdict().name}  {found.of.opened.date}",
-  ]
-  common = found.common().sorted_by(stretch => stretch.from)
-  if common.is_empty() { lines.push("  common: none") }
-  for stretch in common {
-    lines.push("  common: {span(found.of, stretch)} ({seconds(stretch.to - stretch.from)})")
-  }
+  // No name of a file or a recorder can add a line of its own.
+  claim result.parts('\n') == lines(found)
 
-  for recorder in found.of.setup.required {
-    if found.covered_by(recorder).is_empty() {
-      lines.push("  missing: {recorder} ({why_missing(found.of, recorder)})")
+  lines(found).join("\n")
+}
+
+fn lines(found: Findings) -> List<Text> {
+  // The heading says "complete" exactly when the take is.
+  claim result.first() is some(heading) and says_complete(heading, found.of) == is_complete(found)
+
+  // Every required recorder that's missing is listed, and no other line says that anyone is.
+  claim every recorder in found.of.setup.required {
+    if is_missing(found, recorder) {
+      any line in result { lists_as_missing(line, recorder) }
     }
   }
 
+  claim every line in result {
+    if says_missing(line) {
+      any recorder in found.of.setup.required {
+        is_missing(found, recorder) and lists_as_missing(line, recorder)
+      }
+    }
+  }
+
+  claim every line in result { is_one_line(line) }
+
+  var all: List<Text> = [heading_line(found)]
+  all.append(common_lines(found))
+  all.append(missing_lines(found))
+  all.append(part_lines(found))
+  all
+}
+
+spec fn says_complete(heading: [u8], of: Take) -> Bool {
+  heading.starts_with("{of.label.name()}  complete ")
+}
+
+spec fn is_one_line(line: [u8]) -> Bool { not line.has('\n') }
+
+spec fn says_missing(line: [u8]) -> Bool { line.starts_with("  missing:") }
+
+spec fn lists_as_missing(line: [u8], recorder: Str) -> Bool {
+  line.starts_with("  missing: {recorder} (")
+}
+
+fn heading_line(found: Findings) -> Text {
+  claim is_one_line(result)
+  claim says_complete(result, found.of) == is_complete(found)
+  claim not says_missing(result)
+
+  "{found.of.label.name()}  {found.verdict().name}  {found.of.opened.date}"
+}
+
+fn common_lines(found: Findings) -> List<Text> {
+  claim every line in result { is_one_line(line) }
+  claim every line in result { not says_missing(line) }
+
+  common = found.common().sorted_by(stretch => stretch.from)
+  if common.is_empty() { return ["  common: none"] }
+  common.map(
+    stretch => "  common: {span(found.of, stretch)} ({seconds(stretch.to - stretch.from)})"
+  )
+}
+
+fn missing_lines(found: Findings) -> List<Text> {
+  claim every line in result { is_one_line(line) }
+
+  found.of.setup.required
+    .filter(recorder => found.lacks(recorder))
+    .map(recorder => "  missing: {recorder} ({why_missing(found.of, recorder)})")
+}
+
+fn part_lines(found: Findings) -> List<Text> {
+  claim every line in result { is_one_line(line) }
+  claim every line in result { not says_missing(line) }
+
+  var all = List<Text>()
   positions = List.filled_by(found.of.parts.size, at => at)
   for at in positions.sorted_by(at => found.of.parts[at].recorder[..]) {
-    lines.push("  {part_line(found.of, at)}")
+    invariant every line in all { not says_missing(line) }
+
+    all.push("  {part_line(found.of, at)}")
     for file in found.files[at] {
-      lines.push(
+      invariant every line in all { not says_missing(line) }
+
+      all.push(
         "    {printf.replace_control_chars(file.path)}  {file.size.with_noun("byte", "bytes")}"
       )
     }
   }
 
-  lines.join("\n")
+  all
 }
 
 fn why_missing(of: Take, recorder: Str) -> Text {
+  claim is_one_line(result)
+
   if of.made_roll(recorder) { return "nothing recorded" }
   if of.stragglers.last_where(straggler => straggler.recorder == recorder) is some(straggler) {
     return "was still finishing {straggler.finishing.name()}"
@@ -44,7 +113,11 @@ fn why_missing(of: Take, recorder: Str) -> Text {
 }
 
 fn part_line(of: Take, at: Size) -> Text {
+  claim is_one_line(result)
+  claim not result.starts_with("missing:")
+
   part = of.parts[at]
+  prove every byte in part.recorder.bytes { byte != ':' }
   var remarks = List<Text>()
   if part.progress.recorded is some(stretch) { remarks.push(span(of, stretch)) }
   remarks.push(describe(part.progress.state))
@@ -55,6 +128,8 @@ fn part_line(of: Take, at: Size) -> Text {
 }
 
 fn describe(state: State) -> Text {
+  claim is_one_line(result)
+
   match state {
     :running => "running"
     :stopping => "stopping"
@@ -66,7 +141,13 @@ fn describe(state: State) -> Text {
 }
 
 fn span(of: Take, stretch: Stretch) -> Text {
+  claim is_one_line(result)
+
   "{seconds(stretch.from - of.opened.date)} to {seconds(stretch.to - of.opened.date)}"
 }
 
-fn seconds(time: Duration) -> Text { "{time.float_seconds().to_fixed(3)}s" }
+fn seconds(time: Duration) -> Text {
+  claim is_one_line(result)
+
+  "{time.float_seconds().to_fixed(3)}s"
+}
