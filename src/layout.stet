@@ -1,12 +1,28 @@
 // Where recordings go in the stage's folder, as in 12A/T003/camera.1/.
 import io
 import ./coverage { File, Findings }
+import ./names { Name }
 import ./takes { Label, Take }
 
 fn take_folder_name(number: Int) -> Text { "T{number.zero_pad(3)}" }
 
 fn part_place(label: Label, recorder: Str, part_number: Int) -> Text {
   "{label.shot}/{take_folder_name(label.number)}/{recorder}.{part_number}"
+}
+
+// No two parts share a folder, so none overwrites another's files, or gets the credit for them.
+pub proof fn places_differ(
+  label: Label,
+  recorder: Name,
+  part: Int,
+  other_label: Label,
+  other_recorder: Name,
+  other_part: Int,
+) {
+  claim if part_place(label, recorder, part)
+      == part_place(other_label, other_recorder, other_part) {
+    label == other_label and recorder == other_recorder and part == other_part
+  }
 }
 
 fn shot_folder(stage: Path, shot: Str) -> Path { "{stage}/{shot}" }

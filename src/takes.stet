@@ -71,6 +71,13 @@ pub proof fn later_parts_have_higher_numbers(one: Take, earlier: Size, later: Si
 // Names a part uniquely on its stage.
 pub fn Take.part_key(self, part_at: Size) -> Text { "{@label.name()}.{part_at}" }
 
+// So one part's progress, such as a straggler's, is never taken for another's.
+pub proof fn keys_differ(one: Take, part_at: Size, other: Take, other_at: Size) {
+  claim if one.part_key(part_at) == other.part_key(other_at) {
+    one.label == other.label and part_at == other_at
+  }
+}
+
 // Wrappers read the clock before they queue for the lock, so either time may be the earlier one.
 fn Take.are_together(self, one: Moment, other: Moment) -> Bool {
   one - other <= @setup.window and other - one <= @setup.window
