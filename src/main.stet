@@ -48,11 +48,14 @@ RollOptions is cli.Cli {
 SetupOptions is cli.Cli { required as "RECORDER" }
 
 // No command drops or relabels a take that it loaded, or saves over a record that it couldn't read.
-claim before store.save(folder, now) {
+claim before store.save(folder, now, _) {
   last store.load(loaded_from) returned loaded
     and loaded_from == folder
     and if loaded is some(was) { stage.keeps_takes(was, now) }
 }
+
+// No command reads the record before it has taken a lock.
+claim before store.load(_) { io.File.lock returned _ }
 
 // Besides the record, it only writes folders, the stage's lock and the wrappers' presence. A
 // recorder may write anything.

@@ -9,25 +9,28 @@ import ./stage { Stage }
 // Saves `fresh` as the folder's stage if it has none, and otherwise gives the stage its setup.
 pub fn set_up(folder: Path, fresh: Stage) {
   io.make_folders("{folder}/.slate")
-  _turn = take_turn(folder)
+  turn = take_turn(folder)
   var current = load(folder) else fresh
   current.set_up(fresh.setup)
-  save(folder, current)
+  save(folder, current, turn)
 }
 
 pub fn change<T: Owned, E>(folder: Path, apply: fn(edit Stage) -> T fails E) -> T {
-  _turn = take_turn(folder)
+  turn = take_turn(folder)
   var current = load_latest(folder)
   answer = apply(edit current)
-  save(folder, current)
+  save(folder, current, turn)
   answer
 }
 
 // Saves how parts have ended, so that it outlasts a power cut, and clears away their presence.
 pub fn settle(folder: Path) {
-  _turn = take_turn(folder)
+  // Until the save, a part's presence is all that says how it ended.
+  claim before presence.remove_all_but(_, _) { save returned _ }
+
+  turn = take_turn(folder)
   current = load_latest(folder)
-  save(folder, current)
+  save(folder, current, turn)
   presence.remove_all_but(folder, current.alive_parts().map(id => current.part_key(id)))
 }
 
@@ -48,6 +51,8 @@ fn lock_path(folder: Path) -> Path { "{folder}/.slate/lock" }
 // Waits for the stage's lock, which lasts until the file is closed. It isn't `io.lock`, whose file
 // only one user could open.
 fn take_turn(folder: Path) -> io.File {
+  claim if succeeds { io.File.lock(shared: false) returned _ }
+
   file = io.open_to_write(
     lock_path(folder),
     durable: false,
@@ -85,4 +90,7 @@ fn load(folder: Path) -> Stage? {
   json.decode_saved<Stage>(saved) catch e { fail error.other("{path} is damaged: {e}") }
 }
 
-fn save(folder: Path, current: Stage) { io.save(record_path(folder), json.encode(current)) }
+// It borrows the locked file, so that a caller can't have dropped the lock by now.
+fn save(folder: Path, current: Stage, _turn: io.File) {
+  io.save(record_path(folder), json.encode(current))
+}
