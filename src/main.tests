@@ -1,5 +1,6 @@
 // These tests run the real main on a simulated machine.
 import exec { Script }
+import file_details
 import sim
 import tasks
 import server/scenarios {
@@ -79,6 +80,38 @@ test "a recorder is told its take, and its wrapper exits as it does" {
     expect run_command(`stage roll sound -- crashes -o {take}.{part} --help`)
       == CommandResult { exit_code: 3, stderr: "slate: sound is in 12A_T001, part 1\n" }
     expect Exec.calls == [["crashes", "-o", "12A_T001.1", "--help"]]
+  })
+}
+
+test "a recorder is told every word, on each of its restarts" {
+  on_stage(() => {
+    write_file("stage/12A/T006/camera.1/a.mov", "frames")
+    _ = start("camera")
+    for part in 1..=3 {
+      _ = run_command(`stage roll sound crashes {shot} {number} {take} {part} {dir} {file}`)
+      dir = "/here/stage/12A/T007/sound.{part}"
+      expect Exec.calls[part]
+        == ["crashes", "12A", "7", "12A_T007", "{part}", dir, "{dir}/12A_T007_sound_p{part}"]
+    }
+  })
+}
+
+test "of two recorders, one that was stopped only gets back into the take by --rejoin" {
+  (roll, given) = each(("roll --rejoin", "12A_T001, part 2"), ("roll", "12A_T002, part 1"))
+  on_stage(() => {
+    expect run_command("stage setup camera sound").exit_code == 0
+    _ = start("camera")
+    stop([start("sound")])
+    expect run_command("stage {roll} sound quick").stderr == "slate: sound is in {given}\n"
+  })
+}
+
+test "a take from before a reboot isn't joined, even at the same uptime" {
+  on_stage(() => {
+    expect run_command("stage roll camera quick").exit_code == 0
+    write_file("/proc/sys/kernel/random/boot_id", "b\n")
+    move_clock(1h)
+    expect run_command("stage roll sound quick").stderr == "slate: sound is in 12A_T002, part 1\n"
   })
 }
 
@@ -356,6 +389,44 @@ test "a file's name can't add a line to the sheet, and a recorder that's named t
   })
 }
 
+test "a link isn't a recording, and a folder that can't be read isn't taken for an empty one" {
+  on_stage(() => {
+    expect run_command("stage setup camera").exit_code == 0
+    expect run_command("stage roll camera quick").exit_code == 0
+    main_host().run_function(() => {
+      file_details.make_symlink("gone.mov", "stage/12A/T001/camera.1/clip") catch e { panic("{e}") }
+    })
+
+    expect sheet_of("") == """
+      12A_T001  incomplete
+        common: none
+        missing: camera (nothing recorded)
+        camera part 1: 0s to 0s, stopped
+      """
+    main_host().edit_disk(disk => disk.denied = ["stage/12A/T001/camera.1"])
+    result = run_command("stage sheet")
+    expect result.exit_code == 1 and result.stdout == ""
+  })
+}
+
+test "a recorder that's still finishing two takes doesn't count toward a third" {
+  on_stage(() => {
+    for _ in 0..2 {
+      crew = [start("camera"), start("sound")]
+      _ = start("screens")
+      wait(3s)
+      stop(crew)
+    }
+
+    stop([start("camera"), start("sound")])
+    expect sheet_of("12A_T003").starts_with("""
+      12A_T003  incomplete
+        common: none
+        missing: screens (was still finishing 12A_T002)
+      """)
+  })
+}
+
 test "a take is judged by the setup that it was opened with" {
   on_stage(() => {
     expect run_command("stage roll camera quick").exit_code == 0
@@ -387,6 +458,16 @@ test "a sheet that's asked for by name has to exist" {
     expect run_command("stage sheet") == CommandResult {}
     expect run_command("stage sheet 99")
       == CommandResult { exit_code: 1, stderr: "slate: no take matches 99\n" }
+  })
+}
+
+test "a sheet that's asked for by name has that shot or take, and none with a longer name" {
+  on_stage(() => {
+    expect run_command("stage roll camera quick").exit_code == 0
+    expect run_command("stage shot 12").exit_code == 0
+    expect run_command("stage roll camera quick").exit_code == 0
+    headings = sheet_of(each("12", "12_T001")).lines().filter(line => line.starts_with("12"))
+    expect headings == ["12_T001  incomplete"]
   })
 }
 

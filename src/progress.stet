@@ -44,6 +44,17 @@ pub fn Progress.note(edit self, event: Event) {
     @recorded == old @recorded
   }
 
+  // Credit begins at the start, and only reaches a time when the recorder was seen alive, or an end
+  // that came within 600 ms of one.
+  claim match event {
+    :started(now) => @recorded == Stretch { from: now, to: now }
+    :seen_alive(then) => @recorded == old @recorded or is_extended(old @recorded, @recorded, then)
+    :suspended(now) | :told_to_stop(now) | :exited(now, _) => @recorded == old @recorded
+      or (is_extended(old @recorded, @recorded, now)
+        and old @recorded is some(was)
+        and now - was.to <= 600ms)
+  }
+
   // A stop or a suspension always takes effect, and nothing undoes it.
   claim if event is :told_to_stop(_) | :exited(_, _) or old @state is not :running {
     @state is not :running
@@ -75,6 +86,10 @@ pub fn Progress.note(edit self, event: Event) {
       @state = if code == 0 or @state is :stopping { :stopped(code) } else { :crashed(code) }
     }
   }
+}
+
+spec fn is_extended(was: Stretch?, now: Stretch?, to: Moment) -> Bool {
+  was is some(stretch) and now == Stretch { from: stretch.from, to }
 }
 
 pub fn Progress.lose_wrapper(edit self) {

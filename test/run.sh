@@ -20,7 +20,7 @@ slate() { "$PROGRAM" stage "$@"; }
 
 # Starts a wrapper in the background, and sets $wrapper to its process id.
 start() {
-  "$PROGRAM" stage roll "$1" ./recorder 2>> log &
+  "$PROGRAM" stage roll "$1" "${2:-./recorder}" 2>> log &
   wrapper=$!
   wrappers="$wrappers $wrapper"
 }
@@ -103,6 +103,26 @@ test "$(slate roll camera printf %s "$odd" 2>> log)" = "$odd"
 expect_exit 7 slate roll camera -- sh -c 'exit 7'
 expect_exit 127 slate roll camera ./absent
 expect_exit 125 "$PROGRAM" elsewhere roll camera true
+
+echo "Each signal is a stop, and reaches the processes that the recorder has started."
+cat > parent <<'END'
+#!/bin/sh
+trap : INT TERM HUP QUIT
+ulimit -c 0
+sh -c 'echo $$ > "$SLATE_DIR/clip"; exec sleep 60'
+exit 9
+END
+chmod +x parent
+rm -r stage
+slate setup camera
+for signal in INT TERM HUP QUIT; do
+  slate shot $signal
+  start camera ./parent
+  is_up $signal/T001/camera.1
+  kill -$signal $wrapper
+  eventually sheet_has $signal 'camera part 1: .*stopped with code 9'
+  expect_exit 9 wait $wrapper
+done
 
 echo "A recorder that's new to a false start rolls it afresh, and only later stops cut it."
 # Rolls recorder $1, which exits with $2, and checks that it's given the take and part in $3.
