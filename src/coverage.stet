@@ -84,9 +84,7 @@ pub fn Findings.common(self) -> List<Stretch> {
 pub fn Findings.lacks(self, recorder: Str) -> Bool {
   claim result == is_missing(self, recorder)
 
-  covered = @covered_by(recorder)
-  prove if covered.first() is some(stretch) { covers(covered, stretch.from) }
-  covered.is_empty()
+  @covered_by(recorder).is_empty()
 }
 
 pub fn Findings.verdict(self) -> Verdict {

@@ -77,13 +77,10 @@ spec fn is_highest_among(folders: [Text], highest: Int) -> Bool {
 fn highest_among(folders: [Text]) -> Int {
   claim is_highest_among(folders, result)
 
-  prove every number: Int { number_of(take_folder_name(number)) == number } by {
-    reads_back(number)
-  }
+  // The folder that a take is given reads back as its number.
+  prove every number: Int { number_of(take_folder_name(number)) == number }
 
   folders.filter_map(folder => number_of(folder)).max() else 0
 }
 
 fn number_of(folder: Str) -> Int? { (try folder.strip_prefix("T")).to_int() }
-
-proof fn reads_back(number: Int) { claim number_of(take_folder_name(number)) == number }

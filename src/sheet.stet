@@ -90,8 +90,6 @@ fn part_lines(found: Findings) -> List<Text> {
 
     all.push("  {part_line(found.of, at)}")
     for file in found.files[at] {
-      invariant every line in all { not says_missing(line) }
-
       all.push(
         "    {printf.replace_control_chars(file.path)}  {file.size.with_noun("byte", "bytes")}"
       )
@@ -117,7 +115,6 @@ fn part_line(of: Take, at: Size) -> Text {
   claim not result.starts_with("missing:")
 
   part = of.parts[at]
-  prove every byte in part.recorder.bytes { byte != ':' }
   var remarks = List<Text>()
   if part.progress.recorded is some(stretch) { remarks.push(span(of, stretch)) }
   remarks.push(describe(part.progress.state))
