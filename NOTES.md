@@ -2,9 +2,10 @@
 
 ## Open questions about the spec
 - **May recorders that aren't required keep a take open by starting again and again?** We say yes, since rule 1 needs each start to take in whoever starts within a window of it. So we read rule 7 as a window from such a recorder's latest start. A witness that's restarted more often than that keeps an uncut take open for as long as it goes on.
+- **Which part speaks for a recorder that was started twice at once?** We say the one that started last, as for a restart. So if the second run fails, as on a busy device, and the first is later stopped on purpose, that recorder has no vote on the cut.
 
 ## Rules that must always hold
-1. Recorders that start within the window of each other get the same take number, whichever is first, so long as no recorder stops or ends between their starts, and none uses `--rejoin`.
+1. Recorders that start within the window of each other get the same take number, whichever is first, so long as no recorder stops or ends between their starts, and none uses `--rejoin`. If the setup changes, a take keeps the window that it opened with.
 2. A number is never used twice within a shot, whatever crashes or is deleted, so long as either the record or that take's folder still has it. The owner accepts that limit.
 3. A take is called complete only if every required recorder covered a common stretch.
 4. Changing the shot name never relabels a take that's already rolling.
@@ -34,5 +35,6 @@
 - Commands wait for the stage's lock for as long as it takes. The wait doesn't make a recorder late.
 - Starts and stops are judged in the order that they reach the record. A stop that's noted while a start waits for the lock counts as before that start, and only the take that's newest by then can be joined.
 - A stop dates from when the wrapper was signaled, so a recorder that was finishing before a fresh roll doesn't cut the take when it exits.
+- A recorder whose wrapper is signaled and then killed was still stopped on purpose, though the sheet says that it lost its wrapper.
 - A recorder that made the roll before a take was rolled afresh has still made it.
 - A take that was complete can be rolled afresh too, by an extra recorder that starts within its window. So the window should be shorter than a take.

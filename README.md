@@ -40,7 +40,7 @@ A recorder has to write its files in its part's folder. It's told where in its a
 | `{shot}`, `{number}`, `{part}` | `SLATE_SHOT`, `SLATE_NUMBER`, `SLATE_PART` | 12A, 1, 1 |
 
 ## Who belongs together
-A recorder is *stopped on purpose* if its wrapper is signaled, or if it exits with 0. A take is *cut* once some required recorders were stopped on purpose, and they're at least as many as those still recording. The first row that fits decides.
+A recorder is *stopped on purpose* if its wrapper is signaled, or if it exits with 0. A take is *cut* once some required recorders were stopped on purpose, and they're at least as many as those still recording. A recorder with several parts is recording if any of them is, and otherwise goes by its latest. The first row that fits decides.
 
 | A recorder starts | It |
 |-|-|
@@ -63,22 +63,31 @@ The vote on the cut has two limits:
 A new take is numbered past every take of its shot that's in the record, STAGE/.slate/stage.json, or that has a folder. So either can be deleted. If both are, nothing remembers the number: with the record and the shot's folder gone, a new `setup` gives out T001 again.
 
 ## What's proved
-These are proved of the record that the wrappers share, and of how a take is judged from it.
-- If a recorder starts, and the next ones all start within the window of it, they all get its take, whatever went before. That's so long as nothing stops or ends in between, and none uses `--rejoin`.
-- A recorder that starts within the newest take's window, and isn't in it yet, joins it. If the take was cut, then it no longer is, and its window runs again. No other start moves the window.
-- Until the cut, a recorder that starts within the window of any start in the newest take joins it.
+**Who belongs together.** These are proved of the record that the wrappers share, taking the times and states in it as given.
+- A take is cut exactly when the vote above says so. A part counts as stopped on purpose exactly when its wrapper has noted a signal or an exit with 0, even if that wrapper is then killed.
+- If a recorder starts without `--rejoin`, all who then start within the window of it get its take, whatever went before. The shot, the setup and the take folders may change in between, and the window is the one that the take opened with. That lasts until one of the take's recorders stops or ends, or a start from outside that window opens the next take.
+- A recorder that starts within the newest take's window, and isn't in it yet, joins it. If the take was cut, then it no longer is, its window runs again, and exactly the parts that had been stopped on purpose lose their vote. No other start moves the window or takes a vote away.
+- Until the cut, a recorder that starts within the window of any start in the newest take joins it. With `--rejoin`, it joins whenever anyone is recording that take. After the cut, any other start opens the next take, unless it rolls this one afresh.
 - Past those windows, and without `--rejoin`, a recorder joins the newest take exactly when it isn't cut, a required recorder is recording it, and this one isn't. So one that isn't required doesn't keep it open by running on.
-- A new take's number is higher than any other that's recorded for its shot. No take is ever dropped or relabeled, and naming a shot changes no take.
-- A start adds a part to the newest take, and changes no earlier part. A restart has a higher part number than that recorder's earlier parts.
-- A take is complete exactly when all its parts have ended, and there's an instant at which every required recorder was recording. That takes a recorder that made the roll, and a part that has a file that isn't empty. The common stretches are exactly those instants.
-- Once its recorder has started, a part gets no more credit after its wrapper has noted a stop, an exit or a suspension.
-- A wrapper doesn't start its recorder until a save has succeeded.
+- A recorder that's still finishing doesn't change which take anyone gets, if it was told to stop or a later take has opened. It doesn't count toward a later take either: a new take has only its opener's part, and a part never moves.
+
+**Names and numbers.**
+- A new take's number is higher than any other that's recorded for its shot, and than that of any take folder that `roll` lists in that shot. A shot's folder that can't be listed is never taken for an empty one, unless it's missing.
+- No command drops or relabels a take that it loaded, changes its setup or drops its parts, and none saves over a record that it couldn't read. Naming a shot changes no take.
+- A start adds a part to the newest take, and changes no earlier part. A restart has a higher part number than that recorder's earlier parts. Parts that differ in take, recorder or number get differently named folders.
+- A wrapper doesn't start its recorder until it has saved the record with that recorder's new part in it, and made the part's folder, both with a sync. `SLATE_TAKE` and `SLATE_PART` name that part.
+
+**The sheet.** These take the record and the files that were found as given.
+- A take is complete exactly when all its parts have ended, and there's an instant at which every required recorder was recording. That takes a recorder that made the roll, and a part that has a file that isn't empty. The common stretches that slate works out are exactly those instants.
+- A sheet that's printed is headed `complete` exactly when its take is. Its `missing:` lines name exactly the required recorders for which no instant counts. No file's name can add a line to it.
+- A part's credit runs from its recorder's start to a time when its wrapper saw it alive, or to a stop, exit or suspension at most 600 ms after that. It gets no more after its wrapper has noted one of those three.
 
 ## What's only tested
-- Deciding that a take is cut, and so telling a restart from the next take. That's compared with a plain model, and includes which stops count after a fresh roll.
-- Measuring time, noticing that a recorder or its wrapper has died, passing on signals, finding files and wording the sheet.
-- That the record holds up when wrappers race, are killed or lose power, and when the disk fails. Those are simulated. test/run.sh uses real processes, including 50 that start at once.
+- Measuring time and putting it on a take's clock, noticing that a recorder or its wrapper has died, getting that news into the record, and passing on signals.
+- Reading the command line, and telling a recorder its other variables and its words.
+- Finding a part's files, choosing which sheets to print, and the rest of the sheet: its times, parts, files and reasons, and telling `rolling` from `finishing`.
+- That the lock keeps wrappers apart and isn't held while a recorder runs, and that the record holds up when wrappers race, are killed or lose power, and when the disk fails. Those are simulated. test/run.sh uses real processes, including 50 that start at once.
 
 Sharing the folder between machines is neither proved nor tested. It needs a file system with working `flock`, and clocks that agree to well within the window.
 
-Each start rewrites the record, STAGE/.slate/stage.json. That took about 10 ms with 1,000 takes, and 55 ms with 10,000.
+Each start rewrites the record. That took about 10 ms with 1,000 takes, and 55 ms with 10,000.

@@ -194,6 +194,14 @@ test "a recorder that's started twice at once doesn't split the take" {
   expect current.start("camera", 1s) == "12A_T001"
 }
 
+test "a recorder that was started twice votes by its latest part, even if that one ended first" {
+  var current = rolling(["camera", "sound"])
+  _ = current.start("camera", 1s)
+  current.set_progress(PartId { take_at: 0, part_at: 2 }, Progress { state: :crashed(1) })
+  current.mark("camera", :stopped(0))
+  expect not current.takes[0].is_cut()
+}
+
 test "a recorder that isn't required can't cut a take, or keep it rolling" {
   var current = rolling(["camera", "sound"])
   for recorder in ["stills", "witness"] { _ = current.start(recorder, 0s) }
