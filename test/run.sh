@@ -94,6 +94,19 @@ echo "A process that a recorder leaves behind doesn't count as recording."
 "$PROGRAM" littered roll camera -- sh -c 'trap "" TERM; sleep 6 &' 2>> log
 "$PROGRAM" littered sheet | grep -q 'camera part 1: .* to [0-4]\.[0-9]*s, stopped'
 
+echo "Nor does one that soon ends, so recorders that never overlapped don't make a complete take."
+"$PROGRAM" apart setup camera sound --window 1h
+"$PROGRAM" apart roll camera -- sh -c \
+  'trap "" TERM; until [ -e done ]; do sleep 0.01; done & echo $$ > "$SLATE_DIR/clip"' 2>> log &
+camera=$!
+wrappers="$wrappers $camera"
+eventually test -s apart/untitled/T001/camera.1/clip
+eventually test ! -e "/proc/$(cat apart/untitled/T001/camera.1/clip)/exe"
+sleep 0.25
+"$PROGRAM" apart roll sound -- sh -c 'echo samples > "$SLATE_FILE"; sleep 0.05; touch done' 2>> log
+wait $camera
+"$PROGRAM" apart sheet | grep -q '^untitled_T001  incomplete'
+
 echo "Input, arguments and exit codes pass through."
 slate shot 14
 echo samples | slate roll sound -- tee -a '{file}.wav' > heard 2>> log
