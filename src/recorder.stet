@@ -4,7 +4,7 @@ import io
 import sockets
 import system
 import tasks
-import unix { Machine }
+import unix { Machine, ProcessControl }
 import ./progress { Event, beat }
 
 // Something that the recorder is told, as `{word}` in its arguments and in a variable.
@@ -21,7 +21,7 @@ const orphan_grace = 10s
 pub fn run(invocation: Invocation, clock: fn() -> Moment, witness: fn(Event)) -> u8 {
   sockets.receive_signals([:int, :term, :hup, :quit], signals => {
     code = match start(invocation) {
-      :started(child) => supervise(child, signals, clock, witness)
+      :started(child) => return supervise(child, signals, clock, witness)
       :failed(:missing) => io.report(127, "slate: can't find {invocation.program}")
       :failed(cause) => io.report(126, "slate: can't run {invocation.program}: {cause}")
       :not_runnable => io.report(126, "slate: {invocation.program} isn't a program")
@@ -74,29 +74,56 @@ fn supervise(
   witness: fn(Event),
 ) -> u8 {
   witness(:started(clock()))
+  pid = Exec.pid(child)
+
+  // `Exec.wait` lasts until the recorder's leftover processes have gone too, and those aren't
+  // recording. So its own process is watched as well, and no event is dated after that has gone.
+  var gone_at: Moment? = none
   loop {
     // A wait that doesn't see the recorder end shows only that it was alive when the wait began.
     began = clock()
-    (status, signal) = tasks.race(() => Exec.wait(child), () => signals.next(wait: beat))
+    (status, signal, _) = tasks.race(
+      () => Exec.wait(child),
+      () => signals.next(wait: beat),
+      () => if gone_at is not none or not wait_until_gone(pid) { _ = tasks.sleep(forever) },
+    )
+
+    now = gone_at else clock()
+    if not is_running(pid) { gone_at = now }
     if signal is some(kind) {
       if status is not :exited(_) | :killed(_) { pass_on(child, kind) }
-      witness(:told_to_stop(clock()))
+      witness(:told_to_stop(now))
     }
 
-    match status {
-      :exited(code) => return u8(code)
-      :killed(number) => return u8(128 + number)
-      :stopped(_) => witness(:suspended(clock()))
-      :timed_out | :canceled => if is_running(child) { witness(:seen_alive(began)) }
+    code = match status {
+      :exited(number) => u8(number)
+      :killed(number) => u8(128 + number)
+      :stopped(_) => {
+        witness(:suspended(now))
+        continue
+      }
+      :timed_out | :canceled => {
+        if gone_at is none { witness(:seen_alive(began)) }
+        continue
+      }
       :closed | :malformed => panic("lost track of the recorder's process")
     }
+
+    witness(:exited(now, code))
+    return code
   }
 }
 
-// A wait lasts until the recorder's leftover processes have gone too, and those aren't recording.
-fn is_running(child: exec.Child) -> Bool {
-  pid = Exec.pid(child)
-  pid > 0 and Machine.process(pid) is not :failed(:missing)
+fn is_running(pid: Int) -> Bool { pid > 0 and Machine.process(pid) is not :failed(:missing) }
+
+// Returns false if the wait is canceled, or if the system hides the process.
+fn wait_until_gone(pid: Int) -> Bool {
+  if pid > 0 and Machine.process(pid) is :ok(process) {
+    // Only a system other than Linux gives no start time.
+    return ProcessControl.wait_for_exit(pid, process.start_time else return false) is :exited
+  }
+
+  not is_running(pid)
 }
 
 fn pass_on(child: exec.Child, signal: unix.SignalKind) {

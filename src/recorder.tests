@@ -12,6 +12,24 @@ OwnProcess is Children {
   fn deliver(self, _pid: Int, _what: unix.SignalKind, _group: Bool) -> Bool { false }
 }
 
+// FakeProcess's wait doesn't notice OwnProcess end, whereas Linux reports an exit at once.
+type PromptExits { ends: Moment }
+
+PromptExits is ProcessControl {
+  forward signal,
+    signal_group,
+    signal_exact,
+    set_resource_limit,
+    nice,
+    set_affinity,
+    lock_memory,
+    umask
+
+  fn wait_for_exit(self, _pid: Int, _start_time: Int) -> ProcessControl.wait_for_exit {
+    if tasks.sleep(@ends - Clock.now()) is :woke { :exited } else { :canceled }
+  }
+}
+
 with Exec, Scripts = FakeExec.new(),
   Net = FakeStreams.new(),
   Signals = FakeSignals.new(),
@@ -37,7 +55,10 @@ test "a part is credited until its recorder exits or is told to stop, whatever i
 
   var latest = Progress {}
   invocation = Invocation { program: "recorder", arguments: [], facts: [] }
-  expect run(invocation, () => Clock.now(), event => latest.note(event)) == code
+  with ProcessControl = PromptExits { ends: Children.ends } {
+    expect run(invocation, () => Clock.now(), event => latest.note(event)) == code
+  }
+
   expect latest.recorded.map(stretch => stretch.to - stretch.from)
     == min(life, 1ms * (stop_ms else life_ms))
 }
