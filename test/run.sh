@@ -137,6 +137,28 @@ for signal in INT TERM HUP QUIT; do
   expect_exit 9 wait $wrapper
 done
 
+echo "A stop counts even if the wrapper learns of it together with the recorder's exit."
+cat > plain <<'END'
+#!/bin/sh
+echo $$ > "$SLATE_DIR/clip"
+exec sleep 60
+END
+chmod +x plain
+for try in $(seq 20); do
+  slate shot both$try
+  start camera ./plain
+  is_up both$try/T001/camera.1
+  eventually sheet_has both$try 'camera part 1: .* to .*running'
+  recorder=$(recorder_of both$try/T001/camera.1)
+  kill -STOP $wrapper
+  kill -TERM $wrapper "$recorder"  # A service manager signals every process, as this does.
+  eventually test ! -e "/proc/$recorder/exe"
+  sleep 0.02
+  kill -CONT $wrapper
+  expect_exit 143 wait $wrapper
+  sheet_has both$try 'stopped with code 143'
+done
+
 echo "A recorder that's new to a false start rolls it afresh, and only later stops cut it."
 # Rolls recorder $1, which exits with $2, and checks that it's given the take and part in $3.
 rolls_as() {
