@@ -30,6 +30,17 @@ PromptExits is ProcessControl {
   }
 }
 
+// A task that waits for a signal may be slow to wake. This one only looks when its wait is over.
+type LateSignals {}
+
+LateSignals is Signals {
+  forward catch, open_queue, release, exit_with_signal
+
+  fn received(self, level: Int, ms: Int) -> Signals.received {
+    if tasks.sleep(1ms * ms) is :woke { Signals.received(level, 0) } else { :canceled }
+  }
+}
+
 with Exec, Scripts = FakeExec.new(),
   Net = FakeStreams.new(),
   Signals = FakeSignals.new(),
@@ -39,19 +50,17 @@ with Exec, Scripts = FakeExec.new(),
 
 type Milliseconds = Int where 0 <= it <= 2000
 
-test "a part is credited until its recorder exits or is told to stop, whatever it leaves behind" (
-  life_ms: Milliseconds,
-  leftover_ms: Milliseconds,
-  stop_ms: Milliseconds?,
-  code: u8,
-) {
-  sim.set_max_delay(0ms)  // The credit is compared exactly.
-  life = 1ms * life_ms
-  steps: List<exec.ScriptStep> = [:sleep(life + 1ms * leftover_ms)]
-  Exec.register("recorder", Script { steps, code, ignores_signals: true })
+// Runs a recorder whose leftovers outlast it, and returns what its wrapper noted.
+fn progress_of(life: Duration, leftover: Duration, code: u8) -> Progress {
+  sim.set_max_delay(0ms)  // Times are compared exactly.
+  Exec.register("recorder", Script {
+    steps: [:sleep(life + leftover)],
+    code,
+    ignores_signals: true,
+  })
+
   Children.ends = Clock.now() + life
   Terminal.is_terminal.answer_next(false)
-  if stop_ms is some(ms) { Signals.after(1ms * ms, :term) }
 
   var latest = Progress {}
   invocation = Invocation { program: "recorder", arguments: [], facts: [] }
@@ -59,6 +68,28 @@ test "a part is credited until its recorder exits or is told to stop, whatever i
     expect run(invocation, () => Clock.now(), event => latest.note(event)) == code
   }
 
+  latest
+}
+
+test "a part is credited until its recorder exits or is told to stop, whatever it leaves behind" (
+  life_ms: Milliseconds,
+  leftover_ms: Milliseconds,
+  stop_ms: Milliseconds?,
+  code: u8,
+) {
+  if stop_ms is some(ms) { Signals.after(1ms * ms, :term) }
+  latest = progress_of(1ms * life_ms, 1ms * leftover_ms, code)
   expect latest.recorded.map(stretch => stretch.to - stretch.from)
-    == min(life, 1ms * (stop_ms else life_ms))
+    == 1ms * min(life_ms, stop_ms else life_ms)
+}
+
+test "a signal that's sent before the exit is a stop, however late the wrapper hears of it" (
+  stop_ms: Milliseconds,
+  finishing_ms: Milliseconds,
+  code: u8,
+) {
+  Signals.after(1ms * stop_ms, :term)
+  with Signals = LateSignals {} {
+    expect progress_of(1ms * (stop_ms + finishing_ms), 0s, code).state == :stopped(code)
+  }
 }
