@@ -90,7 +90,9 @@ fn supervise(
 
     now = gone_at else clock()
     if not is_running(pid) { gone_at = now }
-    if signal is some(kind) {
+
+    // An exit can win the race against a signal that came before it.
+    if (signal else signals.next(wait: 0s)) is some(kind) {
       if status is not :exited(_) | :killed(_) { pass_on(child, kind) }
       witness(:told_to_stop(now))
     }
