@@ -531,6 +531,18 @@ test "a disk that fills up doesn't stop a recording" {
   })
 }
 
+test "a stop still cuts the take if the disk was full at the time" {
+  on_stage(() => {
+    crew = [start("camera"), start("sound")]
+    _ = start("screens")  // It finishes with no signal, so the others have to outvote it.
+    wait(5s)
+    set_disk_fault(:full)
+    stop(crew)
+    set_disk_fault(:ok)
+    expect start("camera").stderr() == "slate: camera is in 12A_T002, part 1\n"
+  })
+}
+
 test "a sheet that's printed as a part ends never shows it as lost" {
   on_stage(() => {
     _ = simulate(

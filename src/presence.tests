@@ -19,3 +19,10 @@ test "a new part gets no credit from what a lost record's part left under its ke
   _presence = announce("stage", "key")
   expect check("stage", "key", Progress {}) == Progress {}
 }
+
+test "a stop that was saved outlasts a power cut that brings back older progress" {
+  _ = announce("stage", "key")
+  io.save("stage/.slate/live/key/progress", json.encode(running_for(1s)))
+  expect check("stage", "key", Progress { ..running_for(5s), state: :stopping }).state
+    == :lost_stopping
+}
