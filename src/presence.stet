@@ -31,6 +31,9 @@ pub fn Presence.publish(edit self, latest: Progress) {
 // Returns the latest on a part that was alive when `saved` was saved. Call this with the stage
 // locked.
 pub fn check(stage: Path, key: Str, saved: Progress) -> Progress {
+  // A stop that has reached the record stays, whatever is left of the presence.
+  claim if succeeds and saved.state.is_stop() { result.state.is_stop() }
+
   folder = folder_of(stage, key)
 
   // The lock is tested first. The other way round, a wrapper could finish in between, and seem

@@ -26,3 +26,27 @@ test "a stop that was saved outlasts a power cut that brings back older progress
   expect check("stage", "key", Progress { ..running_for(5s), state: :stopping }).state
     == :lost_stopping
 }
+
+type Step = notes(progress.Event) | disk_fills | disk_is_cleared
+
+test "others see a stop exactly when the wrapper has noted one, whenever the disk is full" (
+  steps: List<Step>,
+) {
+  var presence = announce("stage", "key"), latest = Progress {}
+  for step in steps {
+    match step {
+      :notes(event) => if latest.state.is_alive() {
+        latest.note(event)
+        presence.publish(latest)
+      }
+      :disk_fills => Disk.fullness = :filling
+      :disk_is_cleared => Disk.fullness = :not_full
+    }
+
+    expect check("stage", "key", Progress {}).state.is_stop() == latest.state.is_stop()
+  }
+
+  _ = take presence
+  found = check("stage", "key", Progress {}).state
+  expect not found.is_alive() and found.is_stop() == latest.state.is_stop()
+}
