@@ -25,6 +25,11 @@ pub fn Presence.publish(edit self, latest: Progress) {
   io.save("{@folder}/progress", json.encode(latest), durable: false) catch e {
     if not @has_warned { Log.line("slate: can't note the recorder's progress: {e}") }
     @has_warned = true
+
+    // Without its stop, the next take could be merged into this one. An empty file takes no room.
+    if latest.state.is_stop() {
+      _ = io.open_to_write("{@folder}/stopped", durable: false) catch _ { return }
+    }
   }
 }
 
@@ -41,8 +46,12 @@ pub fn check(stage: Path, key: Str, saved: Progress) -> Progress {
   has_wrapper = is_locked("{folder}/lock")
   published = io.read("{folder}/progress") catch io.Error { reason: :missing, .. } { [] }
 
-  // This file isn't synced, so a power cut may leave it unreadable.
+  // This file isn't synced, so a power cut may leave it unreadable, or out of date.
   var latest = json.try_decode<Progress>(published.utf8_lossy()) else saved
+  if not latest.state.is_stop() and (saved.state.is_stop() or io.exists("{folder}/stopped")) {
+    latest.state = :stopping
+  }
+
   if not has_wrapper { latest.lose_wrapper() }
   latest
 }
