@@ -296,6 +296,19 @@ test "a stop still cuts the take if its wrapper is killed before the recorder ex
   })
 }
 
+test "a second start that fails doesn't cost a recorder its vote when it's stopped later" {
+  on_stage(() => {
+    Exec.only_scripts = true
+    crew = [start("camera"), start("sound")]
+    _ = start("screens")  // It finishes with no signal, so the others have to outvote it.
+    second = run_command("stage roll camera {each("crashes", "absent")}")
+    expect second.stderr.starts_with("slate: camera is in 12A_T001, part 2\n")
+    wait(5s)
+    stop(crew)
+    expect start("camera").stderr() == "slate: camera is in 12A_T002, part 1\n"
+  })
+}
+
 test "a take that's rolled afresh is complete, and keeps its false start, name and times" {
   on_stage(() => {
     expect run_command("stage setup camera sound --window 10s").exit_code == 0

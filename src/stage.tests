@@ -1,5 +1,6 @@
 import ./clocks { Reading }
 import ./progress { State }
+import ./stretches { Stretch }
 
 fn stage_needing(required: takes.Recorders) -> Stage {
   Stage(Setup { required, window: 2s }, "12A")
@@ -194,12 +195,27 @@ test "a recorder that's started twice at once doesn't split the take" {
   expect current.start("camera", 1s) == "12A_T001"
 }
 
-test "a recorder that was started twice votes by its latest part, even if that one ended first" {
+fn Stage.end_part(edit self, part_at: Size, state: State, time: Duration) {
+  id = PartId { take_at: 0, part_at }
+  recorded = Stretch { from: @part(id).arrived, to: reading(time).date }
+  @set_progress(id, Progress { state, recorded })
+}
+
+test "a stop counts unless a later part of that recorder's ran as far, and crashed" {
+  (crash, is_cut) = each((2s, true), (4999ms, true), (5s, false), (9s, false))
   var current = rolling(["camera", "sound"])
   _ = current.start("camera", 1s)
-  current.set_progress(PartId { take_at: 0, part_at: 2 }, Progress { state: :crashed(1) })
-  current.mark("camera", :stopped(0))
-  expect not current.takes[0].is_cut()
+  current.end_part(0, :stopped(0), 5s)
+  current.end_part(2, :crashed(1), crash)
+  expect current.takes[0].is_cut() == is_cut
+}
+
+test "a stop of a recorder's latest part counts, even if an earlier one hangs on and is killed" {
+  var current = rolling(["camera", "sound"])
+  _ = current.start("camera", 1s)
+  current.end_part(2, :stopped(0), 5s)
+  current.end_part(0, :crashed(137), 9s)
+  expect current.takes[0].is_cut()
 }
 
 test "a recorder that isn't required can't cut a take, or keep it rolling" {
