@@ -113,6 +113,9 @@ fn Take.speaks_for(self, part_at: Int, recorder: Str) -> Bool {
 fn Take.was_stopped_on_purpose(self, recorder: Str) -> Bool {
   claim result == vote.was_stopped(self, recorder)
 
+  // Nothing that was over before a stop takes its vote away, or two takes could be merged.
+  claim if vote.ended_with_stop(self, recorder) { result }
+
   for at, part in reverse @parts {
     if @speaks_for(at, recorder) {
       return part.progress.state.is_stop() and not @is_recording(recorder)

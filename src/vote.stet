@@ -28,6 +28,22 @@ pub spec fn was_stopped(one: Take, recorder: Str) -> Bool {
   }
 }
 
+// The last that's known of this recorder is a stop that still counts, whichever part it was.
+pub spec fn ended_with_stop(one: Take, recorder: Str) -> Bool {
+  not is_running(one, recorder) and any at, part in one.parts {
+    part.recorder == recorder
+      and is_on_purpose(part.progress.state)
+      and not is_set_aside(one, at)
+      and part.progress.recorded is some(stopped)
+      and every other_at, other in one.parts {
+        if other.recorder == recorder and other_at != at {
+          other.arrived < stopped.to
+            and if other.progress.recorded is some(stretch) { stretch.to < stopped.to }
+        }
+      }
+  }
+}
+
 pub spec fn is_on_purpose(state: State) -> Bool {
   state is :stopping | :stopped(_) | :lost_stopping
 }
