@@ -99,7 +99,7 @@ pub fn Stage.set_progress(edit self, id: PartId, latest: Progress) {
   }
 
   // Neither more credit for a recorder nor its exit after a stop changes the vote.
-  claim if vote.are_alike((old @takes)[id.take_at].parts[id.part_at].progress.state, latest.state) {
+  claim if vote.are_alike((old @takes)[id.take_at].parts[id.part_at].progress, latest) {
     vote.cuts(@takes[id.take_at]) == vote.cuts((old @takes)[id.take_at])
   }
 
@@ -107,7 +107,7 @@ pub fn Stage.set_progress(edit self, id: PartId, latest: Progress) {
   @takes[id.take_at].parts[id.part_at].progress = latest
   spec was = earlier[id.take_at]
   spec now = @takes[id.take_at]
-  prove if vote.are_alike(was.parts[id.part_at].progress.state, latest.state) {
+  prove if vote.are_alike(was.parts[id.part_at].progress, latest) {
     every recorder in was.setup.required {
       is_running(now, recorder) == is_running(was, recorder)
         and vote.was_stopped(now, recorder) == vote.was_stopped(was, recorder)

@@ -47,8 +47,11 @@ pub fn crew_stays_together(
       :names_shot(shot) => current.name_shot(shot)
       :sets_up(setup) => current.set_up(setup)
       :progresses(id, latest) => {
-        // The rule lasts until one of this take's recorders stops or ends.
-        if id.take_at == take_at and latest.state != current.part(id).progress.state { break }
+        // The rule lasts until there's news that one of this take's recorders ended, or of when.
+        known = current.part(id).progress
+        is_news = latest.state != known.state
+          or (known.state is not :running and latest.recorded != known.recorded)
+        if id.take_at == take_at and is_news { break }
         current.set_progress(id, latest)
       }
     }
@@ -70,7 +73,9 @@ pub fn finishing_holds_up_nobody(
   require slow.take_at < waiting.takes.size
     and slow.part_at < waiting.takes[slow.take_at].parts.size
   require slow.take_at < waiting.takes.size - 1
-    or (waiting.part(slow).progress.state is :stopping and exited.state.is_stop())
+    or (waiting.part(slow).progress.state is :stopping
+      and exited.state.is_stop()
+      and exited.recorded == waiting.part(slow).progress.recorded)
   claim if succeeds { result }
 
   var finished = copy waiting

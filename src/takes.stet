@@ -116,9 +116,27 @@ fn Take.was_stopped_on_purpose(self, recorder: Str) -> Bool {
   // Nothing that was over before a stop takes its vote away, or two takes could be merged.
   claim if vote.ended_with_stop(self, recorder) { result }
 
+  // A restart supersedes a stop, but a second start that had failed by then doesn't.
+  var superseded_until: Moment? = none
   for at, part in reverse @parts {
-    if @speaks_for(at, recorder) {
-      return part.progress.state.is_stop() and not @is_recording(recorder)
+    invariant every later in at..@parts.size {
+      if @speaks_for(later, recorder) {
+        superseded_until is some(time) and vote.ran_until(@parts[later]) <= time
+      }
+    }
+
+    invariant if superseded_until is some(time) {
+      any later in at..@parts.size {
+        @speaks_for(later, recorder) and vote.ran_until(@parts[later]) == time
+      }
+    }
+
+    invariant every later in at..@parts.size { not vote.has_stop_at(self, recorder, later) }
+
+    last_seen = part.progress.recorded?.to else part.arrived
+    if @speaks_for(at, recorder) and not (superseded_until is some(time) and last_seen <= time) {
+      if part.progress.state.is_stop() { return not @is_recording(recorder) }
+      superseded_until = last_seen
     }
   }
 

@@ -1,7 +1,7 @@
 // The vote on the cut, in README.md's words. It's only for claims, and calls none of the code that
 // they check.
-import ./progress { State }
-import ./takes { Take }
+import ./progress { Progress, State }
+import ./takes { Part, Take }
 
 // Some required recorders were stopped on purpose, and they're at least as many as those still
 // recording.
@@ -16,16 +16,25 @@ pub spec fn is_running(one: Take, recorder: Str) -> Bool {
   }
 }
 
-// A recorder with several parts goes by the latest one that wasn't set aside.
 pub spec fn was_stopped(one: Take, recorder: Str) -> Bool {
-  not is_running(one, recorder) and any at, part in one.parts {
-    part.recorder == recorder
-      and is_on_purpose(part.progress.state)
-      and not is_set_aside(one, at)
-      and every later in at + 1..one.parts.size {
-        one.parts[later].recorder != recorder or is_set_aside(one, later)
-      }
-  }
+  not is_running(one, recorder) and any at in 0..one.parts.size { has_stop_at(one, recorder, at) }
+}
+
+// A stop counts unless it was set aside, or a later part of that recorder's ran at least as far.
+pub spec fn has_stop_at(one: Take, recorder: Str, at: Int) -> Bool {
+  one.parts.get(at) is some(part)
+    and part.recorder == recorder
+    and is_on_purpose(part.progress.state)
+    and not is_set_aside(one, at)
+    and every later in at + 1..one.parts.size {
+      one.parts[later].recorder != recorder
+        or is_set_aside(one, later)
+        or ran_until(one.parts[later]) < ran_until(part)
+    }
+}
+
+pub spec fn ran_until(part: Part) -> Moment {
+  if part.progress.recorded is some(stretch) { stretch.to } else { part.arrived }
 }
 
 // The last that's known of this recorder is a stop that still counts, whichever part it was.
@@ -48,8 +57,10 @@ pub spec fn is_on_purpose(state: State) -> Bool {
   state is :stopping | :stopped(_) | :lost_stopping
 }
 
-pub spec fn are_alike(one: State, other: State) -> Bool {
-  one == other or (is_on_purpose(one) and is_on_purpose(other))
+// A part only gains credit while it's running, as `Progress.note` claims.
+pub spec fn are_alike(one: Progress, other: Progress) -> Bool {
+  (one.state == other.state or (is_on_purpose(one.state) and is_on_purpose(other.state)))
+    and (one.state is :running or one.recorded == other.recorded)
 }
 
 pub spec fn is_set_aside(one: Take, part_at: Int) -> Bool {
