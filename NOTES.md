@@ -1,8 +1,11 @@
 # Notes
 
 ## Open questions about the spec
-- **May recorders that aren't required keep a take open by starting again and again?** We say yes, since rule 1 needs each start to take in whoever starts within a window of it. So we read rule 7 as a window from such a recorder's latest start. A witness that's restarted more often than that keeps an uncut take open for as long as it goes on.
-- **Which part speaks for a recorder that was started twice at once?** We say the one that started last, as for a restart. So if the second run fails, as on a busy device, and the first is later stopped on purpose, that recorder has no vote on the cut.
+- **May recorders that aren't required keep a take open by starting again and again?** We say yes, since the owner kept joining within a window of any start, and we read rule 7 by that. But if the crew fails and starts again while a witness keeps restarting, two performances show as one complete take. The alternative is that such a recorder's restarts open no window, which would be an exception to rule 1.
+- **Does a pause that the wrapper can't see count as recorded?** We say yes. If the machine sleeps, or a container with the wrapper and its recorder is frozen, that time is credited, and can be a take's only common stretch. The alternative is to end a part's credit at any gap in its wrapper's checks, which would also cut good recordings short after a slow disk or a Ctrl-Z.
+- **May a start that was held up join a take that's no longer the newest?** We say no. So if a start from outside its window overtakes it and opens the next take, it's split from those that it started with, despite rule 1. The alternative is to add parts to older takes, whose sheets would then change.
+- **If a recorder's second run is stopped on purpose, and its first then crashes, was it stopped?** We say yes, since that's also how a hung run is replaced and later killed. With two required recorders, its restart then needs `--rejoin`. The alternative is to go by the run that ended last, which could merge two takes.
+- **Is a recorder that has exited still running while its leftover processes are?** We say yes, since slate only learns its exit code once they've gone. It gets no credit, but a restart in those 10 s or so needs `--rejoin`. The alternative is to take it for a crash, which could merge two takes.
 
 ## Rules that must always hold
 1. Recorders that start within the window of each other get the same take number, whichever is first, so long as no recorder stops or ends between their starts, and none uses `--rejoin`. If the setup changes, a take keeps the window that it opened with.
@@ -17,7 +20,7 @@
 - A restart is told from the next take by a vote of the required recorders, which README.md gives with its two limits.
 - A recorder that misses the window still records, and its files go with the take that it joins. But it missed the roll, so if it's required, it's listed as missing and the take isn't complete.
 - A recorder may start while its last run is finishing. The old run stays in the old take, and the new run joins the new one at once.
-- A common stretch of any length above zero counts, and the sheet shows the length.
+- A common stretch of any length above zero counts, and the sheet shows the length. Times are whole milliseconds, so a shorter run may cover nothing.
 - A recorder that wrote nothing hasn't covered anything.
 - A name of a shot or a recorder is 1 to 100 ASCII letters, digits, `.`, `-` or `_`, and begins with a letter or digit. Case matters. The window is from 1 ms to 24 h.
 - The shot is `untitled` until it's named. A shot that comes back goes on with its numbers.
@@ -25,13 +28,15 @@
 - A damaged record is reported and never overwritten, and nothing rolls until it's mended or removed.
 - A recorder that isn't required may join. It's on the sheet, but has no vote on the cut, and no say in the common stretch.
 - A part's time runs from the start of its program until it exits, is told to stop, or is first suspended. slate can't see a recorder's own warm-up.
-- A wrapper checks on its recorder every 200 ms. If the wrapper is killed, the part is credited up to the last check. After a power cut it may get no credit.
+- A wrapper checks on its recorder every 200 ms. If the wrapper is killed, the part is credited up to the check before the last. After a power cut it may get no credit.
 - On one machine, a take's times come from the uptime, so setting the date doesn't affect them.
 - A sheet lists the regular files that are there when it's printed, so a take whose files are moved away becomes incomplete.
 - SIGINT, SIGTERM, SIGHUP and SIGQUIT go to the recorder's whole process group, and the recorder may take as long as it needs to exit.
-- If the wrapper is killed, or the recorder exits and leaves processes behind, those get SIGTERM and then 10 s to end. After a stop they get up to 60 s, so a script should `exec` a recorder that's slow to finish.
+- If the wrapper is killed, or the recorder exits and leaves processes behind, those get SIGTERM and then 10 s to end. After a stop by SIGINT or SIGTERM they first get up to 60 s, so a script should `exec` a recorder that's slow to finish.
+- A wrapper that's signaled before it starts its recorder just ends. If it had a part by then, that has lost its wrapper, and has no vote.
+- A word is filled in wherever it's in an argument, even in a script's `${file}`.
 - A recorder gets the wrapper's standard input, unless that's a terminal.
-- A full disk doesn't make the wrapper stop a recorder that has started.
+- A full disk doesn't make the wrapper stop a recorder that has started. If it's still full when the part ends, the part is credited until it filled, and the sheet says that it lost its wrapper. A stop still counts, so long as an empty file can be made.
 - Commands wait for the stage's lock for as long as it takes. The wait doesn't make a recorder late.
 - Starts and stops are judged in the order that they reach the record. A stop that's noted while a start waits for the lock counts as before that start, and only the take that's newest by then can be joined.
 - A stop dates from when the wrapper was signaled, so a recorder that was finishing before a fresh roll doesn't cut the take when it exits.

@@ -28,7 +28,7 @@ The sheet's times are seconds since the take opened:
 | `roll [--rejoin] RECORDER -- PROGRAM [ARGUMENT...]` | Runs a recorder in its take. Stop it with Ctrl-C or SIGTERM to the wrapper, which passes that on. |
 | `sheet [SHOT or TAKE]` | Prints take sheets. A take is `rolling`, `finishing`, `complete` or `incomplete`. |
 
-`roll` exits with its recorder's code, or with 125 if slate failed, 126 if the program can't run and 127 if it's missing. The other commands exit with 1 if they fail. A wrong command line gives 2.
+`roll` exits with its recorder's code, or with 125 if slate failed, 126 if the program can't run and 127 if it's missing. The other commands exit with 1 if they fail, or with 101 if their output can't be written. A wrong command line gives 2.
 
 A recorder has to write its files in its part's folder. It's told where in its arguments and in its environment. In a `sh -c` line use the variables, since the words aren't quoted.
 
@@ -40,7 +40,7 @@ A recorder has to write its files in its part's folder. It's told where in its a
 | `{shot}`, `{number}`, `{part}` | `SLATE_SHOT`, `SLATE_NUMBER`, `SLATE_PART` | 12A, 1, 1 |
 
 ## Who belongs together
-A recorder is *stopped on purpose* if its wrapper is signaled, or if it exits with 0. A take is *cut* once some required recorders were stopped on purpose, and they're at least as many as those still recording. A recorder with several parts is recording if any of them is, and otherwise goes by its latest. The first row that fits decides.
+A recorder is *stopped on purpose* if its wrapper is signaled, or if it exits with 0. A take is *cut* once some required recorders were stopped on purpose, and they're at least as many as those still recording. A recorder with several parts is recording if any of them is. Otherwise a stop of any part counts, unless one that started later ran at least as far, by the sheet's times. The first row that fits decides.
 
 | A recorder starts | It |
 |-|-|
@@ -57,15 +57,15 @@ A recorder whose first part began after the window has missed the roll. Its file
 
 The vote on the cut has two limits:
 - With two required recorders, stopping one on purpose cuts the take. So a deliberate restart needs `--rejoin`, or it opens the next take.
-- Recorders that are finishing with no signal to their wrappers look as if they're recording. If most are, the take isn't cut, and the next start adds a part to it.
+- Recorders that are finishing with no signal to their wrappers look as if they're recording, and so does one that has exited until the processes that it left have gone. If most are, the take isn't cut, and the next start adds a part to it.
 
 ## Take numbers
 A new take is numbered past every take of its shot that's in the record, STAGE/.slate/stage.json, or that has a folder. So either can be deleted. If both are, nothing remembers the number: with the record and the shot's folder gone, a new `setup` gives out T001 again.
 
 ## What's proved
 **Who belongs together.** These are proved of the record that the wrappers share, taking the times and states in it as given.
-- A take is cut exactly when the vote above says so. A part counts as stopped on purpose exactly when its wrapper has noted a signal or an exit with 0, even if that wrapper is then killed.
-- If a recorder starts without `--rejoin`, all who then start within the window of it get its take, whatever went before. The shot, the setup and the take folders may change in between, and the window is the one that the take opened with. That lasts until one of the take's recorders stops or ends, or a start from outside that window opens the next take.
+- A take is cut exactly when the vote above says so. A part counts as stopped on purpose exactly when its wrapper has noted a signal or an exit with 0, even if that wrapper is then killed. Checking on a wrapper never undoes a stop that's in the record.
+- If a recorder starts without `--rejoin`, all who then start within the window of it get its take, whatever went before. The shot, the setup and the take folders may change in between, and the window is the one that the take opened with. That lasts until one of the take's recorders stops or ends, the record learns late when one did, or a start from outside that window opens the next take.
 - A recorder that starts within the newest take's window, and isn't in it yet, joins it. If the take was cut, then it no longer is, its window runs again, and exactly the parts that had been stopped on purpose lose their vote. No other start moves the window or takes a vote away.
 - Until the cut, a recorder that starts within the window of any start in the newest take joins it. With `--rejoin`, it joins whenever anyone is recording that take. After the cut, any other start opens the next take, unless it rolls this one afresh.
 - Past those windows, and without `--rejoin`, a recorder joins the newest take exactly when it isn't cut, a required recorder is recording it, and this one isn't. So one that isn't required doesn't keep it open by running on.
@@ -80,10 +80,10 @@ A new take is numbered past every take of its shot that's in the record, STAGE/.
 **The sheet.** These take the record and the files that were found as given.
 - A take is complete exactly when all its parts have ended, and there's an instant at which every required recorder was recording. That takes a recorder that made the roll, and a part that has a file that isn't empty. The common stretches that slate works out are exactly those instants.
 - A sheet that's printed is headed `complete` exactly when its take is. Its `missing:` lines name exactly the required recorders for which no instant counts. No file's name can add a line to it.
-- A part's credit runs from its recorder's start to a time when its wrapper saw it alive, or to a stop, exit or suspension at most 600 ms after that. It gets no more after its wrapper has noted one of those three.
+- A part's credit runs from its recorder's start to a time when its wrapper saw it alive, or to a stop, exit or suspension at most 600 ms after that. It gets no more after its wrapper has noted one of those three. So a wrapper that's held up can date an end up to 600 ms late, and a pause that it can't see, as when the machine sleeps, counts as recorded.
 
 ## What's only tested
-- Measuring time and putting it on a take's clock, noticing that a recorder or its wrapper has died, getting that news into the record, and passing on signals.
+- Measuring time and putting it on a take's clock, noticing that a recorder or its wrapper has died, getting that news into the record, and passing on signals. That includes giving no credit for a recorder's leftover processes, and keeping a stop that comes with the exit or on a full disk.
 - Reading the command line, and telling a recorder its other variables and its words.
 - Finding a part's files, choosing which sheets to print, and the rest of the sheet: its times, parts, files and reasons, and telling `rolling` from `finishing`.
 - That the lock keeps wrappers apart and isn't held while a recorder runs, and that the record holds up when wrappers race, are killed or lose power, and when the disk fails. Those are simulated. test/run.sh uses real processes, including 50 that start at once.
