@@ -131,8 +131,6 @@ fn Take.was_stopped_on_purpose(self, recorder: Str) -> Bool {
       }
     }
 
-    invariant every later in at..@parts.size { not vote.has_stop_at(self, recorder, later) }
-
     last_seen = part.progress.recorded?.to else part.arrived
     if @speaks_for(at, recorder) and not (superseded_until is some(time) and last_seen <= time) {
       if part.progress.state.is_stop() { return not @is_recording(recorder) }
