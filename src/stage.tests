@@ -302,13 +302,7 @@ type Step =
 // A plain model of the newest take, from README.md's rules. It orders events by their step.
 data Run { member: Member, began: Int, is_recording: Bool = true, stopped_in_step: Int? = none }
 
-data Model {
-  number: Int = 0,
-  runs: List<Run> = [],
-  rolled: Int = 0,
-  rolled_in_step: Int = 0,
-  made_roll: Set<Member> = Set(),
-}
+data Model { number: Int = 0, runs: List<Run> = [], rolled: Int = 0, rolled_in_step: Int = 0 }
 
 const required_members: List<Member> = [:camera, :screens, :sound]
 
@@ -340,7 +334,19 @@ fn Model.start(edit self, member: Member, rejoins: Bool, second: Int, step: Int)
   }
 
   @runs.push(Run { member, began: second })
-  if second <= @rolled + 2 { @made_roll.add(member) }
+}
+
+// A start in the same instant as a fresh roll is part of it, unless a stop shows that it came
+// first.
+fn Model.made_roll(self, member: Member) -> Bool {
+  false_start =
+    @runs.find_last_where(run => run.stopped_in_step is some(step) and step < @rolled_in_step)
+  first = @runs[(false_start else -1) + 1..].first_where(
+    run => run.began >= @rolled and required_members.has(run.member)
+  )
+  @runs.any(
+    run => run.member == member and not (first is some(start) and run.began > start.began + 2)
+  )
 }
 
 fn Model.end(edit self, member: Member, is_on_purpose: Bool, step: Int) {
@@ -389,7 +395,7 @@ test "whoever starts and stops, the stage agrees with a plain model" (steps: Lis
 
     if current.takes.last() is some(newest) {
       expect newest.is_cut() == model.is_cut()
-      expect Member.all.all(member => newest.made_roll(member.name) == model.made_roll.has(member))
+      expect Member.all.all(member => newest.made_roll(member.name) == model.made_roll(member))
     }
   }
 }

@@ -93,6 +93,19 @@ fn Take.rolled(self) -> Moment { @fresh_roll?.at else @opened.date }
 
 // Only a recorder that started before the window closed counts toward the take.
 pub fn Take.made_roll(self, recorder: Str) -> Bool {
+  // Whoever starts within the window of the first required start has made the roll, whatever the
+  // other recorders did. Until there's such a start, nobody is late.
+  claim every part in @parts {
+    if part.recorder == recorder and every other in @parts {
+      if @setup.required.has(other.recorder) { part.arrived - other.arrived <= @setup.window }
+    } { result }
+  }
+
+  // The roll never closes before the window for joining does.
+  claim every part in @parts {
+    if part.recorder == recorder and part.arrived - window_start(self) <= @setup.window { result }
+  }
+
   @parts.any(part => part.recorder == recorder and part.arrived - @rolled() <= @setup.window)
 }
 
