@@ -15,10 +15,11 @@
 5. A recorder that restarts midway adds a part, and never overwrites an earlier one.
 6. A recorder that's still finishing the last take neither holds up the next one nor counts toward it.
 7. A recorder that isn't required never keeps a take open past a window, except for `--rejoin`.
+8. A recorder that starts in a take within the window of its first required start has made the roll, whatever the recorders that aren't required did.
 
 ## Other rules that a user would notice
 - A restart is told from the next take by a vote of the required recorders, which README.md gives with its two limits.
-- A recorder that misses the window still records, and its files go with the take that it joins. But it missed the roll, so if it's required, it's listed as missing and the take isn't complete.
+- A recorder that misses the roll still records, and its files go with the take that it joins. But if it's required, it's listed as missing and the take isn't complete.
 - A recorder may start while its last run is finishing. The old run stays in the old take, and the new run joins the new one at once.
 - A common stretch of any length above zero counts, and the sheet shows the length. Times are whole milliseconds, so a shorter run may cover nothing.
 - A recorder that wrote nothing hasn't covered anything.
@@ -41,5 +42,6 @@
 - Starts and stops are judged in the order that they reach the record. A stop that's noted while a start waits for the lock counts as before that start, and only the take that's newest by then can be joined.
 - A stop dates from when the wrapper was signaled, so a recorder that was finishing before a fresh roll doesn't cut the take when it exits.
 - A recorder whose wrapper is signaled and then killed was still stopped on purpose, though the sheet says that it lost its wrapper.
-- A recorder that made the roll before a take was rolled afresh has still made it.
+- The first required start is the first to reach the record, so one that was held up doesn't move the roll. The record doesn't say which start rolled a take afresh, so where its times and stops fit several, the first of them counts.
+- A recorder that made the roll before a take was rolled afresh has still made it. The exception is one that only made it by an earlier fresh roll, if the latest was by a start that it had overtaken.
 - A take that was complete can be rolled afresh too, by an extra recorder that starts within its window. So the window should be shorter than a take.

@@ -1,6 +1,6 @@
 // Judges a take by what its recorders covered.
 import ./stretches { Stretch, covers, has_no_empty, includes }
-import ./takes { Take, window_start }
+import ./takes { Take, is_in_time }
 
 pub data File { path: Text, size: Int }
 
@@ -21,7 +21,7 @@ spec fn was_recording(found: Findings, recorder: Str, time: Moment, part_count: 
 
 spec fn counted_at(found: Findings, recorder: Str, time: Moment) -> Bool {
   was_recording(found, recorder, time, found.of.parts.size) and any part in found.of.parts {
-    part.recorder == recorder and part.arrived - window_start(found.of) <= found.of.setup.window
+    part.recorder == recorder and is_in_time(found.of, part.arrived)
   }
 }
 

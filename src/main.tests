@@ -356,7 +356,7 @@ test "a witness that starts early is alone in its take, which is still rolling" 
 // camera was put in a take that only a witness was recording.
 const earlier_record: [u8] = embed "earlier_stage.json"
 
-test "a stage that an earlier version saved has the same sheets" {
+test "a stage that an earlier version saved still has its sheets" {
   on_stage(() => {
     write_file("stage/.slate/stage.json", earlier_record)
     for part in ["T001/camera.1", "T001/sound.1", "T002/camera.1", "T002/witness.1"] {
@@ -373,9 +373,8 @@ test "a stage that an earlier version saved has the same sheets" {
 
       12A_T002  incomplete  2027-01-07T22:16:32.430Z
         common: none
-        missing: camera (missed the roll)
         missing: sound (didn't start)
-        camera part 1: 3.003s to 3.505s, stopped, late
+        camera part 1: 3.003s to 3.505s, stopped
           12A/T002/camera.1/clip  5 bytes
         witness part 1: 0.001s to 4.003s, stopped, not required
           12A/T002/witness.1/clip  5 bytes

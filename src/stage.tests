@@ -183,6 +183,44 @@ test "a fresh roll that was slow to get the lock doesn't make anyone late" {
   expect current.takes[0].made_roll("screens")
 }
 
+// Checks that the newest take's roll closes at this time, by starting a recorder that's new to it.
+fn Stage.expect_roll_to_close(self, time: Duration) {
+  for (delay, is_in_time) in [(0ms, true), (1ms, false)] {
+    var later = copy self
+    expect later.start("latecomer", time + delay) == "12A_T001"
+    expect later.takes[0].made_roll("latecomer") == is_in_time
+  }
+}
+
+test "a required start that was slow to get the lock doesn't close the roll early" {
+  (camera, closes) = each((9s, 12s), (11s, 13s))
+  var current = stage_of_three()
+  _ = current.start("witness", 10s)
+  _ = current.start("camera", camera)
+  _ = current.start("sound", 8500ms)
+  current.expect_roll_to_close(closes)
+}
+
+test "after a fresh roll, the roll runs from the next required start to reach the record" {
+  (witness, camera, closes) = each((11s, 12s, 14s), (11s, 10900ms, 13s), (9900ms, 11s, 13s))
+  var current = stage_of_three()
+  _ = current.start("sound", 10s)
+  _ = current.start("screens", 10500ms)
+  current.mark("sound", :stopped(0))
+  _ = current.start("witness", witness)
+  _ = current.start("camera", camera)
+  current.expect_roll_to_close(closes)
+}
+
+test "a fresh roll that was held up leaves the first required start its whole window" {
+  var current = stage_of_three()
+  _ = current.start("witness", 0s)
+  _ = current.start("camera", 1900ms)
+  current.mark("camera", :stopped(0))
+  _ = current.start("screens", 1s)
+  current.expect_roll_to_close(3900ms)
+}
+
 test "a start that was slow to get the lock doesn't split two others" {
   var current = rolling(["camera"])
   expect current.start("witness", 10s) == "12A_T001"

@@ -9,7 +9,7 @@ pub type Recorders = List<Name> where it.size > 0, "needs at least one recorder"
 
 pub data Setup {
   required: Recorders,
-  // How long after a take rolls a recorder may start, and still have made the roll.
+  // How long recorders have to join a take, and to make its roll after the first required start.
   window: time.Milliseconds,
 }
 
@@ -88,17 +88,62 @@ pub spec fn window_start(one: Take) -> Moment {
   if one.fresh_roll is some(roll) { roll.at } else { one.opened.date }
 }
 
-// Returns the time that the window runs from.
+// Returns the time that the window for joining runs from.
 fn Take.rolled(self) -> Moment { @fresh_roll?.at else @opened.date }
 
-// Only a recorder that started before the window closed counts toward the take.
+// The spec's words: the roll closes one window after the first required start, or the first from
+// the latest fresh roll on, and never before the window for joining.
+pub spec fn is_in_time(one: Take, start: Moment) -> Bool {
+  start - window_start(one) <= one.setup.window
+    or not is_late_for(one, one.parts, start)
+    or not is_late_for(one, one.parts[one.rolled_by()..], start)
+}
+
+spec fn is_late_for(one: Take, parts: [Part], start: Moment) -> Bool {
+  any at, first in parts {
+    one.setup.required.has(first.recorder)
+      and (every earlier in 0..at { not one.setup.required.has(parts[earlier].recorder) })
+      and start - first.arrived > one.setup.window
+  }
+}
+
+// Returns the position of the part that opened the take, or that last rolled it afresh.
+//
+// The record doesn't name that part. It comes after the stops that it set aside, and the roll has
+// its time, unless it was held up, and the roll kept the later time of a part before it.
+pub fn Take.rolled_by(self) -> Size {
+  claim result <= @parts.size
+  claim every at, part in @parts {
+    if @fresh_roll is some(roll)
+        and part.arrived == roll.at
+        and (every earlier in 0..at { @parts[earlier].arrived != roll.at })
+        and every stop in roll.earlier_stops { stop < at } {
+      result == at
+    }
+  }
+
+  roll = @fresh_roll else return 0
+  earliest = @parts.find_where(part => part.arrived == roll.at) else 0
+  for at in earliest..@parts.size {
+    if @parts[at].arrived <= roll.at and roll.earlier_stops.all(stop => stop < at) { return at }
+  }
+
+  0
+}
+
+// Only a recorder that started before the roll closed counts toward the take.
 pub fn Take.made_roll(self, recorder: Str) -> Bool {
+  claim result
+    == any part in @parts { part.recorder == recorder and is_in_time(self, part.arrived) }
+
   // Whoever starts within the window of the first required start has made the roll, whatever the
   // other recorders did. Until there's such a start, nobody is late.
   claim every part in @parts {
     if part.recorder == recorder and every other in @parts {
       if @setup.required.has(other.recorder) { part.arrived - other.arrived <= @setup.window }
-    } { result }
+    } {
+      result
+    }
   }
 
   // The roll never closes before the window for joining does.
@@ -106,7 +151,16 @@ pub fn Take.made_roll(self, recorder: Str) -> Bool {
     if part.recorder == recorder and part.arrived - window_start(self) <= @setup.window { result }
   }
 
-  @parts.any(part => part.recorder == recorder and part.arrived - @rolled() <= @setup.window)
+  first = @first_required_start(0) else return @has_part_of(recorder)
+  afresh = @first_required_start(@rolled_by()) else return @has_part_of(recorder)
+
+  // A start that was slow to get the lock mustn't close the roll early.
+  began = max(@rolled(), max(first, afresh))
+  @parts.any(part => part.recorder == recorder and part.arrived - began <= @setup.window)
+}
+
+fn Take.first_required_start(self, from_part: Size) -> Moment? {
+  @parts[from_part..].first_where(part => @setup.required.has(part.recorder))?.arrived
 }
 
 fn Take.is_recording(self, recorder: Str) -> Bool {
@@ -189,6 +243,15 @@ pub fn Take.join(edit self, arrival: Arrival) {
   // A start never cuts a take, and a fresh roll always undoes the cut.
   claim if not (old self).is_cut() or (old self).awaits(arrival) { not @is_cut() }
 
+  // The start that rolls a take afresh can be found again, if its time tells it from the others.
+  spec start = arrival.at.on_clock_of(old @opened)
+  claim if (old self).is_cut()
+      and (old self).awaits(arrival)
+      and start >= window_start(old self)
+      and every part in old @parts { part.arrived != start } {
+    @rolled_by() == old @parts.size
+  }
+
   spec was = self
   now = arrival.at.on_clock_of(@opened)
   if @awaits(arrival) and @is_cut() {
@@ -202,6 +265,7 @@ pub fn Take.join(edit self, arrival: Arrival) {
 
   @parts.push(Part { recorder: arrival.recorder, arrived: now })
 
+  prove @parts[was.parts.size].arrived == now
   prove if was.awaits(arrival) and was.is_cut() {
     every recorder in @setup.required { not @was_stopped_on_purpose(recorder) }
   }
