@@ -528,6 +528,52 @@ test "in a saved take, nobody is late until a required recorder has started" {
   })
 }
 
+fn freeze(wrapper: HostProcess, meanwhile: fn()) {
+  wrapper.signal(:stop)
+  meanwhile()
+  wrapper.signal(:cont)
+}
+
+test "a camera that was frozen while the sound recorded doesn't make a take complete" {
+  on_stage(() => {
+    expect run_command("stage setup camera sound").exit_code == 0
+    camera = start("camera")
+    wait(400ms)
+    freeze(camera, () => {
+      wait(500ms)
+      sound = start("sound")
+      wait(3s)
+      stop([sound])
+    })
+
+    wait(1s)
+    stop([camera])
+    expect sheet_of("") == """
+      12A_T001  incomplete
+        common: none
+        camera part 1: 0s to 6s, stopped with code 143, unseen 0s to 5s
+          12A/T001/camera.1/clip  4 bytes
+        sound part 1: 1s to 4s, stopped with code 143
+          12A/T001/sound.1/clip  4 bytes
+      """
+  })
+}
+
+test "a part's line ends with its gaps, in order, even if its wrapper is then killed" {
+  on_stage(() => {
+    witness = start("witness")
+    for pause in [3s, 1s, 4s] {
+      freeze(witness, () => wait(pause))
+      wait(1100ms)
+    }
+
+    witness.signal(:kill)
+    wait(1s)
+    expect sheet_of("")
+      .contains("lost its wrapper, not required, unseen 0s to 3s, unseen 6s to 10s\n")
+  })
+}
+
 test "a file's name can't add a line to the sheet, and a recorder that's named twice is listed once" {
   on_stage(() => {
     expect run_command("stage setup camera sound sound").exit_code == 0

@@ -159,6 +159,24 @@ for try in $(seq 20); do
   sheet_has both$try 'stopped with code 143'
 done
 
+echo "A camera that's frozen with its wrapper has nothing in common with what ran meanwhile."
+slate setup camera sound --window 1h
+slate shot frozen
+start camera ./plain
+is_up frozen/T001/camera.1
+eventually sheet_has frozen 'camera part 1: .* to .*running'
+recorder=$(recorder_of frozen/T001/camera.1)
+kill -STOP $wrapper
+eventually grep -q '^State:.*stopped' "/proc/$wrapper/status"  # So it can't see the suspension.
+kill -STOP "$recorder"
+slate roll sound -- sh -c 'echo samples > "$SLATE_FILE"; sleep 2.1' 2>> log
+kill -CONT "$recorder" $wrapper
+eventually sheet_has frozen 'camera part 1: .*running, unseen .* to '
+kill -TERM $wrapper
+expect_exit 143 wait $wrapper
+sheet_has frozen '^frozen_T001  incomplete'
+sheet_has frozen 'common: none'
+
 echo "A recorder that's new to a false start rolls it afresh, and only later stops cut it."
 # Rolls recorder $1, which exits with $2, and checks that it's given the take and part in $3.
 rolls_as() {
