@@ -47,3 +47,36 @@ test "a recorder that's absent, late, or has nothing to show makes the take inco
   expect Findings { ..found, files: [found.files[0], found.files[1], nothing] }.verdict()
     == :incomplete
 }
+
+table Interval | length: Duration {
+  instant      | 0ms
+  beat         | 200ms
+  longest      | 2s
+  just_over    | 2001ms
+  sleep        | 9h
+}
+
+test "what's common is the time between checks that were at most 2 s apart" (
+  intervals: List<Interval>,
+) {
+  var now = Moment.epoch(), latest = Progress {}, watched = List<Stretch>()
+  latest.note(:started(now))
+  for interval in intervals {
+    if 0s < interval.length <= 2s {
+      if watched.last()?.to != now { watched.push(Stretch { from: now, to: now }) }
+      watched[watched.size - 1].to = now + interval.length
+    }
+
+    now += interval.length
+    latest.note(:seen_alive(now))
+  }
+
+  latest.note(:exited(now, 0))
+  expect latest.recorded == Stretch { from: Moment.epoch(), to: now }
+
+  end = now.seconds() + 1
+  var found = findings([("a", 0, end), ("b", 0, end), ("c", 0, end)])
+  found.of.parts[each(0, 2)].progress = latest
+  expect found.common().sorted_by(stretch => stretch.from) == watched
+  expect (found.verdict() is :complete) == not watched.is_empty()
+}

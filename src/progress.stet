@@ -1,6 +1,6 @@
 // How far one run of a recorder has got, and the time that it's known to have recorded.
 import json { Json }
-import ./stretches { Stretch }
+import ./stretches { Stretch, includes }
 
 pub type State =
   | running
@@ -26,6 +26,10 @@ pub data Progress {
 }
 
 pub Progress is Json { is_saved = true }
+
+pub spec fn credits(progress: Progress, time: Moment) -> Bool {
+  progress.recorded is some(stretch) and includes(stretch, time)
+}
 
 // How often a wrapper checks on its recorder.
 pub const beat = 200ms
@@ -53,6 +57,13 @@ pub fn Progress.note(edit self, event: Event) {
       or (is_extended(old @recorded, @recorded, now)
         and old @recorded is some(was)
         and now - was.to <= 600ms)
+  }
+
+  // Nothing earns credit for an instant more than 2 s after the recorder was last seen alive.
+  claim every time: Moment {
+    if credits(self, time) and not credits(old self, time) {
+      old @recorded is some(was) and was.to <= time and time - was.to <= 2s
+    }
   }
 
   // A stop or a suspension always takes effect, and nothing undoes it.
