@@ -2,7 +2,6 @@
 
 ## Open questions about the spec
 - **May recorders that aren't required keep a take open by starting again and again?** We say yes, since the owner kept joining within a window of any start, and we read rule 7 by that. But if the crew fails and starts again while a witness keeps restarting, two performances show as one complete take. The alternative is that such a recorder's restarts open no window, which would be an exception to rule 1.
-- **Does a pause that the wrapper can't see count as recorded?** We say yes. If the machine sleeps, or a container with the wrapper and its recorder is frozen, that time is credited, and can be a take's only common stretch. The alternative is to end a part's credit at any gap in its wrapper's checks, which would also cut good recordings short after a slow disk or a Ctrl-Z.
 - **May a start that was held up join a take that's no longer the newest?** We say no. So if a start from outside its window overtakes it and opens the next take, it's split from those that it started with, despite rule 1. The alternative is to add parts to older takes, whose sheets would then change.
 - **If a recorder's second run is stopped on purpose, and its first then crashes, was it stopped?** We say yes, since that's also how a hung run is replaced and later killed. With two required recorders, its restart then needs `--rejoin`. The alternative is to go by the run that ended last, which could merge two takes.
 - **Is a recorder that has exited still running while its leftover processes are?** We say yes, since slate only learns its exit code once they've gone. It gets no credit, but a restart in those 10 s or so needs `--rejoin`. The alternative is to take it for a crash, which could merge two takes.
@@ -10,7 +9,7 @@
 ## Rules that must always hold
 1. Recorders that start within the window of each other get the same take number, whichever is first, so long as no recorder stops or ends between their starts, and none uses `--rejoin`. If the setup changes, a take keeps the window that it opened with.
 2. A number is never used twice within a shot, whatever crashes or is deleted, so long as either the record or that take's folder still has it. The owner accepts that limit.
-3. A take is called complete only if every required recorder covered a common stretch.
+3. A take is called complete only if every required recorder covered a common stretch, and an unseen gap is never part of one.
 4. Changing the shot name never relabels a take that's already rolling.
 5. A recorder that restarts midway adds a part, and never overwrites an earlier one.
 6. A recorder that's still finishing the last take neither holds up the next one nor counts toward it.
@@ -30,6 +29,7 @@
 - A recorder that isn't required may join. It's on the sheet, but has no vote on the cut, and no say in the common stretch.
 - A part's time runs from the start of its program until it exits, is told to stop, or is first suspended. slate can't see a recorder's own warm-up.
 - A wrapper checks on its recorder every 200 ms. If the wrapper is killed, the part is credited up to the check before the last. After a power cut it may get no credit.
+- An unseen gap belongs to its part, so another part of the same recorder may cover that time. A part that ends before any check after a pause has no gap, and ends at the last check before it.
 - On one machine, a take's times come from the uptime, so setting the date doesn't affect them.
 - A sheet lists the regular files that are there when it's printed, so a take whose files are moved away becomes incomplete.
 - SIGINT, SIGTERM, SIGHUP and SIGQUIT go to the recorder's whole process group, and the recorder may take as long as it needs to exit.

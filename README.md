@@ -59,6 +59,15 @@ The vote on the cut has two limits:
 - With two required recorders, stopping one on purpose cuts the take. So a deliberate restart needs `--rejoin`, or it opens the next take.
 - Recorders that are finishing with no signal to their wrappers look as if they're recording, and so does one that has exited until the processes that it left have gone. If most are, the take isn't cut, and the next start adds a part to it.
 
+## Unseen time
+A wrapper checks on its recorder every 200 ms, and the recorder's start counts as a check. When more than 2 s pass between two checks that see it alive, as in a paused container or while the machine sleeps, the time between them isn't credited. Credit resumes at the later check. The part keeps its start, end, state and vote, and its line on the sheet ends with each gap:
+
+    camera part 1: 0.002s to 6.075s, stopped, unseen 0.402s to 5.070s
+
+That has two limits:
+- A shorter pause counts as recorded.
+- A longer one doesn't, even if only the wrapper was held up, as by a slow disk or Ctrl-Z.
+
 ## Take numbers
 A new take is numbered past every take of its shot that's in the record, STAGE/.slate/stage.json, or that has a folder. So either can be deleted. If both are, nothing remembers the number: with the record and the shot's folder gone, a new `setup` gives out T001 again.
 
@@ -81,12 +90,13 @@ A new take is numbered past every take of its shot that's in the record, STAGE/.
 - A recorder has made the roll exactly when it started before the roll closed. So one that starts within the window of the first required start has made it, whatever the others did. Working out which start rolled a take afresh is only tested if that start was overtaken by the one that had rolled it, or shares its millisecond with another.
 - A take is complete exactly when all its parts have ended, and there's an instant at which every required recorder was recording. That takes a recorder that made the roll, and a part that has a file that isn't empty. The common stretches that slate works out are exactly those instants.
 - A sheet that's printed is headed `complete` exactly when its take is. Its `missing:` lines name exactly the required recorders for which no instant counts. No file's name can add a line to it.
-- A part's credit runs from its recorder's start to a time when its wrapper saw it alive, or to a stop, exit or suspension at most 600 ms after that. It gets no more after its wrapper has noted one of those three. So a wrapper that's held up can date an end up to 600 ms late, and a pause that it can't see, as when the machine sleeps, counts as recorded.
+- A part's credit runs from its recorder's start to a time when its wrapper saw it alive, or to a stop, exit or suspension at most 600 ms after that. It gets no more after its wrapper has noted one of those three. So a wrapper that's held up can date an end up to 600 ms late.
+- Until then, a gap is noted exactly when two checks are more than 2 s apart. The part gets no credit for it, so it's only in a common stretch if that recorder isn't required, or another of its parts covered the time.
 
 ## What's only tested
 - Measuring time and putting it on a take's clock, noticing that a recorder or its wrapper has died, getting that news into the record, and passing on signals. That includes giving no credit for a recorder's leftover processes, and keeping a stop that comes with the exit or on a full disk.
 - Reading the command line, and telling a recorder its other variables and its words.
-- Finding a part's files, choosing which sheets to print, and the rest of the sheet: its times, parts, files and reasons, and telling `rolling` from `finishing`.
+- Finding a part's files, choosing which sheets to print, and the rest of the sheet: its times, parts, gaps, files and reasons, and telling `rolling` from `finishing`.
 - That the lock keeps wrappers apart and isn't held while a recorder runs, and that the record holds up when wrappers race, are killed or lose power, and when the disk fails. Those are simulated. test/run.sh uses real processes, including 50 that start at once.
 
 Sharing the folder between machines is neither proved nor tested. It needs a file system with working `flock`, and clocks that agree to well within the window.

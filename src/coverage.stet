@@ -1,5 +1,6 @@
 // Judges a take by what its recorders covered.
-import ./stretches { Stretch, covers, has_no_empty, includes }
+import ./progress { credits }
+import ./stretches { Stretch, covers, has_no_empty }
 import ./takes { Take, is_in_time }
 
 pub data File { path: Text, size: Int }
@@ -13,8 +14,7 @@ pub type Verdict = rolling | finishing | complete | incomplete
 spec fn was_recording(found: Findings, recorder: Str, time: Moment, part_count: Int) -> Bool {
   any at in 0..min(part_count, found.of.parts.size) {
     found.of.parts[at].recorder == recorder
-      and found.of.parts[at].progress.recorded is some(stretch)
-      and includes(stretch, time)
+      and credits(found.of.parts[at].progress, time)
       and any file in found.files[at] { file.size > 0 }
   }
 }
@@ -56,8 +56,8 @@ pub fn Findings.covered_by(self, recorder: Str) -> List<Stretch> {
     }
 
     has_data = @files[at].any(file => file.size > 0)
-    if part.recorder == recorder and has_data and part.progress.recorded is some(stretch) {
-      covered = stretches.plus(covered, stretch)
+    if part.recorder == recorder and has_data {
+      for stretch in part.progress.credited() { covered = stretches.plus(covered, stretch) }
     }
   }
 

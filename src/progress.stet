@@ -1,6 +1,6 @@
 // How far one run of a recorder has got, and the time that it's known to have recorded.
 import json { Json }
-import ./stretches { Stretch, includes }
+import ./stretches { Stretch, covers, includes }
 
 pub type State =
   | running
@@ -20,19 +20,36 @@ pub fn State.is_stop(self) -> Bool { self is :stopping | :stopped(_) | :lost_sto
 
 pub data Progress {
   state: State = :running,
-  // This is none until the recorder's program has started.
+  // Its start and end. This is none until the recorder's program has started.
   recorded: Stretch? = none,
   was_suspended: Bool = false,
+  // The gaps in its wrapper's checks, in order. They aren't credited.
+  unseen: List<Stretch> = [],
 }
 
 pub Progress is Json { is_saved = true }
 
 pub spec fn credits(progress: Progress, time: Moment) -> Bool {
-  progress.recorded is some(stretch) and includes(stretch, time)
+  progress.recorded is some(stretch)
+    and includes(stretch, time)
+    and not covers(progress.unseen, time)
+}
+
+// Returns the time that the part is known to have recorded.
+pub fn Progress.credited(self) -> List<Stretch> {
+  claim every time: Moment { covers(result, time) == credits(self, time) }
+
+  whole = @recorded else return []
+  var pieces: List<Stretch> = [whole]
+  for gap in @unseen { pieces = stretches.minus(pieces, gap) }
+  pieces
 }
 
 // How often a wrapper checks on its recorder.
 pub const beat = 200ms
+
+// The longest time between two checks that's credited.
+const max_unwatched = 2s
 
 // What a wrapper sees its recorder do.
 pub type Event =
@@ -45,7 +62,7 @@ pub type Event =
 pub fn Progress.note(edit self, event: Event) {
   // Time spent closing files after a stop, or after a suspension, is never counted as recorded.
   claim if (old @state is not :running or old @was_suspended) and event is not :started(_) {
-    @recorded == old @recorded
+    @recorded == old @recorded and @unseen == old @unseen
   }
 
   // Credit begins at the start, and only reaches a time when the recorder was seen alive, or an end
@@ -64,6 +81,22 @@ pub fn Progress.note(edit self, event: Event) {
     if credits(self, time) and not credits(old self, time) {
       old @recorded is some(was) and was.to <= time and time - was.to <= 2s
     }
+  }
+
+  // A gap is exactly the time between two checks that are more than 2 s apart, and none is dropped.
+  // The part runs on through it.
+  claim if event is :seen_alive(then)
+      and old @state is :running
+      and not old @was_suspended
+      and old @recorded is some(was) {
+    is_extended(old @recorded, @recorded, then)
+      and if then - was.to > 2s {
+        @unseen == old @unseen + [Stretch { from: was.to, to: then }]
+      } else {
+        @unseen == old @unseen
+      }
+  } else {
+    @unseen == old @unseen
   }
 
   // A stop or a suspension always takes effect, and nothing undoes it.
@@ -105,7 +138,7 @@ spec fn is_extended(was: Stretch?, now: Stretch?, to: Moment) -> Bool {
 
 pub fn Progress.lose_wrapper(edit self) {
   // The part is over, and keeps its credit. If it was stopped on purpose, it still was.
-  claim not @state.is_alive() and @recorded == old @recorded
+  claim not @state.is_alive() and @recorded == old @recorded and @unseen == old @unseen
   claim @state.is_stop() == (old @state).is_stop()
 
   match @state {
@@ -117,7 +150,9 @@ pub fn Progress.lose_wrapper(edit self) {
 
 fn Progress.count_until(edit self, time: Moment) {
   if @state is not :running or @was_suspended { return }
-  if edit @recorded is some(stretch) { stretch.to = time }
+  edit stretch = @recorded else return
+  if time - stretch.to > max_unwatched { @unseen.push(Stretch { from: stretch.to, to: time }) }
+  stretch.to = time
 }
 
 // A wrapper that was itself held up, as by Ctrl-Z, can't tell when in that time its recorder ended.
@@ -149,4 +184,11 @@ test "recording ends at the first exit, stop or suspension" {
 
 test "time that the wrapper didn't witness isn't counted" {
   expect after_running([:exited(at(9000), 0)]).recorded == Stretch { from: at(0), to: at(1000) }
+}
+
+test "a gap leaves a part its start, end and state, and credit resumes after it" {
+  progress = after_running([:seen_alive(at(5000)), :told_to_stop(at(5100))])
+  expect progress.state == :stopping and progress.recorded == Stretch { from: at(0), to: at(5100) }
+  expect progress.credited()
+    == [Stretch { from: at(0), to: at(1000) }, Stretch { from: at(5000), to: at(5100) }]
 }

@@ -121,6 +121,7 @@ fn part_line(of: Take, at: Size) -> Text {
   if part.progress.was_suspended { remarks.push("was suspended") }
   if not of.made_roll(part.recorder) { remarks.push("late") }
   if not of.setup.required.has(part.recorder) { remarks.push("not required") }
+  for gap in part.progress.unseen { remarks.push("unseen {span(of, gap)}") }
   "{part.recorder} part {of.part_number(at)}: {remarks.join(", ")}"
 }
 

@@ -35,6 +35,26 @@ pub fn plus(set: [Stretch], new: Stretch) -> List<Stretch> {
   apart
 }
 
+// Returns the set with this gap taken out.
+pub fn minus(set: [Stretch], gap: Stretch) -> List<Stretch> {
+  claim every time: Moment {
+    covers(result, time) == (covers(set, time) and not includes(gap, time))
+  }
+
+  var left = List<Stretch>()
+  for stretch in set {
+    if stretch.from < gap.from {
+      left.push(Stretch { ..stretch, to: min(stretch.to, gap.from) })
+    }
+
+    if gap.to < stretch.to {
+      left.push(Stretch { ..stretch, from: max(stretch.from, gap.to) })
+    }
+  }
+
+  left
+}
+
 // Returns the time that's in both sets.
 pub fn overlap(first: [Stretch], second: [Stretch]) -> List<Stretch> {
   claim every time: Moment {

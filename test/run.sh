@@ -166,11 +166,13 @@ start camera ./plain
 is_up frozen/T001/camera.1
 eventually sheet_has frozen 'camera part 1: .* to .*running'
 recorder=$(recorder_of frozen/T001/camera.1)
-kill -STOP $wrapper
-eventually grep -q '^State:.*stopped' "/proc/$wrapper/status"  # So it can't see the suspension.
+# The wrapper has a helper process, which would report a suspension if it weren't frozen first.
+helper=$(sed -n 's/^PPid:[[:space:]]*//p' "/proc/$recorder/status")
+kill -STOP $wrapper "$helper"
+eventually grep -q '^State:.*stopped' "/proc/$helper/status"
 kill -STOP "$recorder"
 slate roll sound -- sh -c 'echo samples > "$SLATE_FILE"; sleep 2.1' 2>> log
-kill -CONT "$recorder" $wrapper
+kill -CONT "$recorder" "$helper" $wrapper
 eventually sheet_has frozen 'camera part 1: .*running, unseen .* to '
 kill -TERM $wrapper
 expect_exit 143 wait $wrapper
