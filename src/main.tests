@@ -757,3 +757,29 @@ test "a sheet that's printed as a part ends never shows it as lost" {
     )
   })
 }
+
+test "a stage without its lock file has its sheets and its shot, even on a read-only copy" {
+  on_stage(() => {
+    save_take([("camera", 0s, 8s, 0), ("sound", 100ms, 8500ms, 0)])
+    delete("stage/.slate/lock")
+    mode = each(0o755, 0o555)
+    main_host()
+      .run_function(() => file_details.chmod("stage/.slate", mode) catch e { panic("{e}") })
+    expect run_command("stage shot") == CommandResult { stdout: "12A\n" }
+    expect saved_sheet() == """
+      12A_T001  complete  2027-01-08T10:01:00.250Z
+        common: 0.100s to 8.000s (7.900s)
+        camera part 1: 0.000s to 8.000s, stopped
+        sound part 1: 0.100s to 8.500s, stopped
+      """
+    expect read_file("stage/.slate/lock") is none
+  })
+}
+
+test "a folder with no record has no sheets and no shot, whatever else it has" {
+  on_stage(() => {
+    write_file("other/{each("notes.txt", ".slate/lock", ".slate/notes.txt")}", "x\n")
+    stderr = "slate: \"other\" isn't a stage yet. Run its setup command first\n"
+    expect run_command(each("other sheet", "other shot")) == CommandResult { exit_code: 1, stderr }
+  })
+}
