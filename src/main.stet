@@ -93,6 +93,9 @@ fn roll(folder: Path, options: RollOptions) -> u8 {
 }
 
 fn print_sheets(folder: Path, name: Text?) {
+  // It needs no right to write.
+  claim never uses files except [files.read, io.File.lock]
+
   // Apart from blank lines, it only prints the sheets of takes that are in the record.
   claim before Console.print(printed) {
     printed.is_empty()

@@ -36,6 +36,11 @@ pub fn settle(folder: Path) {
 
 // This needs no right to write, so it works on an archived stage too.
 pub fn look(folder: Path) -> Stage {
+  claim never uses files except [files.read, io.File.lock]
+
+  // Only a folder with no record is said not to be a stage.
+  claim before not_set_up(_) { last load(_) returned loaded and loaded is none }
+
   file = io.open(lock_path(folder)) catch io.Error { reason: :missing, .. } {
     fail not_set_up(folder)
   }
