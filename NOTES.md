@@ -15,6 +15,7 @@
 6. A recorder that's still finishing the last take neither holds up the next one nor counts toward it.
 7. A recorder that isn't required never keeps a take open past a window, except for `--rejoin`.
 8. A recorder that starts in a take within the window of its first required start has made the roll, whatever the recorders that aren't required did.
+9. Reading a stage never needs the right to write to it.
 
 ## Other rules that a user would notice
 - A restart is told from the next take by a vote of the required recorders, which README.md gives with its two limits.

@@ -30,6 +30,8 @@ The sheet's times are seconds since the take opened:
 
 `roll` exits with its recorder's code, or with 125 if slate failed, 126 if the program can't run and 127 if it's missing. The other commands exit with 1 if they fail, or with 101 if their output can't be written. A wrong command line gives 2.
 
+`sheet` and a bare `shot` only read, so they work on a read-only copy, even one without STAGE/.slate/lock. A folder with no record is refused.
+
 A recorder has to write its files in its part's folder. It's told where in its arguments and in its environment. In a `sh -c` line use the variables, since the words aren't quoted.
 
 | Word | Variable | Example |
@@ -92,6 +94,8 @@ A new take is numbered past every take of its shot that's in the record, STAGE/.
 - A sheet that's printed is headed `complete` exactly when its take is. Its `missing:` lines name exactly the required recorders for which no instant counts. No file's name can add a line to it.
 - A part's credit runs from its recorder's start to a time when its wrapper saw it alive, or to a stop, exit or suspension at most 600 ms after that. It gets no more after its wrapper has noted one of those three. So a wrapper that's held up can date an end up to 600 ms late.
 - Until then, a gap is noted exactly when two checks are more than 2 s apart. The part gets no credit for it, so it's only in a common stretch if that recorder isn't required, or another of its parts covered the time.
+
+**Reading.** Loading a stage for `sheet` or a bare `shot`, and printing its sheets, write no file. They only say that a folder isn't a stage if it has no record.
 
 ## What's only tested
 - Measuring time and putting it on a take's clock, noticing that a recorder or its wrapper has died, getting that news into the record, and passing on signals. That includes giving no credit for a recorder's leftover processes, and keeping a stop that comes with the exit or on a full disk.

@@ -54,8 +54,9 @@ claim before store.save(folder, now, _) {
     and if loaded is some(was) { stage.keeps_takes(was, now) }
 }
 
-// No command reads the record before it has taken a lock.
-claim before store.load(_) { io.File.lock returned _ }
+// No command reads the record before it has taken a lock, unless there's none and it saves nothing.
+claim before store.load(_) { io.File.lock returned _ or store.find_lock returned none }
+claim before store.save(_, _, _) { not store.find_lock called }
 
 // Besides the record, it only writes folders, the stage's lock and the wrappers' presence. A
 // recorder may write anything.

@@ -745,6 +745,7 @@ test "a stop still cuts the take if the disk was full at the time" {
 
 test "a sheet that's printed as a part ends never shows it as lost" {
   on_stage(() => {
+    if each(false, true) { delete("stage/.slate/lock") }
     _ = simulate(
       only: [],
       () => tasks.all(

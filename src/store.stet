@@ -41,8 +41,10 @@ pub fn look(folder: Path) -> Stage {
   // Only a folder with no record is said not to be a stage.
   claim before not_set_up(_) { last load(_) returned loaded and loaded is none }
 
-  file = io.open(lock_path(folder)) catch io.Error { reason: :missing, .. } {
-    fail not_set_up(folder)
+  file = find_lock(folder) else {
+    // A writer makes the lock file first, so if there's still none, nobody wrote during this read.
+    unlocked = load_latest(folder)
+    find_lock(folder) else return unlocked
   }
 
   file.lock(shared: true)
@@ -52,6 +54,10 @@ pub fn look(folder: Path) -> Stage {
 pub fn record_path(folder: Path) -> Path { "{folder}/.slate/stage.json" }
 
 fn lock_path(folder: Path) -> Path { "{folder}/.slate/lock" }
+
+fn find_lock(folder: Path) -> io.File? {
+  io.open(lock_path(folder)) catch io.Error { reason: :missing, .. } { return none }
+}
 
 // Waits for the stage's lock, which lasts until the file is closed. It isn't `io.lock`, whose file
 // only one user could open.
