@@ -67,6 +67,19 @@ test "a shot that can't have a folder is refused before anyone rolls" {
   })
 }
 
+fn link(at: Path, target: Path) {
+  main_host().run_function(() => file_details.make_symlink(target, at) catch e { panic("{e}") })
+}
+
+test "a shot whose folder is a link to nothing is refused, as a plain file is" {
+  on_stage(() => {
+    if each(true, false) { link("stage/13", "gone") } else { write_file("stage/13", "") }
+    expect run_command("stage shot 13")
+      == CommandResult { exit_code: 1, stderr: "slate: \"stage/13\": it isn't a folder\n" }
+    expect run_command("stage shot").stdout == "12A\n"
+  })
+}
+
 test "a new shot and a new setup at once both take effect" {
   on_stage(() => check_concurrent("stage shot 3", "stage setup camera"))
 }
@@ -593,10 +606,7 @@ test "a link isn't a recording, and a folder that can't be read isn't taken for 
   on_stage(() => {
     expect run_command("stage setup camera").exit_code == 0
     expect run_command("stage roll camera quick").exit_code == 0
-    main_host().run_function(() => {
-      file_details.make_symlink("gone.mov", "stage/12A/T001/camera.1/clip") catch e { panic("{e}") }
-    })
-
+    link("stage/12A/T001/camera.1/clip", "gone.mov")
     expect sheet_of("") == """
       12A_T001  incomplete
         common: none
