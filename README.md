@@ -24,7 +24,7 @@ The sheet's times are seconds since the take opened:
 | `slate STAGE …` | |
 |-|-|
 | `setup RECORDER... [--window 2s]` | Makes the folder a stage, and says who a complete take needs. Run it again to change that for later takes. |
-| `shot [NAME]` | Names the shot for later takes, or prints its name. |
+| `shot [NAME]` | Names the shot for later takes, or prints its name. It refuses a name if STAGE/NAME is a file, or a link that doesn't lead to a folder in STAGE. |
 | `roll [--rejoin] RECORDER -- PROGRAM [ARGUMENT...]` | Runs a recorder in its take. Stop it with Ctrl-C or SIGTERM to the wrapper, which passes that on. |
 | `sheet [SHOT or TAKE]` | Prints take sheets. A take is `rolling`, `finishing`, `complete` or `incomplete`. |
 
@@ -99,7 +99,7 @@ A new take is numbered past every take of its shot that's in the record, STAGE/.
 
 ## What's only tested
 - Measuring time and putting it on a take's clock, noticing that a recorder or its wrapper has died, getting that news into the record, and passing on signals. That includes giving no credit for a recorder's leftover processes, and keeping a stop that comes with the exit or on a full disk.
-- Reading the command line, and telling a recorder its other variables and its words.
+- Reading the command line, refusing a shot that can't have a folder, and telling a recorder its other variables and its words.
 - Finding a part's files, choosing which sheets to print, and the rest of the sheet: its times, parts, gaps, files and reasons, and telling `rolling` from `finishing`.
 - That the lock keeps wrappers apart and isn't held while a recorder runs, and that the record holds up when wrappers race, are killed or lose power, and when the disk fails. Those are simulated. test/run.sh uses real processes, including 50 that start at once.
 

@@ -46,6 +46,15 @@ pub fn inspect(stage: Path, of: Take) -> Findings {
   Findings { of, files }
 }
 
+// Fails unless the shot has no folder yet, or has one that can be listed.
+pub fn check_shot(stage: Path, shot: Str) {
+  _ = highest_number(stage, shot)
+
+  // A link to nothing lists as a new shot does, but no folder can be made in its place.
+  folder = shot_folder(stage, shot)
+  if io.exists(folder) and io.stat(folder) is none { fail io.error(folder, :not_folder) }
+}
+
 // Returns the highest take number that has a folder in this shot, or 0.
 pub fn highest_number(stage: Path, shot: Str) -> Int {
   // Only a shot with no folder counts as empty. Any other failure to list it is passed on.

@@ -82,8 +82,8 @@ fn set_up(folder: Path, options: SetupOptions) {
 
 fn name_shot(folder: Path, name: Name) {
   store.change(folder, (edit current) => {
-    // Every roll lists the shot's folder, so find out now if it can't, and not on "action".
-    _ = layout.highest_number(folder, name)
+    // Every roll uses the shot's folder, so find out now if it can't, and not on "action".
+    layout.check_shot(folder, name)
     current.name_shot(name)
   })
 }
