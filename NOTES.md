@@ -1,24 +1,23 @@
 # Notes
 
 ## Open questions about the spec
-- **May recorders that aren't required keep a take open by starting again and again?** We say yes, since the owner kept joining within a window of any start, and we read rule 7 by that. But if the crew fails and starts again while a witness keeps restarting, two performances show as one complete take. The alternative is that such a recorder's restarts open no window, which would be an exception to rule 1.
-- **May a start that was held up join a take that's no longer the newest?** We say no. So if a start from outside its window overtakes it and opens the next take, it's split from those that it started with, despite rule 1. The alternative is to add parts to older takes, whose sheets would then change.
-- **If a recorder's second run is stopped on purpose, and its first then crashes, was it stopped?** We say yes, since that's also how a hung run is replaced and later killed. With two required recorders, its restart then needs `--rejoin`. The alternative is to go by the run that ended last, which could merge two takes.
-- **Is a recorder that has exited still running while its leftover processes are?** We say yes, since slate only learns its exit code once they've gone. It gets no credit, but a restart in those 10 s or so needs `--rejoin`. The alternative is to take it for a crash, which could merge two takes.
+- **If required starts reach the record out of order, which is the first?** We say the first to reach it, as for other starts and stops, so a start that was held up never makes a required recorder late after the fact. The alternative is the earliest by the clock, which would close the roll sooner.
 
 ## Rules that must always hold
-1. Recorders that start within the window of each other get the same take number, whichever is first, so long as no recorder stops or ends between their starts, and none uses `--rejoin`. If the setup changes, a take keeps the window that it opened with.
+1. Recorders that start within the window of each other get the same take number, whichever is first, so long as no recorder stops or ends between their starts, none uses `--rejoin`, and none is held up until a start from outside that window has overtaken it and opened the next take. If the setup changes, a take keeps the window that it opened with.
 2. A number is never used twice within a shot, whatever crashes or is deleted, so long as either the record or that take's folder still has it. The owner accepts that limit.
 3. A take is called complete only if every required recorder covered a common stretch, and an unseen gap is never part of one.
 4. Changing the shot name never relabels a take that's already rolling.
 5. A recorder that restarts midway adds a part, and never overwrites an earlier one.
 6. A recorder that's still finishing the last take neither holds up the next one nor counts toward it.
-7. A recorder that isn't required never keeps a take open past a window, except for `--rejoin`.
+7. A recorder that isn't required never keeps a take open for more than a window after its latest start, except for `--rejoin`. So a witness that keeps restarting can keep one open, and merge two performances. The owner accepts that limit.
 8. A recorder that starts in a take within the window of its first required start has made the roll, whatever the recorders that aren't required did.
 9. Reading a stage never needs the right to write to it.
 
 ## Other rules that a user would notice
-- A restart is told from the next take by a vote of the required recorders, which README.md gives with its two limits.
+- A restart is told from the next take by a vote of the required recorders, which README.md gives with its limits.
+- A recorder whose second run is stopped on purpose was stopped, even if its first run then crashes.
+- A recorder that has exited counts as running until its leftover processes have gone, though it gets no credit for them.
 - A recorder that misses the roll still records, and its files go with the take that it joins. But if it's required, it's listed as missing and the take isn't complete.
 - A recorder may start while its last run is finishing. The old run stays in the old take, and the new run joins the new one at once.
 - A common stretch of any length above zero counts, and the sheet shows the length. Times are whole milliseconds, so a shorter run may cover nothing.
@@ -43,6 +42,6 @@
 - Starts and stops are judged in the order that they reach the record. A stop that's noted while a start waits for the lock counts as before that start, and only the take that's newest by then can be joined.
 - A stop dates from when the wrapper was signaled, so a recorder that was finishing before a fresh roll doesn't cut the take when it exits.
 - A recorder whose wrapper is signaled and then killed was still stopped on purpose, though the sheet says that it lost its wrapper.
-- The first required start is the first to reach the record, so one that was held up doesn't move the roll. The record doesn't say which start rolled a take afresh, so where its times and stops fit several, the first of them counts.
+- The record doesn't say which start rolled a take afresh, so where its times and stops fit several, the first of them counts.
 - A recorder that made the roll before a take was rolled afresh has still made it. The exception is one that only made it by an earlier fresh roll, if the latest was by a start that it had overtaken.
 - A take that was complete can be rolled afresh too, by an extra recorder that starts within its window. So the window should be shorter than a take.

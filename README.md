@@ -57,9 +57,13 @@ A take is *rolled afresh* so that a false start doesn't split the crew. Any reco
 
 The *roll* closes one window after the take's first start by a required recorder. If the take was rolled afresh, that's the first such start from its latest fresh roll on. Until there's one, nobody is late, and the roll never closes before the window for joining does. A recorder whose first part began after it closed has missed the roll. Its files are kept with the take, but it's listed as missing.
 
-The vote on the cut has two limits:
+These rules have limits:
 - With two required recorders, stopping one on purpose cuts the take. So a deliberate restart needs `--rejoin`, or it opens the next take.
-- Recorders that are finishing with no signal to their wrappers look as if they're recording, and so does one that has exited until the processes that it left have gone. If most are, the take isn't cut, and the next start adds a part to it.
+- Recorders that are finishing with no signal to their wrappers look as if they're recording. If most are, the take isn't cut, and the next start adds a part to it.
+- A recorder that has exited also looks as if it's recording, until the processes that it left have gone. A restart in those 10 s or so needs `--rejoin`.
+- If a recorder's second run is stopped on purpose, and its first then crashes, it counts as stopped. With two required recorders, its restart needs `--rejoin`.
+- A recorder that isn't required, such as a witness, keeps a take open if it keeps restarting. If the crew fails and starts again meanwhile, two performances can show as one complete take.
+- Only the newest take can be joined. So if a start is held up, and one from outside its window overtakes it and opens the next take, it's split from those that it started with.
 
 ## Unseen time
 A wrapper checks on its recorder every 200 ms, and the recorder's start counts as a check. When more than 2 s pass between two checks that see it alive, as in a paused container or while the machine sleeps, the time between them isn't credited. Credit resumes at the later check. The part keeps its start, end, state and vote, and its line on the sheet ends with each gap:
