@@ -55,7 +55,7 @@ A recorder is *stopped on purpose* if its wrapper is signaled, or if it exits wi
 
 A take is *rolled afresh* so that a false start doesn't split the crew. Any recorder can do it, required or not. Stops from before its start no longer count toward a cut, and the window for joining runs again from that start. The take keeps its name, setup and earlier parts, and the sheet's times still count from its opening.
 
-The *roll* closes one window after the take's first start by a required recorder. If the take was rolled afresh, that's the first such start from its latest fresh roll on. Until there's one, nobody is late, and the roll never closes before the window for joining does. A recorder whose first part began after it closed has missed the roll. Its files are kept with the take, but it's listed as missing.
+The *roll* closes one window after the take's first start by a required recorder. If the take was rolled afresh, that's the first such start from its latest fresh roll on, unless that one was held up, and would close it sooner. Until there's one, nobody is late, and the roll never closes before the window for joining does. A recorder whose first part began after it closed has missed the roll. Its files are kept with the take, but it's listed as missing.
 
 These rules have limits:
 - With two required recorders, stopping one on purpose cuts the take. So a deliberate restart needs `--rejoin`, or it opens the next take.
@@ -93,7 +93,7 @@ A new take is numbered past every take of its shot that's in the record, STAGE/.
 - A wrapper doesn't start its recorder until it has saved the record with that recorder's new part in it, and made the part's folder, both with a sync. `SLATE_TAKE` and `SLATE_PART` name that part.
 
 **The sheet.** These take the record and the files that were found as given.
-- A recorder has made the roll exactly when it started before the roll closed. So one that starts within the window of the first required start has made it, whatever the others did. Working out which start rolled a take afresh is only tested if that start was overtaken by the one that had rolled it, or shares its millisecond with another.
+- A recorder has made the roll exactly when it started before the roll closed. So one that starts within the window of the first required start has made it, whatever the others did. slate works out from the record which start rolled a take afresh. That's only tested for a start that was held up from before the last roll, or that shares its millisecond with another.
 - A take is complete exactly when all its parts have ended, and there's an instant at which every required recorder was recording. That takes a recorder that made the roll, and a part that has a file that isn't empty. The common stretches that slate works out are exactly those instants.
 - A sheet that's printed is headed `complete` exactly when its take is. Its `missing:` lines name exactly the required recorders for which no instant counts. No file's name can add a line to it.
 - A part's credit runs from its recorder's start to a time when its wrapper saw it alive, or to a stop, exit or suspension at most 600 ms after that. It gets no more after its wrapper has noted one of those three. So a wrapper that's held up can date an end up to 600 ms late.

@@ -92,7 +92,7 @@ pub spec fn window_start(one: Take) -> Moment {
 fn Take.rolled(self) -> Moment { @fresh_roll?.at else @opened.date }
 
 // The spec's words: the roll closes one window after the first required start, or the first from
-// the latest fresh roll on, and never before the window for joining.
+// the latest fresh roll on if that's later, and never before the window for joining.
 pub spec fn is_in_time(one: Take, start: Moment) -> Bool {
   start - window_start(one) <= one.setup.window
     or not is_late_for(one, one.parts, start)
