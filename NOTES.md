@@ -1,10 +1,11 @@
 # Notes
 
 ## Open questions about the spec
-- **If required starts reach the record out of order, which is the first?** We say the first to reach it, as for other starts and stops, so a start that was held up never makes a required recorder late after the fact. The alternative is the earliest by the clock, which would close the roll sooner.
+- **If `cut` has to wait for the stage's lock, what's the cut's time?** We say when it gets the lock, which is also where it falls among the starts. The alternative is when the command was run, which would leave out what was recorded during the wait.
+- **Does a cut signal the processes that an exited recorder has left?** We say no, since they've had SIGTERM already, and a second signal could cost their file. The part still counts as running, so the cut makes it stopped on purpose, even if the recorder had failed.
 
 ## Rules that must always hold
-1. Recorders that start within the window of each other get the same take number, whichever is first, so long as no recorder stops or ends between their starts, none uses `--rejoin`, and none is held up until a start from outside that window has overtaken it and opened the next take. If the setup changes, a take keeps the window that it opened with.
+1. Recorders that start within the window of each other get the same take number, whichever is first, so long as no recorder stops or ends between their starts, their take isn't closed between them, none uses `--rejoin`, and none is held up until a start from outside that window has overtaken it and opened the next take. If the setup changes, a take keeps the window that it opened with.
 2. A number is never used twice within a shot, whatever crashes or is deleted, so long as either the record or that take's folder still has it. The owner accepts that limit.
 3. A take is called complete only if every required recorder covered a common stretch, and an unseen gap is never part of one.
 4. Changing the shot name never relabels a take that's already rolling.
@@ -13,11 +14,15 @@
 7. A recorder that isn't required never keeps a take open for more than a window after its latest start, except for `--rejoin`. So a witness that keeps restarting can keep one open, and merge two performances. The owner accepts that limit.
 8. A recorder that starts in a take within the window of its first required start has made the roll, whatever the recorders that aren't required did.
 9. Reading a stage never needs the right to write to it.
+10. Once a take is closed, no part is ever added to it, and no time after the cut counts toward it. Once `cut` has printed, the take stays closed, whatever crashes.
+11. A cut stops every running recorder of its take with one signal, and never stops a recorder of another take.
+12. `cut --wait` says `complete` only if that take's sheet would.
 
 ## Other rules that a user would notice
-- A restart is told from the next take by a vote of the required recorders, which README.md gives with its limits.
+- Unless the take is closed, a restart is told from the next take by a vote of the required recorders, which README.md gives with its limits.
 - A recorder whose second run is stopped on purpose was stopped, even if its first run then crashes.
 - A recorder that has exited counts as running until its leftover processes have gone, though it gets no credit for them.
+- The first required start is the first to reach the record, and not the earliest by the clock. So a start that was held up never makes a required recorder late after the fact.
 - A recorder that misses the roll still records, and its files go with the take that it joins. But if it's required, it's listed as missing and the take isn't complete.
 - A recorder may start while its last run is finishing. The old run stays in the old take, and the new run joins the new one at once.
 - A common stretch of any length above zero counts, and the sheet shows the length. Times are whole milliseconds, so a shorter run may cover nothing.
@@ -27,7 +32,7 @@
 - Numbers also skip past any take folder that the shot has, in case the record was lost. A take whose recorder couldn't start still uses up its number.
 - A damaged record is reported and never overwritten, and nothing rolls until it's mended or removed.
 - A recorder that isn't required may join. It's on the sheet, but has no vote on the cut, and no say in the common stretch.
-- A part's time runs from the start of its program until it exits, is told to stop, or is first suspended. slate can't see a recorder's own warm-up.
+- A part's time runs from the start of its program until it exits, is told to stop or is first suspended, or until its take is closed. slate can't see a recorder's own warm-up.
 - A wrapper checks on its recorder every 200 ms. If the wrapper is killed, the part is credited up to the check before the last. After a power cut it may get no credit.
 - An unseen gap belongs to its part, so another part of the same recorder may cover that time. A part that ends before any check after a pause has no gap, and ends at the last check before it.
 - On one machine, a take's times come from the uptime, so setting the date doesn't affect them.
@@ -39,9 +44,16 @@
 - A recorder gets the wrapper's standard input, unless that's a terminal.
 - A full disk doesn't make the wrapper stop a recorder that has started. If it's still full when the part ends, the part is credited until it filled, and the sheet says that it lost its wrapper. A stop still counts, so long as an empty file can be made.
 - Commands wait for the stage's lock for as long as it takes. The wait doesn't make a recorder late.
-- Starts and stops are judged in the order that they reach the record. A stop that's noted while a start waits for the lock counts as before that start, and only the take that's newest by then can be joined.
+- Starts, stops and cuts are judged in the order that they reach the record. A stop that's noted while a start waits for the lock counts as before that start, and only the take that's newest by then can be joined.
 - A stop dates from when the wrapper was signaled, so a recorder that was finishing before a fresh roll doesn't cut the take when it exits.
 - A recorder whose wrapper is signaled and then killed was still stopped on purpose, though the sheet says that it lost its wrapper.
 - The record doesn't say which start rolled a take afresh, so where its times and stops fit several, the first of them counts.
 - A recorder that made the roll before a take was rolled afresh has still made it. The exception is one that only made it by an earlier fresh roll, if the latest was by a start that it had overtaken.
-- A take that was complete can be rolled afresh too, by an extra recorder that starts within its window. So the window should be shorter than a take.
+- A take that was complete, and isn't closed, can be rolled afresh too, by an extra recorder that starts within its window. So the window should be shorter than a take.
+- Closing an older take has no effect on who joins the newest.
+- A cut is never dated before anything that its take already has, even if the date was set back over a reboot.
+- A cut only takes credit away. If it falls in an unseen gap, the part ends at the check before the gap. A recorder that starts after the cut has no time on the sheet.
+- A part was running at the cut if its wrapper hadn't noted a stop or an end by then. So a crash that a frozen wrapper only learns of afterward shows as a stop.
+- The cut's signal is followed by SIGCONT, as any that's passed on is, so that a suspended recorder can act on it.
+- A wrapper that can't read the record warns once, keeps recording, and hears of a cut when it can read it again.
+- The time for `cut --wait` runs from when the take is closed, and doesn't limit a wait for the stage's lock, to close the take or to judge it once its parts have ended.
