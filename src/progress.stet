@@ -148,6 +148,34 @@ pub fn Progress.lose_wrapper(edit self) {
   }
 }
 
+// Says whether the part isn't running, and has no time after this.
+pub fn Progress.is_over_by(self, time: Moment) -> Bool {
+  @state is not :running and (@recorded?.to else time) <= time
+}
+
+// Makes this a part of a take that was closed at `cut`. Its wrapper may have gone on counting.
+pub fn Progress.end_at(edit self, cut: Moment) {
+  claim @is_over_by(cut)
+
+  // It loses exactly its credit from the cut on, and gains none.
+  claim every time: Moment {
+    credits(self, time) == (credits(old self, time) and time < cut)
+  }
+
+  // If it was running, it's stopped on purpose. If it was over by then, it stays as it was.
+  claim @state == if old @state is :running { :stopping } else { old @state }
+  claim if (old self).is_over_by(cut) { self == old self }
+
+  if @state is :running { @state = :stopping }
+  whole = @recorded else return
+  if whole.to <= cut { return }
+
+  // A part that ends in a gap ends at the check before it.
+  end = @unseen.first_where(gap => gap.from < cut < gap.to)?.from else cut
+  @recorded = if whole.from <= end { Stretch { ..whole, to: end } } else { none }
+  @unseen.retain(gap => gap.from < end)
+}
+
 fn Progress.count_until(edit self, time: Moment) {
   if @state is not :running or @was_suspended { return }
   edit stretch = @recorded else return
@@ -191,4 +219,27 @@ test "a gap leaves a part its start, end and state, and credit resumes after it"
   expect progress.state == :stopping and progress.recorded == Stretch { from: at(0), to: at(5100) }
   expect progress.credited()
     == [Stretch { from: at(0), to: at(1000) }, Stretch { from: at(5000), to: at(5100) }]
+}
+
+test "a cut ends a part, or the check before it does if the cut was unseen" {
+  gap = Stretch { from: at(1000), to: at(5000) }
+  (cut, end, has_gap) = each(
+    (0, 0, false),
+    (1000, 1000, false),
+    (1001, 1000, false),
+    (4999, 1000, false),
+    (5000, 5000, true),
+    (5100, 5100, true),
+    (9000, 5200, true),
+  )
+  var progress = after_running([:seen_alive(at(5000)), :seen_alive(at(5200))])
+  progress.end_at(at(cut))
+  expect progress.state == :stopping and progress.recorded == Stretch { from: at(0), to: at(end) }
+  expect progress.unseen == if has_gap { [gap] } else { [] }
+}
+
+test "a part that started after the cut has no time" {
+  var progress = after_running([:seen_alive(at(5000))])
+  progress.end_at(at(-1))
+  expect progress == Progress { state: :stopping }
 }

@@ -1,7 +1,8 @@
 // What the wrappers on a stage agree on. This module has the rules, and uses no ports.
 import json { Json }
+import ./clocks { Reading }
 import ./names { Name }
-import ./progress { Progress }
+import ./progress { Progress, credits }
 import ./takes { Arrival, Label, Part, Setup, Straggler, Take, window_start }
 import ./vote { is_running }
 
@@ -12,12 +13,19 @@ pub type Stage {
   // Oldest first. Only the newest can be joined.
   pub readonly takes: List<Take> = [],
 }
+  // No part of a closed take is running, or has any time after the cut.
+  claim every one in @takes {
+    if one.closed is some(cut) {
+      every part in one.parts { part.progress.is_over_by(cut) }
+    }
+  }
   // No take is ever dropped or relabeled.
   claim every method {
     @takes.size >= (old @takes).size
       and every at, was in old @takes { @takes[at].label == was.label }
   }
-  // A take keeps its setup, its opening and its parts, so a part never moves to a later take.
+  // A take keeps its setup, its opening and its parts, so a part never moves to a later take. A
+  // closed one keeps its cut, and never gains a part.
   claim every method { keeps_takes(old self, self) }
   // A new take's number is above all the others in its shot.
   claim every method {
@@ -36,12 +44,16 @@ pub spec fn keeps_takes(was: Stage, now: Stage) -> Bool {
   every at, one in was.takes { at < now.takes.size and continues(one, now.takes[at]) }
 }
 
-// The same take, perhaps with more parts or more progress.
+// The same take, perhaps with more progress, and with more parts unless it was closed.
 spec fn continues(was: Take, now: Take) -> Bool {
   now.label == was.label
     and now.setup == was.setup
     and now.opened == was.opened
     and now.parts.size >= was.parts.size
+    and (was.closed is none
+      or (now.closed == was.closed
+        and now.fresh_roll == was.fresh_roll
+        and now.parts.size == was.parts.size))
     and every at, part in was.parts {
       now.parts[at].recorder == part.recorder and now.parts[at].arrived == part.arrived
     }
@@ -93,8 +105,11 @@ pub fn Stage.set_progress(edit self, id: PartId, latest: Progress) {
     @takes[take_at] == Take { ..was, parts: @takes[take_at].parts }
       and @takes[take_at].parts.size == was.parts.size
       and every part_at, part in was.parts {
-        @takes[take_at].parts[part_at].progress
-          == if take_at == id.take_at and part_at == id.part_at { latest } else { part.progress }
+        if take_at == id.take_at and part_at == id.part_at {
+          is_kept_as(latest, was.closed, @takes[take_at].parts[part_at].progress)
+        } else {
+          @takes[take_at].parts[part_at].progress == part.progress
+        }
       }
   }
 
@@ -104,7 +119,9 @@ pub fn Stage.set_progress(edit self, id: PartId, latest: Progress) {
   }
 
   spec earlier = @takes
-  @takes[id.take_at].parts[id.part_at].progress = latest
+  var kept = latest
+  if @takes[id.take_at].closed is some(cut) { kept.end_at(cut) }
+  @takes[id.take_at].parts[id.part_at].progress = kept
   spec was = earlier[id.take_at]
   spec now = @takes[id.take_at]
   prove if vote.are_alike(was.parts[id.part_at].progress, latest) {
@@ -115,10 +132,45 @@ pub fn Stage.set_progress(edit self, id: PartId, latest: Progress) {
   }
 }
 
+// A cut stops a part that's running, and takes away exactly its credit from then on.
+spec fn is_kept_as(latest: Progress, closed: Moment?, kept: Progress) -> Bool {
+  cut = closed else return kept == latest
+  kept.state == (if latest.state is :running { :stopping } else { latest.state })
+    and every time: Moment {
+      credits(kept, time) == (credits(latest, time) and time < cut)
+    }
+}
+
+pub fn Stage.close(edit self, take_at: Size, now: Reading) {
+  claim @takes[take_at].closed is not none
+
+  // Other takes aren't touched, and nor is one that's closed already.
+  claim @takes.size == old @takes.size and @setup == old @setup and @shot == old @shot
+  claim every at, was in old @takes {
+    if at != take_at or was.closed is not none { @takes[at] == was }
+  }
+
+  // The parts that were running are stopped on purpose, and the others stay as they were.
+  claim @takes[take_at].parts.size == (old @takes)[take_at].parts.size
+  claim every at, part in (old @takes)[take_at].parts {
+    @takes[take_at].parts[at].progress
+      == if part.progress.state is :running {
+        Progress { ..part.progress, state: :stopping }
+      } else {
+        part.progress
+      }
+  }
+
+  @takes[take_at].close(now)
+}
+
 // Adds a part for the arrival, to the newest take or else to a new one. `highest_on_disk` is the
 // highest number that has a folder in the current shot, which this record may not know of.
 pub fn Stage.admit(edit self, arrival: Arrival, highest_on_disk: Int) -> PartId {
   spec count = old @takes.size
+
+  // Nobody joins a closed take, so if that's the newest, a start opens the next.
+  claim if succeeds { @takes[result.take_at].closed is none }
 
   // The part goes in the newest take, and no earlier part is touched.
   claim if succeeds {
@@ -160,6 +212,7 @@ pub fn Stage.admit(edit self, arrival: Arrival, highest_on_disk: Int) -> PartId 
   // Such a fresh roll sets aside every stop so far, and no other part, so later stops still count.
   claim if succeeds
       and (old @takes).last() is some(was)
+      and was.closed is none
       and was.is_cut()
       and is_in_window(was, arrival)
       and is_new_to(was, arrival) {
@@ -203,8 +256,9 @@ pub fn Stage.admit(edit self, arrival: Arrival, highest_on_disk: Int) -> PartId 
     }
   }
 
-  // Whoever starts within the window joins, whatever the others have done since.
+  // Until it's closed, whoever starts within the window joins, whatever the others have done since.
   claim if (old @takes).last() is some(newest)
+      and newest.closed is none
       and is_in_window(newest, arrival)
       and is_new_to(newest, arrival) {
     succeeds and result.take_at == count - 1
@@ -212,6 +266,7 @@ pub fn Stage.admit(edit self, arrival: Arrival, highest_on_disk: Int) -> PartId 
 
   // Until the cut, so does whoever starts together with anyone who's in it.
   claim if (old @takes).last() is some(newest)
+      and newest.closed is none
       and (any part in newest.parts { starts_within(newest, part.arrived, arrival) })
       and not newest.is_cut() {
     succeeds and result.take_at == count - 1

@@ -1,4 +1,3 @@
-import ./clocks { Reading }
 import ./progress { State }
 import ./stretches { Stretch }
 
@@ -284,6 +283,48 @@ test "a take that only a witness is recording can be joined within a window, or 
     == 0
 }
 
+test "a closed take accepts nobody, even within its window or with --rejoin" {
+  var current = rolling(["camera", "sound"])
+  current.mark("sound", each(:running, :stopped(0), :crashed(1)))
+  current.close(0, reading(1s))
+  closed = copy current.takes[0]
+
+  // The earlier of these was launched before the cut, and reached the record after it.
+  at = reading(each(900ms, 1100ms))
+  arrival = Arrival { recorder: each("camera", "sound", "witness"), at, rejoins: each(true, false) }
+  expect current.admit(arrival, 0) == PartId { take_at: 1, part_at: 0 }
+  expect current.takes[0] == closed
+}
+
+test "closing an older take doesn't split the newest, and closing it again changes nothing" {
+  var current = rolling(["camera", "sound"])
+  expect current.start("camera", 1m) == "12A_T002"
+  current.close(0, reading(1m))
+  expect current.start("sound", 61s) == "12A_T002"
+  expect current.takes[1].parts.all(part => part.progress.state is :running)
+  closed = copy current.takes
+  current.close(0, reading(2m))
+  expect current.takes == closed
+}
+
+test "a part's time ends at the cut, however late its wrapper hears of it" {
+  var current = rolling(["camera"])
+  current.end_part(0, :running, 7800ms)
+  current.close(0, reading(8s))
+  current.end_part(0, :running, 9s)
+  recorded = Stretch { from: reading(0s).date, to: reading(8s).date }
+  expect current.takes[0].parts[0].progress == Progress { state: :stopping, recorded }
+}
+
+test "a cut takes nothing from parts that had ended, even if the date was set back over a reboot" {
+  var current = rolling(["camera", "sound"])
+  current.end_part(0, :stopped(0), 8s)
+  current.end_part(1, :crashed(1), 5s)
+  ended = copy current.takes[0].parts
+  current.close(0, Reading { ..reading(each(0s - 1h, 3s)), boot: "b" })
+  expect current.takes[0].parts == ended and current.takes[0].closed == reading(8s).date
+}
+
 // What one of the three recorders does in a take, in which the camera always rolls to the end.
 type Mishap = no_mishap | absent | crashes | restarts | finishes_slowly
 
@@ -335,12 +376,19 @@ type Step =
   | is_told_to_stop(Member)
   | exits(Member, is_clean: Bool)
   | loses_wrapper(Member)
+  | cut_is_called
   | one_second_passes
 
 // A plain model of the newest take, from README.md's rules. It orders events by their step.
 data Run { member: Member, began: Int, is_recording: Bool = true, stopped_in_step: Int? = none }
 
-data Model { number: Int = 0, runs: List<Run> = [], rolled: Int = 0, rolled_in_step: Int = 0 }
+data Model {
+  number: Int = 0,
+  runs: List<Run> = [],
+  rolled: Int = 0,
+  rolled_in_step: Int = 0,
+  is_closed: Bool = false,
+}
 
 const required_members: List<Member> = [:camera, :screens, :sound]
 
@@ -361,7 +409,9 @@ fn Model.is_cut(self) -> Bool {
 
 fn Model.start(edit self, member: Member, rejoins: Bool, second: Int, step: Int) {
   is_held = required_members.any(other => @records(other)) and not @records(member)
-  if @number > 0 and second <= @rolled + 2 and @runs.all(run => run.member != member) {
+  if @is_closed {
+    self = Model { number: @number + 1, rolled: second }
+  } else if @number > 0 and second <= @rolled + 2 and @runs.all(run => run.member != member) {
     if @is_cut() {
       @rolled = second
       @rolled_in_step = step
@@ -427,6 +477,11 @@ test "whoever starts and stops, the stage agrees with a plain model" (steps: Lis
       :loses_wrapper(member) => {
         current.observe(member, (edit latest) => latest.lose_wrapper())
         model.end(member, false, at)
+      }
+      :cut_is_called => if model.number > 0 {
+        current.close(current.takes.size - 1, now)
+        model.is_closed = true
+        for member in Member.all { model.end(member, true, at) }
       }
       :one_second_passes => second += 1
     }

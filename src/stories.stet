@@ -1,5 +1,6 @@
 // Rules that span several changes to a stage. Each function plays them out, and claims that the
 // rule held. They're here to be proved, and aren't called.
+import ./clocks { Reading }
 import ./names { Name }
 import ./progress { Progress }
 import ./stage { PartId, Stage }
@@ -11,6 +12,7 @@ pub type Change =
   | names_shot(Name)
   | sets_up(Setup)
   | progresses(PartId, Progress)
+  | closes(take_at: Size, Reading)
 
 // Whatever went before, those who start within the window of the first of them all get its take,
 // in any order, and none is refused. The shot, the setup and the folders on disk may change in
@@ -30,7 +32,7 @@ pub fn crew_stays_together(
   spec first_at = shared.parts.size - 1
   for change in changes {
     invariant take_at == current.takes.size - 1
-    invariant not current.takes[take_at].is_cut()
+    invariant not current.takes[take_at].is_cut() and current.takes[take_at].closed is none
     invariant current.takes[take_at].opened == shared.opened
     invariant current.takes[take_at].setup == shared.setup
     invariant first_at < current.takes[take_at].parts.size
@@ -53,6 +55,11 @@ pub fn crew_stays_together(
           or (known.state is not :running and latest.recorded != known.recorded)
         if id.take_at == take_at and is_news { break }
         current.set_progress(id, latest)
+      }
+      :closes(closed_at, now) => {
+        // Recorders with a cut between their starts haven't started together.
+        if closed_at == take_at { break }
+        current.close(closed_at, now)
       }
     }
   }

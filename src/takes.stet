@@ -40,6 +40,8 @@ pub data Take {
   parts: List<Part> = [],
   // The latest, if there have been several.
   fresh_roll: FreshRoll? = none,
+  // When the cut command closed it. Unlike the vote's cut, that's final.
+  closed: Moment? = none,
 }
 
 // A wrapper that wants a take to record in.
@@ -228,6 +230,7 @@ fn Take.awaits(self, arrival: Arrival) -> Bool {
 
 // Says whether the arrival belongs to this take, which is the newest, and not to the next.
 pub fn Take.accepts(self, arrival: Arrival) -> Bool {
+  if @closed is not none { return false }
   now = arrival.at.on_clock_of(@opened)
   if @awaits(arrival) { return true }
   if arrival.rejoins and @has_anyone_recording() { return true }
@@ -278,4 +281,16 @@ pub fn Take.join(edit self, arrival: Arrival) {
 
   prove @setup.required.count(recorder => @is_recording(recorder))
     >= @setup.required.count(recorder => was.is_recording(recorder))
+}
+
+// Closes the take, unless it's closed already.
+pub fn Take.close(edit self, now: Reading) {
+  if @closed is not none { return }
+
+  // After a reboot there's only the date to go by, and it may have been set back.
+  var cut = max(now.on_clock_of(@opened), @opened.date)
+  for part in @parts { cut = max(cut, part.progress.recorded?.to else part.arrived) }
+
+  @closed = cut
+  for edit part in @parts { part.progress.end_at(cut) }
 }
