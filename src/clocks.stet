@@ -1,5 +1,7 @@
 // Measures time between processes, in a way that setting the date can't upset.
+import io
 import time
+import unix { Process }
 
 // What a wrapper's clocks said at one instant.
 pub data Reading {
@@ -7,6 +9,14 @@ pub data Reading {
   // Identifies one boot of one machine. Uptimes can only be compared within a boot.
   boot: Text,
   uptime: time.Milliseconds,
+}
+
+pub fn boot_id() -> Text { io.read_text("/proc/sys/kernel/random/boot_id").trim() }
+
+// Reads whole milliseconds, which is what the record keeps.
+pub fn read_now(boot: Str) -> Reading {
+  uptime = Duration.from_ms(Process.read_clock(:since_boot) / 1_000_000)
+  Reading { date: Moment.from_ms(Clock.now().ms()), boot, uptime }
 }
 
 // Returns when this reading was taken, on a clock that was set at `origin` and hasn't been since.

@@ -2,7 +2,6 @@
 //
 // Reads the command line, runs the command, and turns its outcome into an exit code.
 import cli
-import error
 import exec
 import io
 import system
@@ -23,6 +22,7 @@ type Action =
   | setup(SetupOptions)  // make the folder a stage, or change its setup for later takes
   | shot(name: Name?)    // name the shot for later takes, or print its name
   | roll(RollOptions)    // run a recorder in the take that it belongs to
+  | cut(name: Text?)     // close that take, or else the newest, and stop its recorders
   | sheet(name: Text?)   // print the sheet of one take or shot, or of every take
 
 data RollOptions {
@@ -64,6 +64,7 @@ claim never uses files except [
   files.read,
   io.make_folders,
   io.File.lock,
+  io.sync_parent,
   store.save,
   store.take_turn,
   presence.announce,
@@ -109,7 +110,7 @@ fn print_sheets(folder: Path, name: Text?) {
   current = store.look(folder)
   chosen =
     current.takes.filter(one => name is none or name == one.label.shot or name == one.label.name())
-  if name is some(unknown) and chosen.is_empty() { fail error.other("no take matches {unknown}") }
+  if name is not none and chosen.is_empty() { fail store.no_take(name) }
   for at, one in chosen {
     if at > 0 { Console.print("") }
     Console.print(sheet.text(layout.inspect(folder, one)))
@@ -122,6 +123,7 @@ fn run(folder: Path, action: Action) -> u8 {
     :shot(some(name)) => name_shot(folder, name)
     :shot(none) => Console.print(store.look(folder).shot)
     :roll(options) => return roll(folder, options)
+    :cut(name) => Console.print("{store.close(folder, name).label.name()} cut")
     :sheet(name) => print_sheets(folder, name)
   }
 

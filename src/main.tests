@@ -51,7 +51,7 @@ test "a damaged record is reported, and isn't overwritten" {
   on_stage(() => {
     write_file("stage/.slate/stage.json", "\{")
     (command, code) =
-      each(("shot 3", 1), ("setup camera", 1), ("sheet", 1), ("roll camera quick", 125))
+      each(("shot 3", 1), ("setup camera", 1), ("sheet", 1), ("cut", 1), ("roll camera quick", 125))
     result = run_command("stage {command}")
     expect result.exit_code == code and result.stderr.contains("is damaged")
     expect Exec.calls.is_empty()
@@ -817,5 +817,102 @@ test "a folder with no record has no sheets and no shot, whatever else it has" {
     write_file("other/{each("notes.txt", ".slate/lock", ".slate/notes.txt")}", "x\n")
     stderr = "slate: \"other\" isn't a stage yet. Run its setup command first\n"
     expect run_command(each("other sheet", "other shot")) == CommandResult { exit_code: 1, stderr }
+  })
+}
+
+test "cut closes the newest take whatever the shot is now, and the next start opens another" {
+  on_stage(() => {
+    expect run_command("stage setup camera sound --window 1h").exit_code == 0
+    expect run_command("stage roll camera quick").exit_code == 0
+    expect run_command("stage shot 13").exit_code == 0
+    expect run_command("stage cut") == CommandResult { stdout: "12A_T001 cut\n" }
+    for roll in ["roll --rejoin sound", "roll camera"] {
+      expect run_command("stage {roll} quick").stderr.ends_with(" is in 13_T001, part 1\n")
+    }
+  })
+}
+
+test "cut needs a take, and the whole of its name" {
+  on_stage(() => {
+    expect run_command("stage cut")
+      == CommandResult { exit_code: 1, stderr: "slate: no take to cut\n" }
+    expect run_command("stage roll camera quick").exit_code == 0
+    for name in ["12A", "12A_T002", "12A_T1"] {
+      expect run_command("stage cut {name}")
+        == CommandResult { exit_code: 1, stderr: "slate: no take matches {name}\n" }
+    }
+
+    expect not sheet_of("").contains("cut:")
+  })
+}
+
+test "the sheet gives the cut, which stops the parts that were running and leaves the others" {
+  on_stage(() => {
+    _ = start("camera", "stubborn")
+    _ = start("screens", "crashes")
+    witness = start("witness")
+    _ = start("sound", "stubborn")
+    wait(2s)
+    stop([witness])
+    wait(5s)
+    expect run_command("stage cut 12A_T001") == CommandResult { stdout: "12A_T001 cut\n" }
+    expect sheet_of("").starts_with("12A_T001  finishing\n  cut: 8s\n")
+    wait(1m)
+    expect sheet_of("") == """
+      12A_T001  complete
+        cut: 8s
+        common: 0s to 4s (3s)
+        camera part 1: 0s to 8s, stopped
+          12A/T001/camera.1/clip  4 bytes
+        screens part 1: 0s to 4s, failed with code 3
+          12A/T001/screens.1/clip  4 bytes
+        sound part 1: 0s to 8s, stopped
+          12A/T001/sound.1/clip  4 bytes
+        witness part 1: 0s to 2s, stopped with code 143, not required
+          12A/T001/witness.1/clip  4 bytes
+      """
+  })
+}
+
+test "a part that fails after the cut, before its wrapper has heard, was stopped on purpose" {
+  on_stage(() => {
+    camera = start("camera", "crashes")
+    wait(3s)
+    freeze(camera, () => {
+      expect run_command("stage cut").exit_code == 0
+      wait(2s)
+    })
+
+    expect camera.wait_for_exit(1s) == 3
+    expect first_progress().state == :stopped(3)
+  })
+}
+
+test "a cut that can't be saved fails, and cutting a closed take saves nothing" {
+  on_stage(() => {
+    expect run_command("stage roll camera quick").exit_code == 0
+    set_disk_fault(:full)
+    refused = run_command("stage cut")
+    expect refused.exit_code == 1 and refused.stdout == ""
+    set_disk_fault(:ok)
+    expect not sheet_of("").contains("cut:")
+
+    expect run_command("stage cut").exit_code == 0
+    closed = read_file("stage/.slate/stage.json")
+    wait(1m)
+    set_disk_fault(:full, optional: true)
+    expect run_command("stage cut") == CommandResult { stdout: "12A_T001 cut\n" }
+    expect read_file("stage/.slate/stage.json") == closed
+  })
+}
+
+test "once cut has printed, the take stays closed, whatever fails" {
+  set_time_limit(120s)
+  on_stage(() => {
+    expect run_command("stage roll camera quick").exit_code == 0
+    first = simulate(() => run_command("stage cut"))
+    if first.stdout == "" { expect run_command("stage cut").stdout == "12A_T001 cut\n" }
+    power_loss()
+    expect sheet_of("").starts_with("12A_T001  incomplete\n  cut: ")
   })
 }

@@ -49,7 +49,8 @@ pub fn check(stage: Path, key: Str, saved: Progress) -> Progress {
   // This file isn't synced, so a power cut may leave it unreadable, or out of date.
   var latest = json.try_decode<Progress>(published.utf8_lossy()) else saved
   if not latest.state.is_stop() and (saved.state.is_stop() or io.exists("{folder}/stopped")) {
-    latest.state = :stopping
+    // A cut can reach the record first, and then the recorder may exit before its wrapper hears.
+    latest.state = if latest.state is :crashed(code) { :stopped(code) } else { :stopping }
   }
 
   if not has_wrapper { latest.lose_wrapper() }

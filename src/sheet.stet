@@ -34,6 +34,7 @@ fn lines(found: Findings) -> List<Text> {
   claim every line in result { is_one_line(line) }
 
   var all: List<Text> = [heading_line(found)]
+  if found.of.closed is some(cut) { all.push(cut_line(found.of, cut)) }
   all.append(common_lines(found))
   all.append(missing_lines(found))
   all.append(part_lines(found))
@@ -58,6 +59,13 @@ fn heading_line(found: Findings) -> Text {
   claim not says_missing(result)
 
   "{found.of.label.name()}  {found.verdict().name}  {found.of.opened.date}"
+}
+
+fn cut_line(of: Take, cut: Moment) -> Text {
+  claim is_one_line(result)
+  claim not says_missing(result)
+
+  "  cut: {seconds(cut - of.opened.date)}"
 }
 
 fn common_lines(found: Findings) -> List<Text> {

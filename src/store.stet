@@ -3,8 +3,10 @@ import error
 import io
 import json
 import system
+import ./clocks
 import ./presence
 import ./stage { Stage }
+import ./takes { Take }
 
 // Saves `fresh` as the folder's stage if it has none, and otherwise gives the stage its setup.
 pub fn set_up(folder: Path, fresh: Stage) {
@@ -21,6 +23,30 @@ pub fn change<T: Owned, E>(folder: Path, apply: fn(edit Stage) -> T fails E) -> 
   answer = apply(edit current)
   save(folder, current, turn)
   answer
+}
+
+// Closes the take with this name, or else the newest, and returns it once that's on disk.
+pub fn close(folder: Path, name: Text?) -> Take {
+  turn = take_turn(folder)
+  var current = load_latest(folder)
+  at = current.takes.find_last_where(one => name is none or name == one.label.name())
+    else fail no_take(name)
+
+  if current.takes[at].closed is none {
+    // The clocks are read under the lock, so that all that's in the record came before the cut.
+    current.close(at, clocks.read_now(clocks.boot_id()))
+    save(folder, current, turn)
+  } else {
+    // Whoever closed it may have been killed before the record's new name was synced.
+    io.sync_parent(record_path(folder))
+  }
+
+  current.takes[at]
+}
+
+pub fn no_take(name: Text?) -> error.Error {
+  unknown = name else return error.other("no take to cut")
+  error.other("no take matches {unknown}")
 }
 
 // Saves how parts have ended, so that it outlasts a power cut, and clears away their presence.

@@ -3,7 +3,6 @@ import exec
 import io
 import json
 import system
-import unix { Process }
 import ./clocks { Reading }
 import ./layout
 import ./names { Name }
@@ -40,8 +39,8 @@ pub fn roll(folder: Path, name: Name, rejoins: Bool, program: Setting, arguments
   }
 
   // The clocks are read before any file, so that a slow disk or a busy lock can't make it late.
-  launched = read_clocks(boot: "")
-  arrival = Arrival { recorder: name, at: Reading { ..launched, boot: boot_id() }, rejoins }
+  launched = clocks.read_now(boot: "")
+  arrival = Arrival { recorder: name, at: Reading { ..launched, boot: clocks.boot_id() }, rejoins }
   code = record(folder, join(folder, arrival), arrival, program, arguments)
 
   // The recording is over either way, and the next command will find how it ended.
@@ -106,7 +105,7 @@ fn record(
   var latest = Progress {}
   recorder.run(
     Invocation { program, arguments, facts },
-    () => read_clocks(arrival.at.boot).on_clock_of(joined.opened),
+    () => clocks.read_now(arrival.at.boot).on_clock_of(joined.opened),
     event => {
       latest.note(event)
       place.presence.publish(latest)
@@ -125,12 +124,4 @@ fn facts_for(joined: Take, name: Str, part_number: Int, destination: Str) -> Lis
     Fact { word: "dir", variable: "SLATE_DIR", value: destination },
     Fact { word: "file", variable: "SLATE_FILE", value: file },
   ]
-}
-
-fn boot_id() -> Text { io.read_text("/proc/sys/kernel/random/boot_id").trim() }
-
-// Reads whole milliseconds, which is what the record keeps.
-fn read_clocks(boot: Str) -> Reading {
-  uptime = Duration.from_ms(Process.read_clock(:since_boot) / 1_000_000)
-  Reading { date: Moment.from_ms(Clock.now().ms()), boot, uptime }
 }
