@@ -5,6 +5,7 @@ import cli
 import exec
 import io
 import system
+import unix
 import ./layout
 import ./names { Name }
 import ./presence
@@ -27,9 +28,17 @@ type Action =
 
 data RollOptions {
   rejoin: Bool,  // this is a restart, so join the newest take if anyone is still recording it
+  cut_signal: CutSignal = :term,  // what stops the recorder when its take is closed
   recorder: Name,
   program: cli.Setting,          // put -- before it, so that its options are left to it
   arguments: List<cli.Setting>,  // {file}, {dir}, {take}, {shot}, {number} and {part} are filled in
+}
+
+table CutSignal | kind: unix.SignalKind {
+  term          | :term
+  int           | :int
+  hup           | :hup
+  quit          | :quit
 }
 
 data SetupOptions {
@@ -42,8 +51,13 @@ type Window = Duration where 1ms <= it <= 24h, "has to be from 1ms to 24h"
 Options is cli.Cli { folder as "STAGE", action as "COMMAND" }
 
 RollOptions is cli.Cli {
-  recorder as "RECORDER", program as "PROGRAM", arguments as "ARGUMENT"
+  cut_signal as "--cut-signal",
+  recorder as "RECORDER",
+  program as "PROGRAM",
+  arguments as "ARGUMENT"
 }
+
+CutSignal is cli.Cli { term as "TERM", int as "INT", hup as "HUP", quit as "QUIT" }
 
 SetupOptions is cli.Cli { required as "RECORDER" }
 
@@ -91,7 +105,14 @@ fn name_shot(folder: Path, name: Name) {
 
 fn roll(folder: Path, options: RollOptions) -> u8 {
   arguments = options.arguments.map(argument => copy argument.text())
-  wrapper.roll(folder, options.recorder, options.rejoin, options.program.setting(), arguments)
+  wrapper.roll(
+    folder,
+    options.recorder,
+    options.rejoin,
+    options.program.setting(),
+    arguments,
+    options.cut_signal.kind,
+  )
 }
 
 fn print_sheets(folder: Path, name: Text?) {

@@ -207,11 +207,13 @@ test "a number is only given out again if both the record and its folder are del
   })
 }
 
-// Returns what the next command would find of the newest take's first part.
-fn first_progress() -> progress.Progress {
+// Returns what the next command would find of the newest take.
+fn newest_take() -> takes.Take {
   current = main_host().run_function(() => store.look("stage") catch e { panic("{e}") })
-  current.takes[current.takes.size - 1].parts[0].progress
+  current.takes[current.takes.size - 1]
 }
+
+fn first_progress() -> progress.Progress { newest_take().parts[0].progress }
 
 test "a killed wrapper's part is lost, and keeps the time that it was seen to record" {
   on_stage(() => {
@@ -914,5 +916,148 @@ test "once cut has printed, the take stays closed, whatever fails" {
     if first.stdout == "" { expect run_command("stage cut").stdout == "12A_T001 cut\n" }
     power_loss()
     expect sheet_of("").starts_with("12A_T001  incomplete\n  cut: ")
+  })
+}
+
+// Returns the signals that recorders were sent, less the SIGCONT that follows each.
+fn signals_sent() -> List<unix.SignalKind> { Exec.signals.filter(kind => kind is not :cont) }
+
+fn call_cut(name: Str = "") { expect run_command("stage cut {name}").exit_code == 0 }
+
+test "a cut stops each recorder of its take within a second, with the signal that it asked for" {
+  on_stage(() => {
+    crew: List<(HostProcess, Int)> = [
+      (start("camera"), 143),
+      (start("--cut-signal TERM screens"), 143),
+      (start("--cut-signal INT sound"), 130),
+      (start("--cut-signal HUP witness"), 129),
+      (start("--cut-signal QUIT stills"), 131),
+    ]
+    wait(5s)
+    call_cut()
+    wait(1s)
+    for (wrapper, code) in crew { expect wrapper.exit_code() == code }
+    expect signals_sent().size == 5
+    expect sheet_of("").starts_with("12A_T001  complete\n  cut: 5s\n")
+    closed = newest_take()
+    expect closed.parts.all(part => part.progress.recorded?.to == closed.closed)
+  })
+}
+
+test "no other signal can be asked for" {
+  on_stage(() => {
+    for signal in ["KILL", "USR1", "int", "SIGINT", "2"] {
+      result = run_command("stage roll --cut-signal {signal} camera quick")
+      expect result.exit_code == 2 and result.stdout == ""
+    }
+
+    expect Exec.calls.is_empty()
+  })
+}
+
+test "a recorder that's stopping gets no signal from a cut, but still gets its wrapper's" {
+  on_stage(() => {
+    camera = start("--cut-signal HUP camera", "stubborn")
+    stop([start("--cut-signal QUIT sound", "stubborn")])
+    for _ in 0..2 {
+      call_cut()
+      wait(5s)
+      expect signals_sent() == [:term, :hup]
+    }
+
+    camera.signal(:int)
+    expect camera.wait_for_exit(1m) == 0
+    expect signals_sent() == [:term, :hup, :int]
+  })
+}
+
+test "a held-up wrapper that has both a signal and a cut waiting only passes on the signal" {
+  on_stage(() => {
+    camera = start("camera", "stubborn")
+    freeze(camera, () => {
+      camera.signal(:int)
+      call_cut()
+      wait(1s)
+    })
+
+    expect camera.wait_for_exit(2m) == 0
+    expect signals_sent() == [:int]
+  })
+}
+
+test "a cut doesn't stop the recorders of an earlier or a later take" {
+  on_stage(() => {
+    first = start("camera")
+    wait(3s)
+    second = start("camera")
+    (name, stopped, spared) = each(("12A_T001", first, second), ("", second, first))
+    call_cut(name)
+    wait(5s)
+    expect stopped.exit_code() == 143 and spared.exit_code() is none
+  })
+}
+
+test "a cut doesn't stop a recorder whose take had the same name on a stage that was wiped" {
+  on_stage(() => {
+    earlier = start("camera")
+    delete("stage")
+    for command in ["setup sound", "shot 12A"] {
+      expect run_command("stage {command}").exit_code == 0
+    }
+
+    later = start("sound")
+    call_cut("12A_T001")
+    wait(5s)
+    expect later.exit_code() == 143 and earlier.exit_code() is none
+  })
+}
+
+test "a held-up wrapper stops its recorder when it can, and only a long pause ends the part early" {
+  (pause, reaches_cut) = each((700ms, true), (3s, false))
+  on_stage(() => {
+    camera = start("camera")
+    wait(5100ms)
+    freeze(camera, () => {
+      wait(pause)
+      call_cut()
+      wait(pause)
+    })
+
+    expect camera.wait_for_exit(1s) == 143
+    expect (first_progress().recorded?.to == newest_take().closed) == reaches_cut
+    expect sheet_of("").contains("camera part 1: 0s to 5s, stopped with code 143\n")
+  })
+}
+
+test "a record that can't be read doesn't stop a recording, or hide a cut once it's mended" {
+  on_stage(() => {
+    camera = start("camera")
+    record = read_file("stage/.slate/stage.json") else panic("there's no record")
+    write_file("stage/.slate/stage.json", "\{")
+    wait(5s)
+    expect camera.exit_code() is none and camera.stderr().count("can't check for a cut") == 1
+    write_file("stage/.slate/stage.json", record)
+    call_cut()
+    expect camera.wait_for_exit(1s) == 143
+  })
+}
+
+test "of starts that race with a cut, exactly those that got into its take are stopped" {
+  on_stage(() => {
+    Exec.register("long", Script { steps: [:sleep(20s)] })
+    expect run_command("stage setup camera sound --window 1h").exit_code == 0
+    expect run_command("stage roll witness quick").exit_code == 0
+    commands: List<Text> = ["roll camera long", "roll sound long", "cut 12A_T001"]
+    sim.set_max_delay(100ms)
+    results =
+      simulate(only: [], () => tasks.map(commands, command => run_command("stage {command}")))
+    expect results[2] == CommandResult { stdout: "12A_T001 cut\n" }
+    for roll in results[..2] {
+      expect (
+        roll.exit_code,
+        roll.stderr.ends_with("12A_T001, part 1\n"),
+        roll.stderr.ends_with("12A_T002, part 1\n"),
+      ) is (143, true, false) | (0, false, true)
+    }
   })
 }

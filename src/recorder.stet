@@ -10,18 +10,32 @@ import ./progress { Event, beat }
 // Something that the recorder is told, as `{word}` in its arguments and in a variable.
 pub data Fact { word: Text, variable: Setting, value: Text }
 
-pub data Invocation { program: Setting, arguments: List<Text>, facts: List<Fact> }
+pub data Invocation {
+  program: Setting,
+  arguments: List<Text>,
+  facts: List<Fact>,
+  cut_signal: unix.SignalKind,
+}
 
 // How long a recorder's processes have to close their files, once they're left with no wrapper or
 // with no parent.
 const orphan_grace = 10s
 
+// Once the take is closed, a check only waits long enough to hear of an exit or a suspension.
+const glance = 10ms
+
 // Runs the recorder to its end, and returns its exit code as a shell would. `witness` is told what
-// happens, at the times that `clock` gives.
-pub fn run(invocation: Invocation, clock: fn() -> Moment, witness: fn(Event)) -> u8 {
+// happens, at the times that `clock` gives. `is_closed` says whether its take has been closed.
+pub fn run(
+  invocation: Invocation,
+  clock: fn() -> Moment,
+  witness: fn(Event),
+  is_closed: fn() -> Bool,
+) -> u8 {
   sockets.receive_signals([:int, :term, :hup, :quit], signals => {
     code = match start(invocation) {
-      :started(child) => return supervise(child, signals, clock, witness)
+      :started(child) =>
+        return supervise(child, signals, invocation.cut_signal, clock, witness, is_closed)
       :failed(:missing) => io.report(127, "slate: can't find {invocation.program}")
       :failed(cause) => io.report(126, "slate: can't run {invocation.program}: {cause}")
       :not_runnable => io.report(126, "slate: {invocation.program} isn't a program")
@@ -70,31 +84,43 @@ fn fill_in(argument: Str, facts: [Fact]) -> Text {
 fn supervise(
   child: exec.Child,
   signals: sockets.SignalQueue,
+  cut_signal: unix.SignalKind,
   clock: fn() -> Moment,
   witness: fn(Event),
+  is_closed: fn() -> Bool,
 ) -> u8 {
   witness(:started(clock()))
   pid = Exec.pid(child)
 
   // `Exec.wait` lasts until the recorder's leftover processes have gone too, and those aren't
   // recording. So its own process is watched as well, and no event is dated after that has gone.
-  var gone_at: Moment? = none
+  var gone_at: Moment? = none, was_signaled = false
   loop {
+    // This comes first, so that the check below is after the cut, and the credit reaches that far.
+    hears_cut = not was_signaled and gone_at is none and is_closed()
+
     // A wait that doesn't see the recorder end shows only that it was alive when the wait began.
     began = clock()
     (status, signal, _) = tasks.race(
       () => Exec.wait(child),
-      () => signals.next(wait: beat),
+      () => signals.next(wait: if hears_cut { glance } else { beat }),
       () => if gone_at is not none or not wait_until_gone(pid) { _ = tasks.sleep(forever) },
     )
 
     now = gone_at else clock()
     if not is_running(pid) { gone_at = now }
 
+    has_exited = status is :exited(_) | :killed(_)
+
     // An exit can win the race against a signal that came before it.
     if (signal else signals.next(wait: 0s)) is some(kind) {
-      if status is not :exited(_) | :killed(_) { pass_on(child, kind) }
+      if not has_exited { pass_on(child, kind) }
+      was_signaled = true
       witness(:told_to_stop(now))
+    } else if hears_cut and not has_exited and gone_at is none {
+      // There's nothing to note, since the record has stopped the part, and ends it at the cut.
+      pass_on(child, cut_signal)
+      was_signaled = true
     }
 
     code = match status {

@@ -51,7 +51,7 @@ with Exec, Scripts = FakeExec.new(),
 type Milliseconds = Int where 0 <= it <= 2000
 
 // Runs a recorder whose leftovers outlast it, and returns what its wrapper noted.
-fn progress_of(life: Duration, leftover: Duration, code: u8) -> Progress {
+fn progress_of(life: Duration, leftover: Duration, code: u8, cut_after: Duration = 1h) -> Progress {
   sim.set_max_delay(0ms)  // Times are compared exactly.
   Exec.register("recorder", Script {
     steps: [:sleep(life + leftover)],
@@ -60,12 +60,14 @@ fn progress_of(life: Duration, leftover: Duration, code: u8) -> Progress {
   })
 
   Children.ends = Clock.now() + life
+  cut = Clock.now() + cut_after
   Terminal.is_terminal.answer_next(false)
 
   var latest = Progress {}
-  invocation = Invocation { program: "recorder", arguments: [], facts: [] }
+  invocation = Invocation { program: "recorder", arguments: [], facts: [], cut_signal: :hup }
   with ProcessControl = PromptExits { ends: Children.ends } {
-    expect run(invocation, () => Clock.now(), event => latest.note(event)) == code
+    expect run(invocation, () => Clock.now(), event => latest.note(event), () => Clock.now() >= cut)
+      == code
   }
 
   latest
@@ -92,4 +94,24 @@ test "a signal that's sent before the exit is a stop, however late the wrapper h
   with Signals = LateSignals {} {
     expect progress_of(1ms * (stop_ms + finishing_ms), 0s, code).state == :stopped(code)
   }
+}
+
+test "a cut is signaled once and promptly, unless the recorder was told to stop or has exited" (
+  life_ms: Milliseconds,
+  cut_ms: Milliseconds,
+  stop_ms: Milliseconds?,
+) {
+  if stop_ms is some(ms) { Signals.after(1ms * ms, :term) }
+  _ = progress_of(1ms * life_ms, 5s, 0, cut_after: 1ms * cut_ms)
+  over_ms = min(life_ms, stop_ms else life_ms)
+  sent = Exec.signals.count(kind => kind is :hup)
+  expect sent <= 1
+  if over_ms <= cut_ms { expect sent == 0 }
+  if over_ms > cut_ms + 250 { expect sent == 1 }
+  expect Exec.signals.has(:term) == (stop_ms is not none)
+}
+
+test "a recorder whose take was closed before it started is signaled as it starts" {
+  _ = progress_of(20ms, 0s, 0, cut_after: 0s)
+  expect Exec.signals == [:hup, :cont]
 }

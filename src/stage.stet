@@ -94,6 +94,11 @@ pub fn Stage.alive_parts(self) -> List<PartId> {
   alive
 }
 
+// Finds a take again. Its name isn't enough, since a stage that was wiped can give that out anew.
+pub fn Stage.latest_of(self, known: Take) -> read Take? {
+  @takes.last_where(one => one.label == known.label and one.opened == known.opened)
+}
+
 pub fn Stage.part(self, id: PartId) -> read Part { @takes[id.take_at].parts[id.part_at] }
 
 pub fn Stage.part_key(self, id: PartId) -> Text { @takes[id.take_at].part_key(id.part_at) }

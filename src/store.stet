@@ -118,7 +118,8 @@ fn load_latest(folder: Path) -> Stage {
   current
 }
 
-fn load(folder: Path) -> Stage? {
+// The record is replaced whole, so this needs no lock. But its parts may have got further since.
+pub fn load(folder: Path) -> Stage? {
   // A record that's damaged or can't be read never passes for a missing one.
   claim if succeeds and result is none { io.read failed io.Error { reason: :missing, .. } }
 

@@ -3,8 +3,10 @@ import exec
 import io
 import json
 import system
+import unix { SignalKind }
 import ./clocks { Reading }
 import ./layout
+import ./lookout { Lookout }
 import ./names { Name }
 import ./presence { Presence }
 import ./progress { Progress }
@@ -17,10 +19,17 @@ import ./takes { Arrival, Take }
 type Place { joined: Take, part_at: Size, presence: Presence }
 
 // Returns the recorder's exit code.
-pub fn roll(folder: Path, name: Name, rejoins: Bool, program: Setting, arguments: [Text]) -> u8 {
+pub fn roll(
+  folder: Path,
+  name: Name,
+  rejoins: Bool,
+  program: Setting,
+  arguments: [Text],
+  cut_signal: SignalKind,
+) -> u8 {
   // No recorder starts until the record with its part in it has been saved, and synced.
   claim never uses programs except [record]
-  claim before record(_, place, arrival, _, _) {
+  claim before record(_, place, arrival, _, _, _) {
     arrival.recorder == name
       and last io.save(path, saved, durable) returned _
       and path == store.record_path(folder)
@@ -41,7 +50,7 @@ pub fn roll(folder: Path, name: Name, rejoins: Bool, program: Setting, arguments
   // The clocks are read before any file, so that a slow disk or a busy lock can't make it late.
   launched = clocks.read_now(boot: "")
   arrival = Arrival { recorder: name, at: Reading { ..launched, boot: clocks.boot_id() }, rejoins }
-  code = record(folder, join(folder, arrival), arrival, program, arguments)
+  code = record(folder, join(folder, arrival), arrival, program, arguments, cut_signal)
 
   // The recording is over either way, and the next command will find how it ended.
   store.settle(folder) catch e { Log.line("slate: can't save the end of the part: {e}") }
@@ -77,6 +86,7 @@ fn record(
   arrival: Arrival,
   program: Setting,
   arguments: [Text],
+  cut_signal: SignalKind,
 ) -> u8 {
   spec label = (old place.joined).label
   spec part = (old place.joined).part_number(old place.part_at)
@@ -102,14 +112,15 @@ fn record(
     Log.line("slate: {arrival.recorder} missed the roll, and won't count toward this take")
   }
 
-  var latest = Progress {}
+  var latest = Progress {}, lookout = Lookout(folder, joined)
   recorder.run(
-    Invocation { program, arguments, facts },
+    Invocation { program, arguments, facts, cut_signal },
     () => clocks.read_now(arrival.at.boot).on_clock_of(joined.opened),
     event => {
       latest.note(event)
       place.presence.publish(latest)
     },
+    () => lookout.sees_cut(),
   )
 }
 
