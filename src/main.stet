@@ -8,6 +8,7 @@ import system
 import unix
 import ./layout
 import ./names { Name }
+import ./outcome
 import ./presence
 import ./sheet
 import ./stage { Stage }
@@ -20,11 +21,11 @@ import ./wrapper
 data Options { folder: cli.File, action: Action }
 
 type Action =
-  | setup(SetupOptions)  // make the folder a stage, or change its setup for later takes
-  | shot(name: Name?)    // name the shot for later takes, or print its name
-  | roll(RollOptions)    // run a recorder in the take that it belongs to
-  | cut(name: Text?)     // close that take, or else the newest, and stop its recorders
-  | sheet(name: Text?)   // print the sheet of one take or shot, or of every take
+  | setup(SetupOptions)           // make the folder a stage, or change its setup for later takes
+  | shot(name: Name?)             // name the shot for later takes, or print its name
+  | roll(RollOptions)             // run a recorder in the take that it belongs to
+  | cut(name: Text?, CutOptions)  // close that take, or else the newest, and stop its recorders
+  | sheet(name: Text?)            // print the sheet of one take or shot, or of every take
 
 data RollOptions {
   rejoin: Bool,  // this is a restart, so join the newest take if anyone is still recording it
@@ -41,12 +42,17 @@ table CutSignal | kind: unix.SignalKind {
   quit          | :quit
 }
 
-data SetupOptions {
-  required: Recorders,  // the recorders that a complete take needs
-  window: Window = 2s,  // how long the others have to join a take
+data CutOptions {
+  // wait this long at most for the recorders to finish, and say if the take is complete
+  wait: Span?,
 }
 
-type Window = Duration where 1ms <= it <= 24h, "has to be from 1ms to 24h"
+data SetupOptions {
+  required: Recorders,  // the recorders that a complete take needs
+  window: Span = 2s,    // how long the others have to join a take
+}
+
+type Span = Duration where 1ms <= it <= 24h, "has to be from 1ms to 24h"
 
 Options is cli.Cli { folder as "STAGE", action as "COMMAND" }
 
@@ -115,6 +121,13 @@ fn roll(folder: Path, options: RollOptions) -> u8 {
   )
 }
 
+fn cut(folder: Path, name: Text?, wait: Span?) -> u8 {
+  closed = store.close(folder, name)
+  if wait is some(limit) { return outcome.report(folder, closed, limit) }
+  Console.print("{closed.label.name()} cut")
+  0
+}
+
 fn print_sheets(folder: Path, name: Text?) {
   // It needs no right to write.
   claim never uses files except [files.read, io.File.lock]
@@ -144,7 +157,7 @@ fn run(folder: Path, action: Action) -> u8 {
     :shot(some(name)) => name_shot(folder, name)
     :shot(none) => Console.print(store.look(folder).shot)
     :roll(options) => return roll(folder, options)
-    :cut(name) => Console.print("{store.close(folder, name).label.name()} cut")
+    :cut(name, options) => return cut(folder, name, options.wait)
     :sheet(name) => print_sheets(folder, name)
   }
 

@@ -57,6 +57,10 @@ pub fn check(stage: Path, key: Str, saved: Progress) -> Progress {
   latest
 }
 
+// Says whether a part that's in the record has yet to end. This needs no lock, since its presence
+// is only removed once it has.
+pub fn is_alive(stage: Path, key: Str) -> Bool { check(stage, key, Progress {}).state.is_alive() }
+
 fn is_locked(path: Path) -> Bool {
   file = io.open(path) catch io.Error { reason: :missing, .. } { return false }
   file.lock(wait: 0s, shared: true) catch io.Error { reason: :busy, .. } { return true }

@@ -79,7 +79,7 @@ fn common_lines(found: Findings) -> List<Text> {
   )
 }
 
-fn missing_lines(found: Findings) -> List<Text> {
+pub fn missing_lines(found: Findings) -> List<Text> {
   claim every line in result { is_one_line(line) }
 
   found.of.setup.required
@@ -92,8 +92,7 @@ fn part_lines(found: Findings) -> List<Text> {
   claim every line in result { not says_missing(line) }
 
   var all = List<Text>()
-  positions = List.filled_by(found.of.parts.size, at => at)
-  for at in positions.sorted_by(at => found.of.parts[at].recorder[..]) {
+  for at in part_order(found.of) {
     invariant every line in all { not says_missing(line) }
 
     all.push("  {part_line(found.of, at)}")
@@ -105,6 +104,11 @@ fn part_lines(found: Findings) -> List<Text> {
   }
 
   all
+}
+
+// Returns the parts' positions, by recorder and then by number.
+pub fn part_order(of: Take) -> List<Size> {
+  List.filled_by(of.parts.size, at => Size(at)).sorted_by(at => of.parts[at].recorder[..])
 }
 
 fn why_missing(of: Take, recorder: Str) -> Text {

@@ -1,0 +1,48 @@
+// `cut --wait`: waits for a closed take's parts to end, and says whether we got it.
+import tasks
+import ./coverage { is_complete }
+import ./layout
+import ./presence
+import ./sheet
+import ./store
+import ./takes { Take }
+
+const poll_interval = 50ms
+
+// Returns the exit code.
+pub fn report(folder: Path, closed: Take, limit: Duration) -> u8 {
+  name = closed.label.name()
+  unfinished = wait_for_parts(folder, closed, limit)
+  if not unfinished.is_empty() {
+    Console.print("{name} finishing")
+    for at in unfinished {
+      Console.print("  waiting for: {closed.parts[at].recorder} part {closed.part_number(at)}")
+    }
+
+    return 4
+  }
+
+  current = store.look(folder)
+  found = layout.inspect(folder, current.latest_of(closed) else fail store.no_take(name))
+  if found.verdict() is :complete {
+    Console.print("{name} complete")
+    return 0
+  }
+
+  Console.print("{name} incomplete")
+  for line in sheet.missing_lines(found) { Console.print(line) }
+  3
+}
+
+// Returns the positions of the parts that haven't ended in time, in the sheet's order. It doesn't
+// take the stage's lock, so it neither holds up other commands nor is held up by them.
+fn wait_for_parts(folder: Path, closed: Take, limit: Duration) -> List<Size> {
+  deadline = Clock.monotonic() + limit
+  var unfinished = sheet.part_order(closed).filter(at => closed.parts[at].progress.state.is_alive())
+  loop {
+    unfinished.retain(at => presence.is_alive(folder, closed.part_key(at)))
+    left = deadline - Clock.monotonic()
+    if unfinished.is_empty() or left <= 0s { return unfinished }
+    _ = tasks.sleep(min(left, poll_interval))
+  }
+}
