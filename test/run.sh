@@ -202,3 +202,82 @@ for n in $(seq 50); do
 done
 for one in $crowd; do wait "$one"; done
 test "$(grep -cx untitled_T001 given)" = 50
+
+echo "A cut sends each recorder's group one signal, the one that it asked for."
+# Its child notes every signal, and only ends once it has had one and there's no file named `hold`.
+cat > counter <<'END'
+#!/bin/sh
+trap : INT TERM HUP QUIT
+ulimit -c 0
+sh -c 'for kind in INT TERM HUP QUIT; do trap "echo $kind >> \"\$SLATE_DIR/heard\"" $kind; done
+  echo $$ > "$SLATE_DIR/clip"
+  for _ in $(seq 1200); do
+    if [ -e "$SLATE_DIR/heard" ] && [ ! -e hold ]; then break; fi
+    sleep 0.05
+  done'
+exit 9
+END
+chmod +x counter
+rm -r stage
+slate setup TERM INT --window 1h
+slate shot cut
+touch hold
+crew=
+for signal in TERM INT HUP QUIT; do
+  "$PROGRAM" stage roll --cut-signal $signal $signal ./counter 2>> log &
+  crew="$crew $!"
+  wrappers="$wrappers $!"
+  is_up cut/T001/$signal.1
+done
+test "$(slate cut)" = 'cut_T001 cut'
+for signal in TERM INT HUP QUIT; do eventually test -s stage/cut/T001/$signal.1/heard; done
+
+echo "While they finish, the next take goes ahead, and cutting theirs again doesn't stop it."
+start TERM ./counter
+is_up cut/T002/TERM.1
+expect_exit 4 slate cut cut_T001 --wait 500ms > told
+test "$(head -n 2 told)" = 'cut_T001 finishing
+  waiting for: HUP part 1'
+rm hold
+expect_exit 0 slate cut cut_T001 --wait 20s > told
+test "$(cat told)" = 'cut_T001 complete'
+for one in $crew; do expect_exit 9 wait "$one"; done
+for signal in TERM INT HUP QUIT; do test "$(cat stage/cut/T001/$signal.1/heard)" = $signal; done
+test ! -e stage/cut/T002/TERM.1/heard
+
+echo "A held-up wrapper signals when it can, even while the stage is locked."
+kill -STOP $wrapper
+test "$(slate cut)" = 'cut_T002 cut'
+exec 9< stage/.slate/lock
+flock 9
+kill -CONT $wrapper
+eventually test -s stage/cut/T002/TERM.1/heard
+exec 9<&-
+expect_exit 9 wait $wrapper
+
+echo "A recorder that has joined but not yet started is signaled as it starts, and has no time."
+# The wrapper names its take in between, and that blocks while its standard error is a full pipe.
+mkfifo errors
+exec 8<> errors
+dd if=/dev/zero of=errors bs=1 oflag=nonblock 2>> log || true
+"$PROGRAM" stage roll TERM sleep 60 2> errors &
+wrapper=$!
+wrappers="$wrappers $wrapper"
+eventually sheet_has cut_T003 'TERM part 1: running'
+test "$(slate cut)" = 'cut_T003 cut'
+dd if=errors of=/dev/null bs=64k count=1 2>> log
+expect_exit 143 wait $wrapper
+exec 8<&-
+sheet_has cut_T003 '^  TERM part 1: stopped with code 143$'
+
+echo "One cut stops fifty, and each ends at the cut."
+slate setup r1 r50 --window 1h
+slate shot fifty
+for n in $(seq 50); do start "r$n" ./plain; done
+for n in $(seq 50); do is_up fifty/T001/r$n.1; done
+all_started() { ! sheet_has fifty ": running"; }
+eventually all_started
+test "$(slate cut --wait 20s)" = 'fifty_T001 complete'
+cut=$(slate sheet fifty | sed -n '2s/^  cut: //p')
+test "$(slate sheet fifty | grep -c " to $cut, stopped with code 143")" = 50
+wait
