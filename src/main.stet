@@ -21,11 +21,11 @@ import ./wrapper
 data Options { folder: cli.File, action: Action }
 
 type Action =
-  | setup(SetupOptions)           // make the folder a stage, or change its setup for later takes
-  | shot(name: Name?)             // name the shot for later takes, or print its name
-  | roll(RollOptions)             // run a recorder in the take that it belongs to
-  | cut(name: Text?, CutOptions)  // close that take, or else the newest, and stop its recorders
-  | sheet(name: Text?)            // print the sheet of one take or shot, or of every take
+  | setup(SetupOptions)  // make the folder a stage, or change its setup for later takes
+  | shot(name: Name?)    // name the shot for later takes, or print its name
+  | roll(RollOptions)    // run a recorder in the take that it belongs to
+  | cut(CutOptions)      // close that take, or else the newest, and stop its recorders
+  | sheet(name: Text?)   // print the sheet of one take or shot, or of every take
 
 data RollOptions {
   rejoin: Bool,  // this is a restart, so join the newest take if anyone is still recording it
@@ -43,6 +43,7 @@ table CutSignal | kind: unix.SignalKind {
 }
 
 data CutOptions {
+  name: Text?,
   // wait this long at most for the recorders to finish, and say if the take is complete
   wait: Span?,
 }
@@ -64,6 +65,8 @@ RollOptions is cli.Cli {
 }
 
 CutSignal is cli.Cli { term as "TERM", int as "INT", hup as "HUP", quit as "QUIT" }
+
+CutOptions is cli.Cli { name as "TAKE", wait as "--wait DURATION" }
 
 SetupOptions is cli.Cli { required as "RECORDER" }
 
@@ -157,7 +160,7 @@ fn run(folder: Path, action: Action) -> u8 {
     :shot(some(name)) => name_shot(folder, name)
     :shot(none) => Console.print(store.look(folder).shot)
     :roll(options) => return roll(folder, options)
-    :cut(name, options) => return cut(folder, name, options.wait)
+    :cut(options) => return cut(folder, options.name, options.wait)
     :sheet(name) => print_sheets(folder, name)
   }
 
