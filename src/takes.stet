@@ -289,7 +289,11 @@ pub fn Take.close(edit self, now: Reading) {
 
   // After a reboot there's only the date to go by, and it may have been set back.
   var cut = max(now.on_clock_of(@opened), @opened.date)
-  for part in @parts { cut = max(cut, part.progress.recorded?.to else part.arrived) }
+  for at, part in @parts {
+    invariant every earlier in @parts[..at] { vote.ran_until(earlier) <= cut }
+
+    cut = max(cut, part.progress.recorded?.to else part.arrived)
+  }
 
   @closed = cut
   for edit part in @parts { part.progress.end_at(cut) }
