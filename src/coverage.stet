@@ -1,5 +1,6 @@
 // Judges a take by what its recorders covered.
 import ./progress { credits }
+import ./stage { Stage }
 import ./stretches { Stretch, covers, has_no_empty }
 import ./takes { Take, is_in_time }
 
@@ -41,6 +42,17 @@ spec fn is_over(one: Take) -> Bool {
 // There's no time that counts for it.
 pub spec fn is_missing(found: Findings, recorder: Str) -> Bool {
   every time: Moment { not counted_at(found, recorder, time) }
+}
+
+// A Stage only holds closed takes whose parts are over by the cut, so nothing later counts.
+pub proof fn nothing_counts_after_cut(
+  current: Stage,
+  found: Findings,
+  recorder: Str,
+  time: Moment,
+) {
+  require current.takes.has(found.of)
+  claim if found.of.closed is some(cut) and counted_at(found, recorder, time) { time < cut }
 }
 
 // Returns the time that counts for this recorder.

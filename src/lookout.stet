@@ -18,6 +18,17 @@ pub fn Lookout.new(folder: Path, joined: Take) -> Lookout { Lookout { folder, jo
 
 // It never waits for the stage's lock, and a record that can't be read doesn't stop a recording.
 pub fn Lookout.sees_cut(edit self) -> Bool {
+  // Only the closing of its own take counts.
+  claim if result {
+    last store.load(old @folder) returned loaded
+      and loaded is some(current)
+      and any one in current.takes {
+        one.label == (old @joined).label
+          and one.opened == (old @joined).opened
+          and one.closed is not none
+      }
+  }
+
   @check() catch e {
     if not @has_warned { Log.line("slate: can't check for a cut: {e}") }
     @has_warned = true

@@ -125,6 +125,9 @@ fn roll(folder: Path, options: RollOptions) -> u8 {
 }
 
 fn cut(folder: Path, name: Text?, wait: Span?) -> u8 {
+  // It says nothing until the cut is on disk.
+  claim before Console.print(_) { store.close(folder, name) returned _ }
+
   closed = store.close(folder, name)
   if wait is some(limit) { return outcome.report(folder, closed, limit) }
   Console.print("{closed.label.name()} cut")

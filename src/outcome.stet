@@ -1,9 +1,10 @@
 // `cut --wait`: waits for a closed take's parts to end, and says whether we got it.
 import tasks
-import ./coverage { is_complete }
+import ./coverage { Findings, is_complete }
 import ./layout
 import ./presence
 import ./sheet
+import ./stage { Stage }
 import ./store
 import ./takes { Take }
 
@@ -11,6 +12,26 @@ const poll_interval = 50ms
 
 // Returns the exit code.
 pub fn report(folder: Path, closed: Take, limit: Duration) -> u8 {
+  // It only says that the take is complete, or exits with 0, if that take's sheet would say so.
+  claim before Console.print(printed) {
+    if printed == "{closed.label.name()} complete" {
+      last store.look(folder) returned looked
+        and last layout.inspect(folder, _) returned found
+        and shows_complete(looked, found, closed)
+    }
+  }
+
+  claim if succeeds and result == 0 {
+    last store.look(folder) returned looked
+      and last layout.inspect(folder, _) returned found
+      and shows_complete(looked, found, closed)
+  }
+
+  // And it never calls a complete take incomplete.
+  claim if succeeds and result == 3 {
+    last layout.inspect(folder, _) returned found and not is_complete(found)
+  }
+
   name = closed.label.name()
   unfinished = wait_for_parts(folder, closed, limit)
   if not unfinished.is_empty() {
@@ -32,6 +53,10 @@ pub fn report(folder: Path, closed: Take, limit: Duration) -> u8 {
   Console.print("{name} incomplete")
   for line in sheet.missing_lines(found) { Console.print(line) }
   3
+}
+
+spec fn shows_complete(current: Stage, found: Findings, closed: Take) -> Bool {
+  current.takes.has(found.of) and found.of.label == closed.label and is_complete(found)
 }
 
 // Returns the positions of the parts that haven't ended in time, in the sheet's order. It doesn't

@@ -89,6 +89,9 @@ fn supervise(
   witness: fn(Event),
   is_closed: fn() -> Bool,
 ) -> u8 {
+  // A cut sends one signal at most, and none to a recorder that has had one of its wrapper's.
+  claim before signal_cut(_, _) { not pass_on called }
+
   witness(:started(clock()))
   pid = Exec.pid(child)
 
@@ -96,6 +99,8 @@ fn supervise(
   // recording. So its own process is watched as well, and no event is dated after that has gone.
   var gone_at: Moment? = none, was_signaled = false
   loop {
+    invariant if pass_on called { was_signaled }
+
     // This comes first, so that the check below is after the cut, and the credit reaches that far.
     hears_cut = not was_signaled and gone_at is none and is_closed()
 
@@ -119,7 +124,7 @@ fn supervise(
       witness(:told_to_stop(now))
     } else if hears_cut and not has_exited and gone_at is none {
       // There's nothing to note, since the record has stopped the part, and ends it at the cut.
-      pass_on(child, cut_signal)
+      signal_cut(child, cut_signal)
       was_signaled = true
     }
 
@@ -153,6 +158,8 @@ fn wait_until_gone(pid: Int) -> Bool {
 
   not is_running(pid)
 }
+
+fn signal_cut(child: exec.Child, signal: unix.SignalKind) { pass_on(child, signal) }
 
 fn pass_on(child: exec.Child, signal: unix.SignalKind) {
   // A recorder that's suspended can't act on the signal until it's continued.

@@ -155,9 +155,18 @@ pub fn Stage.close(edit self, take_at: Size, now: Reading) {
     if at != take_at or was.closed is not none { @takes[at] == was }
   }
 
+  // The cut is now, unless the take already has something later.
+  spec open = (old @takes)[take_at]
+  spec time = now.on_clock_of(open.opened)
+  claim if open.closed is none
+      and open.opened.date <= time
+      and every part in open.parts { vote.ran_until(part) <= time } {
+    @takes[take_at].closed == time
+  }
+
   // The parts that were running are stopped on purpose, and the others stay as they were.
-  claim @takes[take_at].parts.size == (old @takes)[take_at].parts.size
-  claim every at, part in (old @takes)[take_at].parts {
+  claim @takes[take_at].parts.size == open.parts.size
+  claim every at, part in open.parts {
     @takes[take_at].parts[at].progress
       == if part.progress.state is :running {
         Progress { ..part.progress, state: :stopping }

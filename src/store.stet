@@ -27,6 +27,27 @@ pub fn change<T: Owned, E>(folder: Path, apply: fn(edit Stage) -> T fails E) -> 
 
 // Closes the take with this name, or else the newest, and returns it once that's on disk.
 pub fn close(folder: Path, name: Text?) -> Take {
+  // It's closed in a record that this call has synced.
+  claim if succeeds {
+    result.closed is not none
+      and ((last save(saved_in, saved, _) returned _
+          and saved_in == folder
+          and saved.takes.has(result))
+        or (last load_latest(folder) returned loaded
+          and loaded.takes.has(result)
+          and io.sync_parent(record_path(folder)) returned _))
+  }
+
+  // It closes no take but that one.
+  claim Stage.close.calls.size <= 1
+  claim before Stage.close(current, at, _) {
+    if name is some(given) {
+      current.takes[at].label.name() == given
+    } else {
+      at == current.takes.size - 1
+    }
+  }
+
   turn = take_turn(folder)
   var current = load_latest(folder)
   at = current.takes.find_last_where(one => name is none or name == one.label.name())
@@ -108,7 +129,10 @@ fn not_set_up(folder: Path) -> error.Error {
 // Returns the saved stage, brought up to date with what its wrappers have done since.
 fn load_latest(folder: Path) -> Stage {
   var current = load(folder) else fail not_set_up(folder)
+  spec loaded = current
   for id in current.alive_parts() {
+    invariant stage.keeps_takes(loaded, current)
+
     current.set_progress(
       id,
       presence.check(folder, current.part_key(id), current.part(id).progress),
