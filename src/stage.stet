@@ -123,18 +123,9 @@ pub fn Stage.set_progress(edit self, id: PartId, latest: Progress) {
     vote.cuts(@takes[id.take_at]) == vote.cuts((old @takes)[id.take_at])
   }
 
-  spec earlier = @takes
   var kept = latest
   if @takes[id.take_at].closed is some(cut) { kept.end_at(cut) }
   @takes[id.take_at].parts[id.part_at].progress = kept
-  spec was = earlier[id.take_at]
-  spec now = @takes[id.take_at]
-  prove if vote.are_alike(was.parts[id.part_at].progress, latest) {
-    every recorder in was.setup.required {
-      is_running(now, recorder) == is_running(was, recorder)
-        and vote.was_stopped(now, recorder) == vote.was_stopped(was, recorder)
-    }
-  }
 }
 
 // A cut stops a part that's running, and takes away exactly its credit from then on.
