@@ -25,7 +25,8 @@ The sheet's times are seconds since the take opened:
 |-|-|
 | `setup RECORDER... [--window 2s]` | Makes the folder a stage, and says who a complete take needs. Run it again to change that for later takes. |
 | `shot [NAME]` | Names the shot for later takes, or prints its name. It refuses a name if STAGE/NAME is a file, or a link that doesn't lead to a folder in STAGE. |
-| `roll [--rejoin] RECORDER -- PROGRAM [ARGUMENT...]` | Runs a recorder in its take. Stop it with Ctrl-C or SIGTERM to the wrapper, which passes that on. |
+| `roll [--rejoin] [--cut-signal TERM] RECORDER -- PROGRAM [ARGUMENT...]` | Runs a recorder in its take. Stop it with `cut`, or with Ctrl-C or SIGTERM to the wrapper, which passes that on. |
+| `cut [TAKE] [--wait DURATION]` | Closes that take, or else the newest, and stops its recorders. With `--wait`, it says whether you got the take. |
 | `sheet [SHOT or TAKE]` | Prints take sheets. A take is `rolling`, `finishing`, `complete` or `incomplete`. |
 
 `roll` exits with its recorder's code, or with 125 if slate failed, 126 if the program can't run and 127 if it's missing. The other commands exit with 1 if they fail, or with 101 if their output can't be written. A wrong command line gives 2.
@@ -41,7 +42,24 @@ A recorder has to write its files in its part's folder. It's told where in its a
 | `{take}` | `SLATE_TAKE` | 12A_T001 |
 | `{shot}`, `{number}`, `{part}` | `SLATE_SHOT`, `SLATE_NUMBER`, `SLATE_PART` | 12A, 1, 1 |
 
+## Calling cut
+`cut` *closes* a take, even one with nothing running, prints `12A_T003 cut`, and waits for no recorder. If there's no such take, or the cut can't be saved, it exits with 1. Closing is final: the take accepts nobody, and cutting it again changes nothing.
+
+Each wrapper watches the record, so it doesn't matter which user started it. Within a second, or when it can if it's held up, it sends one signal to its recorder's process group. That's SIGTERM, unless its `--cut-signal` is `INT`, `HUP` or `QUIT`. A recorder that's already stopping gets none. It may take as long as it needs to exit.
+
+The sheet gets a line such as `  cut: 8.000s` under its heading. The parts that were running are stopped on purpose, whatever their exit codes. Their time ends at the cut, or earlier if their wrappers were frozen or killed.
+
+With `--wait`, from 1ms to 24h, it waits that long at most for the take's parts to end, while other commands and the next take go ahead. If time runs out or you interrupt it, the take stays closed and the recorders go on finishing.
+
+| It prints | Exit |
+|-|-|
+| `12A_T003 complete` | 0 |
+| `12A_T003 incomplete`, and the sheet's `missing:` lines | 3 |
+| `12A_T003 finishing`, and a line such as `  waiting for: sound part 1` for each part that hasn't ended | 4 |
+
 ## Who belongs together
+If the newest take is closed, the next start opens the next take. Cuts and starts are judged in the order that they reach the record. Where nobody calls `cut`, slate has to work out where a take ended.
+
 A recorder is *stopped on purpose* if its wrapper is signaled, or if it exits with 0. A take is *cut* once some required recorders were stopped on purpose, and they're at least as many as those still recording. A recorder with several parts is recording if any of them is. Otherwise a stop of any part counts, unless one that started later ran at least as far, by the sheet's times. The first row that fits decides.
 
 | A recorder starts | It |
@@ -55,7 +73,7 @@ A recorder is *stopped on purpose* if its wrapper is signaled, or if it exits wi
 
 A take is *rolled afresh* so that a false start doesn't split the crew. Any recorder can do it, required or not. Stops from before its start no longer count toward a cut, and the window for joining runs again from that start. The take keeps its name, setup and earlier parts, and the sheet's times still count from its opening.
 
-The *roll* closes one window after the take's first start by a required recorder. If the take was rolled afresh, that's the first such start from its latest fresh roll on, unless that one was held up, and would close it sooner. Until there's one, nobody is late, and the roll never closes before the window for joining does. A recorder whose first part began after it closed has missed the roll. Its files are kept with the take, but it's listed as missing.
+The *roll* closes one window after the take's first start by a required recorder, which is the first to reach the record. If the take was rolled afresh, that's the first such start from its latest fresh roll on, unless that one was held up, and would close it sooner. Until there's one, nobody is late, and the roll never closes before the window for joining does. A recorder whose first part began after it closed has missed the roll. Its files are kept with the take, but it's listed as missing.
 
 These rules have limits:
 - With two required recorders, stopping one on purpose cuts the take. So a deliberate restart needs `--rejoin`, or it opens the next take.
@@ -78,13 +96,20 @@ That has two limits:
 A new take is numbered past every take of its shot that's in the record, STAGE/.slate/stage.json, or that has a folder. So either can be deleted. If both are, nothing remembers the number: with the record and the shot's folder gone, a new `setup` gives out T001 again.
 
 ## What's proved
-**Who belongs together.** These are proved of the record that the wrappers share, taking the times and states in it as given.
+**Who belongs together.** These are proved of the record that the wrappers share, taking the times and states in it as given. The rules for joining are for a take that isn't closed.
 - A take is cut exactly when the vote above says so. A part counts as stopped on purpose exactly when its wrapper has noted a signal or an exit with 0, even if that wrapper is then killed. Checking on a wrapper never undoes a stop that's in the record.
-- If a recorder starts without `--rejoin`, all who then start within the window of it get its take, whatever went before. The shot, the setup and the take folders may change in between, and the window is the one that the take opened with. That lasts until one of the take's recorders stops or ends, the record learns late when one did, or a start from outside that window opens the next take.
+- If a recorder starts without `--rejoin`, all who then start within the window of it get its take, whatever went before. The shot, the setup and the take folders may change in between, and the window is the one that the take opened with. That lasts until the take is closed, one of its recorders stops or ends, the record learns late when one did, or a start from outside that window opens the next take.
 - A recorder that starts within the newest take's window, and isn't in it yet, joins it. If the take was cut, then it no longer is, its window runs again, and exactly the parts that had been stopped on purpose lose their vote. No other start moves the window or takes a vote away.
 - Until the cut, a recorder that starts within the window of any start in the newest take joins it. With `--rejoin`, it joins whenever anyone is recording that take. After the cut, any other start opens the next take, unless it rolls this one afresh.
 - Past those windows, and without `--rejoin`, a recorder joins the newest take exactly when it isn't cut, a required recorder is recording it, and this one isn't. So one that isn't required doesn't keep it open by running on.
 - A recorder that's still finishing doesn't change which take anyone gets, if it was told to stop or a later take has opened. It doesn't count toward a later take either: a new take has only its opener's part, and a part never moves.
+
+**Calling cut.**
+- No command adds a part to a closed take, reopens it, moves its cut or rolls it afresh. A start always gets a take that's open.
+- `cut` closes no take but the one that's named, or else the newest, and changes nothing if that's closed already. It prints nothing until it has saved the record with that take closed, or has found it closed and synced the record's folder.
+- Closing a take makes its running parts stopped on purpose, and leaves the others as they were. From then on, whatever a wrapper reports, no time from the cut on counts, and the cut takes away no credit from before it.
+- A wrapper only sees a cut if the record has its own take closed. It sends the cut's signal at most once, and not after it has passed on another. That it does send it, promptly, and only once it has seen the cut, is only tested.
+- `cut --wait` prints `complete`, or exits with 0, only if that take is complete by the rule for the sheet, and exits with 3 only if it isn't.
 
 **Names and numbers.**
 - A new take's number is higher than any other that's recorded for its shot, and than that of any take folder that `roll` lists in that shot. A shot's folder that can't be listed is never taken for an empty one, unless it's missing.
@@ -103,10 +128,11 @@ A new take is numbered past every take of its shot that's in the record, STAGE/.
 
 ## What's only tested
 - Measuring time and putting it on a take's clock, noticing that a recorder or its wrapper has died, getting that news into the record, and passing on signals. That includes giving no credit for a recorder's leftover processes, and keeping a stop that comes with the exit or on a full disk.
+- How long `cut --wait` waits, and the lines that it prints about who's missing or finishing. That a cut outlasts a kill or a power cut is simulated. No test runs wrappers as different users.
 - Reading the command line, refusing a shot that can't have a folder, and telling a recorder its other variables and its words.
-- Finding a part's files, choosing which sheets to print, and the rest of the sheet: its times, parts, gaps, files and reasons, and telling `rolling` from `finishing`.
-- That the lock keeps wrappers apart and isn't held while a recorder runs, and that the record holds up when wrappers race, are killed or lose power, and when the disk fails. Those are simulated. test/run.sh uses real processes, including 50 that start at once.
+- Finding a part's files, choosing which sheets to print, and the rest of the sheet: its times, cut, parts, gaps, files and reasons, and telling `rolling` from `finishing`.
+- That the lock keeps wrappers apart and isn't held while a recorder runs, and that the record holds up when wrappers race, are killed or lose power, and when the disk fails. Those are simulated. test/run.sh uses real processes, including 50 that start at once, and 50 that one cut stops.
 
 Sharing the folder between machines is neither proved nor tested. It needs a file system with working `flock`, and clocks that agree to well within the window.
 
-Each start rewrites the record. That took about 10 ms with 1,000 takes, and 55 ms with 10,000.
+Each start rewrites the record. That took about 10 ms with 1,000 takes, and 55 ms with 10,000. Each running wrapper reads it again when it changes, to look for a cut. With 10,000 takes, a cut reached 50 recorders in 0.5 s.
