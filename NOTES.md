@@ -1,8 +1,8 @@
 # Notes
 
 ## Open questions about the spec
-- **If `cut` has to wait for the stage's lock, what's the cut's time?** We say when it gets the lock, which is also where it falls among the starts. The alternative is when the command was run, which would leave out what was recorded during the wait.
-- **Does a cut signal the processes that an exited recorder has left?** We say no, since they've had SIGTERM already, and a second signal could cost their file. The part still counts as running, so the cut makes it stopped on purpose, even if the recorder had failed.
+- **May `--next` go back to a number that's free, but below one that the shot has used?** We say no, and exit with 1, as for a number that's been used itself (rule 2). Counting on from it would run into the higher take, and a number that was passed over may have been used elsewhere. So a slip such as 70 for 7 can't be put right once T070 has opened. The alternative is to allow it, and skip the used numbers as they come up.
+- **What if a take folder with the waiting number, or a higher one, appears before the take opens?** We say that the take is numbered past that folder, as any take is, and the waiting number is dropped. The alternative is to refuse the roll, which would lose a performance.
 
 ## Rules that must always hold
 1. Recorders that start within the window of each other get the same take number, whichever is first, so long as no recorder stops or ends between their starts, their take isn't closed between them, none uses `--rejoin`, and none is held up until a start from outside that window has overtaken it and opened the next take. If the setup changes, a take keeps the window that it opened with.
@@ -17,6 +17,9 @@
 10. Once a take is closed, no part is ever added to it, and no time after the cut counts toward it. Once `cut` has printed, the take stays closed, whatever crashes.
 11. A cut stops every running recorder of its take with one signal, and never stops a recorder of another take.
 12. `cut --wait` says `complete` only if that take's sheet would.
+13. Setting one shot's number never changes the numbers of another shot.
+14. Once `shot NAME --next NUMBER` has exited with 0, a crash doesn't lose the setting.
+15. A stage where nobody uses `--next` is numbered as before.
 
 ## Other rules that a user would notice
 - Unless the take is closed, a restart is told from the next take by a vote of the required recorders, which README.md gives with its limits.
@@ -30,6 +33,9 @@
 - A name of a shot or a recorder is 1 to 100 ASCII letters, digits, `.`, `-` or `_`, and begins with a letter or digit. Case matters. The window is from 1 ms to 24 h.
 - The shot is `untitled` until it's named. A shot that comes back goes on with its numbers.
 - Numbers also skip past any take folder that the shot has, in case the record was lost. A take whose recorder couldn't start still uses up its number.
+- A number from `--next`, 1 to 9999, waits in its shot until a take opens there, and later takes count on from it. Only another `--next` for that shot replaces it. A start that joins a take doesn't use it up.
+- `--next` has to be above every number that its shot has in the record or as a folder. If it's refused, the shot's name and any waiting number stay as they were.
+- Numbers that are passed over get no sheet and no folder.
 - A damaged record is reported and never overwritten, and nothing rolls until it's mended or removed.
 - A recorder that isn't required may join. It's on the sheet, but has no vote on the cut, and no say in the common stretch.
 - A part's time runs from the start of its program until it exits, is told to stop or is first suspended, or until its take is closed. slate can't see a recorder's own warm-up.
@@ -51,6 +57,8 @@
 - A recorder that made the roll before a take was rolled afresh has still made it. The exception is one that only made it by an earlier fresh roll, if the latest was by a start that it had overtaken.
 - A take that was complete, and isn't closed, can be rolled afresh too, by an extra recorder that starts within its window. So the window should be shorter than a take.
 - Closing an older take has no effect on who joins the newest.
+- A cut is dated from when it gets the stage's lock, which is also where it falls among the starts.
+- A cut doesn't signal the processes that an exited recorder has left, which have had SIGTERM already. The part still counts as running, so the cut makes it stopped on purpose, even if the recorder had failed.
 - A cut is never dated before anything that its take already has, even if the date was set back over a reboot.
 - A cut only takes credit away. If it falls in an unseen gap, the part ends at the check before the gap. A recorder that starts after the cut has no time on the sheet.
 - A part was running at the cut if its wrapper hadn't noted a stop or an end by then. So a crash that a frozen wrapper only learns of afterward shows as a stop.
