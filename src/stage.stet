@@ -6,12 +6,17 @@ import ./progress { Progress, credits }
 import ./takes { Arrival, Label, Part, Setup, Straggler, Take, window_start }
 import ./vote { is_running }
 
+// A take's number, as it's read from the clapperboard.
+pub type BoardNumber = Int where 1 <= it <= 9999, "has to be from 1 to 9999"
+
 pub type Stage {
   pub readonly setup: Setup,
   // The shot that the next take will belong to.
   pub readonly shot: Name,
   // Oldest first. Only the newest can be joined.
   pub readonly takes: List<Take> = [],
+  // The number that's waiting for a shot's next take, if it has been given one.
+  pub readonly next_numbers: Map<Name, BoardNumber> = Map(),
 }
   // No part of a closed take is running, or has any time after the cut.
   claim every one in @takes {
@@ -68,6 +73,12 @@ pub OutOfNumbers is Shown {
   fn text(self) -> LogLine { "this shot has no take numbers left" }
 }
 
+pub data NumberPassed { highest: Label }
+
+pub NumberPassed is Shown {
+  fn text(self) -> LogLine { "the next number has to be higher than {@highest.name()}" }
+}
+
 pub fn Stage.new(setup: Setup, shot: Name) -> Stage { Stage { setup, shot } }
 
 pub fn Stage.set_up(edit self, setup: Setup) {
@@ -80,6 +91,19 @@ pub fn Stage.name_shot(edit self, shot: Name) {
   claim @shot == shot and @setup == old @setup and @takes == old @takes
 
   @shot = shot
+}
+
+// Names the shot, and keeps `number` for the next take that opens in it. `highest_on_disk` is the
+// highest number that has a folder in that shot.
+pub fn Stage.set_next(edit self, shot: Name, number: BoardNumber, highest_on_disk: Int) {
+  // Later takes count on from it, so even a free number below the highest would lead to a used one.
+  highest = max(highest_number(@takes, shot), highest_on_disk)
+  if number <= highest {
+    fail NumberPassed { highest: Label { shot, number: highest } }
+  }
+
+  @shot = shot
+  @next_numbers[shot] = number
 }
 
 // Returns the parts that hadn't ended when they were last checked.
@@ -298,8 +322,11 @@ pub fn Stage.admit(edit self, arrival: Arrival, highest_on_disk: Int) -> PartId 
   }
 
   if not (@takes.last() is some(newest) and newest.accepts(arrival)) {
-    number = max(highest_number(@takes, @shot), highest_on_disk).checked_add(1)
+    var number = max(highest_number(@takes, @shot), highest_on_disk).checked_add(1)
       else fail OutOfNumbers {}
+
+    // A folder may have overtaken the waiting number since it was set.
+    if @next_numbers.swap_remove(@shot) is some(waiting) { number = max(number, waiting) }
     label = Label { shot: @shot, number }
     @takes.push(Take { label, setup: @setup, stragglers: @stragglers(), opened: arrival.at })
   }

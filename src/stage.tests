@@ -60,6 +60,70 @@ test "a number that has a folder isn't used again" {
   expect current.start("camera", 20s, highest_on_disk: Int.max_value()) fails OutOfNumbers {}
 }
 
+test "a waiting number goes to the next take that opens, and not to a start that joins one" {
+  var current = rolling(["camera", "sound"])
+  current.set_next("12A", 7, 1)
+  current.mark("sound", :crashed(1))
+  expect current.start("witness", 1s) == "12A_T001"
+  expect current.start("sound", 1m) == "12A_T001"
+  expect current.start("camera", 2m) == "12A_T007"
+  expect current.start("sound", 2m) == "12A_T007"
+  expect current.start("camera", 3m) == "12A_T008"
+}
+
+test "a number that isn't above all that its shot has used is refused, even if it was passed over" {
+  var current = rolling(["camera"])
+  current.set_next("12A", 7, 0)
+  expect current.start("camera", 1m) == "12A_T007"
+  current.set_next("12A", 20, 0)
+  current.name_shot("13")
+  before = copy current
+  (number, on_disk, highest) = each((1, 0, 7), (5, 0, 7), (7, 0, 7), (9, 9, 9), (8, 9, 9))
+  expect current.set_next("12A", number, on_disk) fails NumberPassed {
+    highest: Label { shot: "12A", number: highest },
+  }
+
+  expect current == before
+}
+
+test "a folder that has overtaken a waiting number isn't used again" {
+  var current = stage_of_three()
+  current.set_next("12A", 7, 0)
+  (on_disk, expected) = each((6, "12A_T007"), (7, "12A_T008"), (9, "12A_T010"))
+  expect current.start("camera", 10s, on_disk) == expected
+  expect current.next_numbers.is_empty()
+}
+
+type Shot = wide | medium | close_up
+type SmallNumber = Int where 1 <= it <= 12  // So that it often meets a number that has been used.
+type Call = names(Shot) | numbers(Shot, SmallNumber) | sets_up | rolls
+
+test "each shot counts on as its own clapperboard does" (calls: List<Call>) {
+  var current = Stage(Setup { required: ["camera"], window: 2s }, "wide"), shot = Shot.wide
+  var board = [1, 1, 1], slated = [0, 0, 0]
+  for at, call in calls {
+    match call {
+      :names(other) => {
+        current.name_shot(other.name)
+        shot = other
+      }
+      :numbers(other, number) => if number > slated[Int(other)] {
+        current.set_next(other.name, number, 0)
+        shot = other
+        board[Int(shot)] = number
+      } else {
+        expect current.set_next(other.name, number, 0) fails NumberPassed { .. }
+      }
+      :sets_up => current.set_up(Setup { required: ["sound"], window: 5s })
+      :rolls => {
+        expect current.start("camera", 1m * at) == "{shot.name}_T{board[Int(shot)].zero_pad(3)}"
+        slated[Int(shot)] = board[Int(shot)]
+        board[Int(shot)] += 1
+      }
+    }
+  }
+}
+
 test "a recorder that restarts while the others roll adds a part, under the take's old name" {
   var current = rolling()
   current.name_shot("13")
