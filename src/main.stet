@@ -11,7 +11,7 @@ import ./names { Name }
 import ./outcome
 import ./presence
 import ./sheet
-import ./stage { Stage }
+import ./stage { BoardNumber, Stage }
 import ./store
 import ./takes { Recorders, Setup }
 import ./wrapper
@@ -22,10 +22,15 @@ data Options { folder: cli.File, action: Action }
 
 type Action =
   | setup(SetupOptions)  // make the folder a stage, or change its setup for later takes
-  | shot(name: Name?)    // name the shot for later takes, or print its name
+  | shot(ShotOptions)    // name the shot for later takes, or print its name
   | roll(RollOptions)    // run a recorder in the take that it belongs to
   | cut(CutOptions)      // close that take, or else the newest, and stop its recorders
   | sheet(name: Text?)   // print the sheet of one take or shot, or of every take
+
+data ShotOptions {
+  name: Name?,
+  next: BoardNumber?,  // give the next take that opens in that shot this number
+} where next is none or name is not none, "--next needs a NAME"
 
 data RollOptions {
   rejoin: Bool,  // this is a restart, so join the newest take if anyone is still recording it
@@ -56,6 +61,8 @@ data SetupOptions {
 type Span = Duration where 1ms <= it <= 24h, "has to be from 1ms to 24h"
 
 Options is cli.Cli { folder as "STAGE", action as "COMMAND" }
+
+ShotOptions is cli.Cli { name as "NAME", next as "--next NUMBER" }
 
 RollOptions is cli.Cli {
   cut_signal as "--cut-signal",
@@ -112,6 +119,13 @@ fn name_shot(folder: Path, name: Name) {
   })
 }
 
+fn set_next(folder: Path, name: Name, number: BoardNumber) {
+  store.change(folder, (edit current) => {
+    layout.check_shot(folder, name)
+    current.set_next(name, number, layout.highest_number(folder, name))
+  })
+}
+
 fn roll(folder: Path, options: RollOptions) -> u8 {
   arguments = options.arguments.map(argument => copy argument.text())
   wrapper.roll(
@@ -160,8 +174,9 @@ fn print_sheets(folder: Path, name: Text?) {
 fn run(folder: Path, action: Action) -> u8 {
   match action {
     :setup(options) => set_up(folder, options)
-    :shot(some(name)) => name_shot(folder, name)
-    :shot(none) => Console.print(store.look(folder).shot)
+    :shot(ShotOptions { name: some(name), next: none }) => name_shot(folder, name)
+    :shot(ShotOptions { name: some(name), next: some(number) }) => set_next(folder, name, number)
+    :shot(ShotOptions { name: none, .. }) => Console.print(store.look(folder).shot)
     :roll(options) => return roll(folder, options)
     :cut(options) => return cut(folder, options.name, options.wait)
     :sheet(name) => print_sheets(folder, name)

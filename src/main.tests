@@ -35,6 +35,13 @@ test "a mistaken command line is refused" {
   on_stage(() => {
     for mistake in [
       "shot ../x",
+      "shot 14 --next 0",
+      "shot 14 --next 10000",
+      "shot 14 --next -7",
+      "shot 14 --next 7.5",
+      "shot 14 --next T007",
+      "shot 14 --next",
+      "shot --next 7",
       "setup",
       "setup a/b",
       "setup camera --window 0s",
@@ -1172,4 +1179,110 @@ test "two who call cut at once both get the sheet's answer, and each recorder ge
     expect one == CommandResult { stdout: "12A_T001 complete\n" } and other == one
     expect signals_sent() == [:term, :term]
   })
+}
+
+fn run_quietly(commands: [Text]) {
+  for command in commands { expect run_command("stage {command}") == CommandResult {} }
+}
+
+// Rolls the camera once the last take is over, and returns the name of the take that it's given.
+fn next_take() -> Text {
+  wait(5s)
+  expect run_command(`stage roll camera quick {take} {number}`).exit_code == 0
+  [_, name, number] = Exec.calls[Exec.calls.size - 1] else panic("the recorder has two arguments")
+  expect name.ends_with("_T{number.pad_start(3, '0')}")
+  name
+}
+
+test "a saved stage takes up the clapperboard's number, after a slip and a take of another shot" {
+  on_stage(() => {
+    write_file("stage/.slate/stage.json", earlier_record)
+    for number in 1..=2 { write_file("stage/12A/T00{number}/camera.1/f", "x\n") }
+    run_quietly(["shot 12A --next 70", "shot 12A --next 7", "shot 13"])
+    expect next_take() == "13_T001"
+    run_quietly(["shot 12A"])
+    expect [next_take(), next_take()] == ["12A_T007", "12A_T008"]
+
+    folders = main_host().run_function(() => io.list_names("stage/12A") catch e { panic("{e}") })
+    expect folders == ["T001", "T002", "T007", "T008"]
+    headings = sheet_of("12A").lines().filter(line => line.starts_with("12A"))
+    expect headings.map(line => copy line) == folders.map(folder => "12A_{folder}  incomplete")
+  })
+}
+
+test "--next names the shot, and several shots keep their numbers through a new setup" {
+  on_stage(() => {
+    run_quietly(["shot 13 --next 9999", "shot 14 --next 1", "shot 15 --next 7", "setup camera"])
+    expect run_command("stage shot") == CommandResult { stdout: "15\n" }
+    expect next_take() == "15_T007"
+    run_quietly(["shot 14"])
+    expect next_take() == "14_T001"
+    run_quietly(["shot 13"])
+    expect [next_take(), next_take()] == ["13_T9999", "13_T10000"]
+  })
+}
+
+test "a number that the record or a folder has is refused, and the shot and the waiting one stay" {
+  lost: Path = each("stage/12A", "stage/.slate")
+  on_stage(() => {
+    expect [next_take(), next_take()] == ["12A_T001", "12A_T002"]
+    delete(lost)
+    run_quietly(["setup camera", "shot 12A --next 7", "shot 13"])
+    stderr = "slate: the next number has to be higher than 12A_T002\n"
+    expect run_command("stage shot 12A --next {each(1, 2)}")
+      == CommandResult { exit_code: 1, stderr }
+    expect run_command("stage shot").stdout == "13\n"
+    run_quietly(["shot 12A"])
+    expect next_take() == "12A_T007"
+  })
+}
+
+test "--next is refused wherever naming the shot is" {
+  on_stage(() => {
+    link("stage/13", "gone")
+    for command in ["stage shot 13", "elsewhere shot 14"] {
+      refused = run_command("{command} --next 7")
+      expect refused.exit_code == 1 and refused == run_command(command)
+    }
+
+    expect next_take() == "12A_T001"
+  })
+}
+
+test "a take that's rolling keeps its number and its crew, and the next gets the waiting one" {
+  on_stage(() => {
+    camera = start("camera")
+    expect run_command("stage shot 12A --next 1").exit_code == 1
+    run_quietly(["shot 12A --next 7"])
+    sound = start("sound")
+    expect sound.stderr() == "slate: sound is in 12A_T001, part 1\n"
+    stop([camera, sound])
+    expect next_take() == "12A_T007"
+  })
+}
+
+test "wrappers that race with --next agree on one take, and its number is given out once" {
+  on_stage(() => {
+    number = each(1, 7)
+    commands: List<Text> = [
+      "shot 12A --next {number}",
+      `roll camera quick {take}`,
+      `roll sound quick {take}`,
+    ]
+    results =
+      simulate(only: [], () => tasks.map(commands, command => run_command("stage {command}")))
+    given = takes_given()
+    expect given.size == 2 and given[0] == given[1]
+    expect (number, results[0].exit_code, given[0], next_take()) is (7, 0, "12A_T007", "12A_T008")
+      | (7, 0, "12A_T001", "12A_T007")
+      | (1, 0 | 1, "12A_T001", "12A_T002")
+  })
+}
+
+test "two shots that are given numbers at once both keep them" {
+  on_stage(() => check_concurrent("stage shot 13 --next 7", "stage shot 14 --next 9"))
+}
+
+test "whatever fails, the shot and its number are both set or neither is" {
+  on_stage(() => check_all_or_nothing("stage shot 13 --next 7", reads: ["stage shot"]))
 }
