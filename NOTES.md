@@ -35,6 +35,7 @@
 - Numbers also skip past any take folder that the shot has, in case the record was lost. A take whose recorder couldn't start still uses up its number.
 - A number from `--next`, 1 to 9999, waits in its shot until a take opens there, and later takes count on from it. Only another `--next` for that shot replaces it. A start that joins a take doesn't use it up.
 - `--next` has to be above every number that its shot has in the record or as a folder. If it's refused, the shot's name and any waiting number stay as they were.
+- If `--next` can't be saved, the old record is put back. If the disk refuses that too, after the record was replaced, it exits with 1 and says that the change couldn't be undone.
 - Numbers that are passed over get no sheet and no folder.
 - A damaged record is reported and never overwritten, and nothing rolls until it's mended or removed.
 - A recorder that isn't required may join. It's on the sheet, but has no vote on the cut, and no say in the common stretch.

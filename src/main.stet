@@ -120,7 +120,7 @@ fn name_shot(folder: Path, name: Name) {
 }
 
 fn set_next(folder: Path, name: Name, number: BoardNumber) {
-  store.change(folder, (edit current) => {
+  store.change_or_undo(folder, (edit current) => {
     layout.check_shot(folder, name)
     current.set_next(name, number, layout.highest_number(folder, name))
   })

@@ -1286,3 +1286,34 @@ test "two shots that are given numbers at once both keep them" {
 test "whatever fails, the shot and its number are both set or neither is" {
   on_stage(() => check_all_or_nothing("stage shot 13 --next 7", reads: ["stage shot"]))
 }
+
+test "whatever fails, --next lasts if it exits with 0, and has changed nothing if it exits with 1" {
+  set_time_limit(120s)
+  on_stage(() => {
+    run_quietly(["shot 13 --next 70", "shot 12A"])
+    result = simulate(() => run_command("stage shot 13 --next 7"))
+    if each(true, false) { power_loss() }
+
+    // This syncs what a killed command left, so that the shot and the number come from one record.
+    run_quietly(["setup camera"])
+    shot = run_command("stage shot").stdout
+    run_quietly(["shot 13"])
+    found = (shot, next_take())
+    match result.exit_code {
+      0 => expect found is ("13\n", "13_T007")
+      1 => expect found is ("12A\n", "13_T070")
+      else => expect found is ("13\n", "13_T007") | ("12A\n", "13_T070")
+    }
+  })
+}
+
+test "--next says so if the disk fails after its save, and won't take the old record back" {
+  (fault, shot) = each((scenarios.DiskFault.full, "12A\n"), (:error_after(1), "13\n"))
+  on_stage(() => {
+    set_disk_fault(fault)
+    result = run_command("stage shot 13 --next 7")
+    set_disk_fault(:ok)
+    expect result.exit_code == 1 and run_command("stage shot").stdout == shot
+    expect result.stderr.contains("couldn't be undone") == (shot == "13\n")
+  })
+}

@@ -25,6 +25,24 @@ pub fn change<T: Owned, E>(folder: Path, apply: fn(edit Stage) -> T fails E) -> 
   answer
 }
 
+// Like `change`, but a failure leaves the record as it was, if the disk allows that.
+pub fn change_or_undo<E>(folder: Path, apply: fn(edit Stage) fails E) {
+  turn = take_turn(folder)
+  was = load_latest(folder)
+  var current = copy was
+  apply(edit current)
+  save(folder, current, turn) catch e {
+    // A save's last sync can fail when it has already replaced the record.
+    save(folder, was, turn) catch _ {
+      if current != was and load(folder) == current {
+        fail error.other("{e}. The change couldn't be undone, and may or may not last")
+      }
+    }
+
+    fail e
+  }
+}
+
 // Closes the take with this name, or else the newest, and returns it once that's on disk.
 pub fn close(folder: Path, name: Text?) -> Take {
   // It's closed in a record that this call has synced.
