@@ -1317,3 +1317,13 @@ test "--next says so if the disk fails after its save, and won't take the old re
     expect result.stderr.contains("couldn't be undone") == (shot == "13\n")
   })
 }
+
+test "the record only has a field that earlier versions refuse while a number is waiting" {
+  on_stage(() => {
+    run_quietly(["shot 12A --next 7"])
+    expect read_file("stage/.slate/stage.json") is some(waiting)
+      and waiting.contains("next_numbers")
+    expect next_take() == "12A_T007"
+    expect read_file("stage/.slate/stage.json") is some(used) and not used.contains("next_numbers")
+  })
+}

@@ -43,7 +43,11 @@ pub type Stage {
     }
   }
 
-pub Stage is Json { is_saved = true }
+// An earlier version refuses a field that it doesn't know, so one that's empty is left out.
+pub Stage is Json {
+  is_saved = true
+  omits_defaults = true
+}
 
 pub spec fn keeps_takes(was: Stage, now: Stage) -> Bool {
   every at, one in was.takes { at < now.takes.size and continues(one, now.takes[at]) }
