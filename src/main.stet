@@ -4,6 +4,7 @@
 import cli
 import exec
 import io
+import json
 import system
 import unix
 import ./layout
@@ -84,6 +85,12 @@ claim before store.save(folder, now, _) {
     and if loaded is some(was) { stage.keeps_takes(was, now) }
 }
 
+// No command changes a number that's waiting in another shot than the one that it leaves named.
+claim before store.save(_, now, _) {
+  last store.load(_) returned loaded
+    and if loaded is some(was) { stage.keeps_other_numbers(was, now) }
+}
+
 // No command reads the record before it has taken a lock, unless there's none and it saves nothing.
 claim before store.load(_) { io.File.lock returned _ or store.find_lock returned none }
 claim before store.save(_, _, _) { not store.find_lock called }
@@ -120,6 +127,26 @@ fn name_shot(folder: Path, name: Name) {
 }
 
 fn set_next(folder: Path, name: Name, number: BoardNumber) {
+  // It only succeeds once the record has the shot and its number, and has been synced.
+  claim if succeeds {
+    last io.save(path, saved, durable) returned _
+      and path == store.record_path(folder)
+      and durable
+      and any current: Stage {
+        json.spells(saved, current)
+          and current.shot == name
+          and current.next_numbers.get(name) == number
+      }
+  }
+
+  // The number is checked against the folders of the shot that it's for.
+  claim before Stage.set_next(_, shot, _, highest) {
+    last layout.highest_number(searched, listed) returned found
+      and searched == folder
+      and listed == shot
+      and found == highest
+  }
+
   store.change_or_undo(folder, (edit current) => {
     layout.check_shot(folder, name)
     current.set_next(name, number, layout.highest_number(folder, name))

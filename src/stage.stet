@@ -53,6 +53,13 @@ pub spec fn keeps_takes(was: Stage, now: Stage) -> Bool {
   every at, one in was.takes { at < now.takes.size and continues(one, now.takes[at]) }
 }
 
+// A number that was waiting is still there, and no other has appeared, outside the current shot.
+pub spec fn keeps_other_numbers(was: Stage, now: Stage) -> Bool {
+  every shot: Name {
+    shot == now.shot or now.next_numbers.get(shot) == was.next_numbers.get(shot)
+  }
+}
+
 // The same take, perhaps with more progress, and with more parts unless it was closed.
 spec fn continues(was: Take, now: Take) -> Bool {
   now.label == was.label
@@ -83,16 +90,22 @@ pub NumberPassed is Shown {
   fn text(self) -> LogLine { "the next number has to be higher than {@highest.name()}" }
 }
 
-pub fn Stage.new(setup: Setup, shot: Name) -> Stage { Stage { setup, shot } }
+pub fn Stage.new(setup: Setup, shot: Name) -> Stage {
+  claim result.takes.is_empty() and result.next_numbers.is_empty()
+
+  Stage { setup, shot }
+}
 
 pub fn Stage.set_up(edit self, setup: Setup) {
   claim @setup == setup and @shot == old @shot and @takes == old @takes
+  claim identical(@next_numbers, old @next_numbers)
 
   @setup = setup
 }
 
 pub fn Stage.name_shot(edit self, shot: Name) {
   claim @shot == shot and @setup == old @setup and @takes == old @takes
+  claim identical(@next_numbers, old @next_numbers)
 
   @shot = shot
 }
@@ -100,6 +113,11 @@ pub fn Stage.name_shot(edit self, shot: Name) {
 // Names the shot, and keeps `number` for the next take that opens in it. `highest_on_disk` is the
 // highest number that has a folder in that shot.
 pub fn Stage.set_next(edit self, shot: Name, number: BoardNumber, highest_on_disk: Int) {
+  claim succeeds == is_above_all(old @takes, shot, highest_on_disk, number)
+  claim if fails { identical(self, old self) }
+  claim if succeeds { @shot == shot and @next_numbers.get(shot) == number }
+  claim keeps_other_numbers(old self, self) and @setup == old @setup and @takes == old @takes
+
   // Later takes count on from it, so even a free number below the highest would lead to a used one.
   highest = max(highest_number(@takes, shot), highest_on_disk)
   if number <= highest {
@@ -108,6 +126,12 @@ pub fn Stage.set_next(edit self, shot: Name, number: BoardNumber, highest_on_dis
 
   @shot = shot
   @next_numbers[shot] = number
+}
+
+spec fn is_above_all(all: [Take], shot: Str, highest_on_disk: Int, number: Int) -> Bool {
+  number > max(highest_on_disk, 0) and every one in all {
+    if one.label.shot == shot { one.label.number < number }
+  }
 }
 
 // Returns the parts that hadn't ended when they were last checked.
@@ -132,6 +156,8 @@ pub fn Stage.part(self, id: PartId) -> read Part { @takes[id.take_at].parts[id.p
 pub fn Stage.part_key(self, id: PartId) -> Text { @takes[id.take_at].part_key(id.part_at) }
 
 pub fn Stage.set_progress(edit self, id: PartId, latest: Progress) {
+  claim identical(@next_numbers, old @next_numbers)
+
   // What a recorder does counts for its own part, and for no other part or take.
   claim @takes.size == old @takes.size
   claim every take_at, was in old @takes {
@@ -167,6 +193,7 @@ spec fn is_kept_as(latest: Progress, closed: Moment?, kept: Progress) -> Bool {
 
 pub fn Stage.close(edit self, take_at: Size, now: Reading) {
   claim @takes[take_at].closed is not none
+  claim identical(@next_numbers, old @next_numbers)
 
   // Other takes aren't touched, and nor is one that's closed already.
   claim @takes.size == old @takes.size and @setup == old @setup and @shot == old @shot
@@ -259,6 +286,26 @@ pub fn Stage.admit(edit self, arrival: Arrival, highest_on_disk: Int) -> PartId 
   claim if succeeds and result.take_at >= count {
     @takes[result.take_at].label.shot == @shot
       and @takes[result.take_at].label.number > highest_on_disk
+  }
+
+  // It gets the waiting number if that's still free, and otherwise the lowest that's above all.
+  claim if succeeds and result.take_at >= count {
+    given = @takes[result.take_at].label.number
+    if (old @next_numbers).get(@shot) is some(waiting)
+        and is_above_all(old @takes, @shot, highest_on_disk, waiting) {
+      given == waiting
+    } else {
+      is_above_all(old @takes, @shot, highest_on_disk, given)
+        and not is_above_all(old @takes, @shot, highest_on_disk, given - 1)
+    }
+  }
+
+  // A number waits until a take opens in its own shot, and no longer.
+  claim @shot == old @shot and keeps_other_numbers(old self, self)
+  claim if @takes.size > count {
+    not @next_numbers.has(@shot)
+  } else {
+    identical(@next_numbers, old @next_numbers)
   }
 
   // A new take has the current setup, and only this part, whoever is still finishing.

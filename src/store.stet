@@ -150,6 +150,7 @@ fn load_latest(folder: Path) -> Stage {
   spec loaded = current
   for id in current.alive_parts() {
     invariant stage.keeps_takes(loaded, current)
+    invariant identical(current.next_numbers, loaded.next_numbers)
 
     current.set_progress(
       id,

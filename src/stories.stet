@@ -3,20 +3,21 @@
 import ./clocks { Reading }
 import ./names { Name }
 import ./progress { Progress }
-import ./stage { PartId, Stage }
+import ./stage { BoardNumber, PartId, Stage }
 import ./takes { Arrival, Setup }
 
 // Every way that a stage can change.
 pub type Change =
   | starts(Arrival, highest_on_disk: Int)
   | names_shot(Name)
+  | sets_next(Name, BoardNumber, highest_on_disk: Int)
   | sets_up(Setup)
   | progresses(PartId, Progress)
   | closes(take_at: Size, Reading)
 
 // Whatever went before, those who start within the window of the first of them all get its take,
-// in any order, and none is refused. The shot, the setup and the folders on disk may change in
-// between. The window is that take's own.
+// in any order, and none is refused. The shot, its next number, the setup and the folders on disk
+// may change in between. The window is that take's own.
 pub fn crew_stays_together(
   take current: Stage,
   first: Arrival,
@@ -47,6 +48,9 @@ pub fn crew_stays_together(
         if id.take_at != take_at { return not is_crew }
       }
       :names_shot(shot) => current.name_shot(shot)
+      :sets_next(shot, number, highest_on_disk) => current.set_next(
+        shot, number, highest_on_disk,
+      ) catch _ {}
       :sets_up(setup) => current.set_up(setup)
       :progresses(id, latest) => {
         // The rule lasts until there's news that one of this take's recorders ended, or of when.
@@ -88,4 +92,25 @@ pub fn finishing_holds_up_nobody(
   var finished = copy waiting
   finished.set_progress(slow, exited)
   waiting.admit(arrival, highest_on_disk) == finished.admit(arrival, highest_on_disk)
+}
+
+// Giving one shot a number makes no difference to a start in another: it gets the same take, with
+// the same name.
+pub fn other_shots_keep_their_numbers(
+  take plain: Stage,
+  numbered_shot: Name,
+  number: BoardNumber,
+  numbered_on_disk: Int,
+  arrival: Arrival,
+  highest_on_disk: Int,
+) -> Bool {
+  require numbered_shot != plain.shot
+  claim if succeeds { result }
+
+  var numbered = copy plain
+  numbered.set_next(numbered_shot, number, numbered_on_disk)
+  numbered.name_shot(plain.shot)
+  id = plain.admit(arrival, highest_on_disk)
+  numbered.admit(arrival, highest_on_disk) == id
+    and numbered.takes[id.take_at].label == plain.takes[id.take_at].label
 }
