@@ -24,7 +24,7 @@ The sheet's times are seconds since the take opened:
 | `slate STAGE …` | |
 |-|-|
 | `setup RECORDER... [--window 2s]` | Makes the folder a stage, and says who a complete take needs. Run it again to change that for later takes. |
-| `shot [NAME]` | Names the shot for later takes, or prints its name. It refuses a name if STAGE/NAME is a file, or a link that doesn't lead to a folder in STAGE. |
+| `shot [NAME [--next NUMBER]]` | Names the shot for later takes, or prints its name. With `--next`, that shot's next take gets that number. It refuses a name if STAGE/NAME is a file, or a link that doesn't lead to a folder in STAGE. |
 | `roll [--rejoin] [--cut-signal TERM] RECORDER -- PROGRAM [ARGUMENT...]` | Runs a recorder in its take. Stop it with `cut`, or with Ctrl-C or SIGTERM to the wrapper, which passes that on. |
 | `cut [TAKE] [--wait DURATION]` | Closes that take, or else the newest, and stops its recorders. With `--wait`, it says whether you got the take. |
 | `sheet [SHOT or TAKE]` | Prints take sheets. A take is `rolling`, `finishing`, `complete` or `incomplete`. |
@@ -95,10 +95,20 @@ That has two limits:
 ## Take numbers
 A new take is numbered past every take of its shot that's in the record, STAGE/.slate/stage.json, or that has a folder. So either can be deleted. If both are, nothing remembers the number: with the record and the shot's folder gone, a new `setup` gives out T001 again.
 
+To match the clapperboard, run `slate stage shot 12A --next 7`, with a number from 1 to 9999. The next take that opens in 12A is T007, and later ones count on from there. Numbers that are passed over get no sheet and no folder. Each shot's number waits in the record until a take opens there, and until then another `--next` replaces it.
+
+No number is used twice, so:
+- `--next` exits with 1 unless the number is higher than every take of that shot, in the record or as a folder. Once T070 has opened, the shot can't go back to 7.
+- If a folder with the waiting number, or a higher one, appears before the take opens, the take is numbered past that folder.
+
+If `--next` fails, the shot's name and any waiting number stay as they were. The exception is a disk that fails at the very end of the save, and then won't take the old record back. slate says so if it can still read the record.
+
+Earlier versions of slate refuse a record while a number is waiting in it, so upgrade all of a stage's wrappers before you use `--next`.
+
 ## What's proved
 **Who belongs together.** These are proved of the record that the wrappers share, taking the times and states in it as given. The rules for joining are for a take that isn't closed.
 - A take is cut exactly when the vote above says so. A part counts as stopped on purpose exactly when its wrapper has noted a signal or an exit with 0, even if that wrapper is then killed. Checking on a wrapper never undoes a stop that's in the record.
-- If a recorder starts without `--rejoin`, all who then start within the window of it get its take, whatever went before. The shot, the setup and the take folders may change in between, and the window is the one that the take opened with. That lasts until the take is closed, one of its recorders stops or ends, the record learns late when one did, or a start from outside that window opens the next take.
+- If a recorder starts without `--rejoin`, all who then start within the window of it get its take, whatever went before. The shot, its next number, the setup and the take folders may change in between, and the window is the one that the take opened with. That lasts until the take is closed, one of its recorders stops or ends, the record learns late when one did, or a start from outside that window opens the next take.
 - A recorder that starts within the newest take's window, and isn't in it yet, joins it. If the take was cut, then it no longer is, its window runs again, and exactly the parts that had been stopped on purpose lose their vote. No other start moves the window or takes a vote away.
 - Until the cut, a recorder that starts within the window of any start in the newest take joins it. With `--rejoin`, it joins whenever anyone is recording that take. After the cut, any other start opens the next take, unless it rolls this one afresh.
 - Past those windows, and without `--rejoin`, a recorder joins the newest take exactly when it isn't cut, a required recorder is recording it, and this one isn't. So one that isn't required doesn't keep it open by running on.
@@ -113,6 +123,9 @@ A new take is numbered past every take of its shot that's in the record, STAGE/.
 
 **Names and numbers.**
 - A new take's number is higher than any other that's recorded for its shot, and than that of any take folder that `roll` lists in that shot. A shot's folder that can't be listed is never taken for an empty one, unless it's missing.
+- A new take gets the number that's waiting in its shot, if that's still higher than those. Otherwise, as on a stage where nobody uses `--next`, it gets one more than the highest of them, or 1 if there are none.
+- The record accepts a number from `--next` exactly when it's higher than those, and a refusal changes nothing. The command only succeeds once it has saved the record with that shot and number, with a sync.
+- A number waits until a take opens in its shot or `--next` replaces it. Naming a shot, a new setup, a cut, a recorder's progress and a start that joins a take all leave it alone. Setting one shot's number changes neither another's waiting number nor the take that a start in another gets.
 - No command drops or relabels a take that it loaded, changes its setup or drops its parts, and none saves over a record that it couldn't read. Naming a shot changes no take.
 - A start adds a part to the newest take, and changes no earlier part. A restart has a higher part number than that recorder's earlier parts. Parts that differ in take, recorder or number get differently named folders.
 - A wrapper doesn't start its recorder until it has saved the record with that recorder's new part in it, and made the part's folder, both with a sync. `SLATE_TAKE` and `SLATE_PART` name that part.
@@ -129,6 +142,7 @@ A new take is numbered past every take of its shot that's in the record, STAGE/.
 ## What's only tested
 - Measuring time and putting it on a take's clock, noticing that a recorder or its wrapper has died, getting that news into the record, and passing on signals. That includes giving no credit for a recorder's leftover processes, and keeping a stop that comes with the exit or on a full disk.
 - How long `cut --wait` waits, and the lines that it prints about who's missing or finishing. That a cut outlasts a kill or a power cut is simulated. No test runs wrappers as different users.
+- That `--next` puts the old record back if its save fails, and that its number outlasts a kill or a power cut. Those are simulated. That numbers which are passed over get no sheet and no folder.
 - Reading the command line, refusing a shot that can't have a folder, and telling a recorder its other variables and its words.
 - Finding a part's files, choosing which sheets to print, and the rest of the sheet: its times, cut, parts, gaps, files and reasons, and telling `rolling` from `finishing`.
 - That the lock keeps wrappers apart and isn't held while a recorder runs, and that the record holds up when wrappers race, are killed or lose power, and when the disk fails. Those are simulated. test/run.sh uses real processes, including 50 that start at once, and 50 that one cut stops.
