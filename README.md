@@ -106,36 +106,39 @@ If `--next` fails, the shot's name and any waiting number stay as they were. The
 Earlier versions of slate refuse a record while a number is waiting in it, so upgrade all of a stage's wrappers before you use `--next`.
 
 ## What's proved
-**Who belongs together.** These are proved of the record that the wrappers share, taking the times and states in it as given. The rules for joining are for a take that isn't closed.
+The proofs take the record, the clocks and what each wrapper sees as given. They assume that only slate changes the record, and that STAGE leads to the same folder for as long as a wrapper runs. A *recorder* here is the program that its wrapper started. For `sh -c` that's the shell, so a program that's suspended inside it isn't noticed.
+
+**Who belongs together,** in a take that isn't closed.
 - A take is cut exactly when the vote above says so. A part counts as stopped on purpose exactly when its wrapper has noted a signal or an exit with 0, even if that wrapper is then killed. Checking on a wrapper never undoes a stop that's in the record.
-- If a recorder starts without `--rejoin`, all who then start within the window of it get its take, whatever went before. The shot, its next number, the setup and the take folders may change in between, and the window is the one that the take opened with. That lasts until the take is closed, one of its recorders stops or ends, the record learns late when one did, or a start from outside that window opens the next take.
-- A recorder that starts within the newest take's window, and isn't in it yet, joins it. If the take was cut, then it no longer is, its window runs again, and exactly the parts that had been stopped on purpose lose their vote. No other start moves the window or takes a vote away.
+- If a recorder starts without `--rejoin`, all who then start within the window of it get its take, whatever went before. The window is the one that the take opened with, and a new shot, next number, setup or take folder makes no difference. That lasts until the take is closed, the record gets news of a stop or an end in it, or a start from outside that window opens the next take.
+- A recorder that starts within the newest take's window, and isn't in it yet, joins it. If the take was cut, then it no longer is, its window runs again, and exactly the parts that had been stopped on purpose lose their vote. No other start rolls a take afresh.
 - Until the cut, a recorder that starts within the window of any start in the newest take joins it. With `--rejoin`, it joins whenever anyone is recording that take. After the cut, any other start opens the next take, unless it rolls this one afresh.
 - Past those windows, and without `--rejoin`, a recorder joins the newest take exactly when it isn't cut, a required recorder is recording it, and this one isn't. So one that isn't required doesn't keep it open by running on.
 - A recorder that's still finishing doesn't change which take anyone gets, if it was told to stop or a later take has opened. It doesn't count toward a later take either: a new take has only its opener's part, and a part never moves.
 
 **Calling cut.**
 - No command adds a part to a closed take, reopens it, moves its cut or rolls it afresh. A start always gets a take that's open.
-- `cut` closes no take but the one that's named, or else the newest, and changes nothing if that's closed already. It prints nothing until it has saved the record with that take closed, or has found it closed and synced the record's folder.
+- `cut` closes no take but the one that's named, or else the newest, and changes nothing if that's closed already. It prints nothing until the take that it found is closed on disk. That it finds and names the one you asked for is only tested.
 - Closing a take makes its running parts stopped on purpose, and leaves the others as they were. From then on, whatever a wrapper reports, no time from the cut on counts, and the cut takes away no credit from before it.
 - A wrapper only sees a cut if the record has its own take closed. It sends the cut's signal at most once, and not after it has passed on another. That it does send it, promptly, and only once it has seen the cut, is only tested.
-- `cut --wait` prints `complete`, or exits with 0, only if that take is complete by the rule for the sheet, and exits with 3 only if it isn't.
+- `cut --wait` prints `complete`, or exits with 0, only if the take that it names is complete by the rule for the sheet, and exits with 3 only if it isn't.
 
 **Names and numbers.**
-- A new take's number is higher than any other that's recorded for its shot, and than that of any take folder that `roll` lists in that shot. A shot's folder that can't be listed is never taken for an empty one, unless it's missing.
-- A new take gets the number that's waiting in its shot, if that's still higher than those. Otherwise, as on a stage where nobody uses `--next`, it gets one more than the highest of them, or 1 if there are none.
-- The record accepts a number from `--next` exactly when it's higher than those, and a refusal changes nothing. The command only succeeds once it has saved the record with that shot and number, with a sync.
-- A number waits until a take opens in its shot or `--next` replaces it. Naming a shot, a new setup, a cut, a recorder's progress and a start that joins a take all leave it alone. Setting one shot's number changes neither another's waiting number nor the take that a start in another gets.
+- A new take's number is higher than any that its shot has used. A number is *used* if the record has it, or if the shot's folder has anything with a name such as T007. The proof doesn't tell a folder from a file. A shot's folder that can't be listed is never taken for an empty one, unless it's missing.
+- A new take gets the number that's waiting in its shot, if that's still higher than the used ones. Otherwise, as on a stage where nobody uses `--next`, it gets one more than the highest of them, or 1 if there are none.
+- The record accepts a number from `--next` exactly when it's higher than the used ones, and a refusal changes nothing. The command only succeeds once that shot and number are on disk.
+- A number waits until a take opens in its shot or `--next` replaces it. That's proved of each kind of change to the record. That a whole command, such as `setup`, keeps the current shot's number is only tested.
+- Setting one shot's number changes neither another's waiting number nor the take that a start in another gets.
 - No command drops or relabels a take that it loaded, changes its setup or drops its parts, and none saves over a record that it couldn't read. Naming a shot changes no take.
-- A start adds a part to the newest take, and changes no earlier part. A restart has a higher part number than that recorder's earlier parts. Parts that differ in take, recorder or number get differently named folders.
-- A wrapper doesn't start its recorder until it has saved the record with that recorder's new part in it, and made the part's folder, both with a sync. `SLATE_TAKE` and `SLATE_PART` name that part.
+- A start adds a part to the newest take, and changes no earlier part. A restart has a higher part number than that recorder's earlier parts in the record. Parts that differ in take, recorder or number get differently named folders. That doesn't protect a part that the record has lost, as when a backup is put back during a take.
+- A wrapper doesn't start its recorder until the record with its new part, and that part's folder, are both on disk. `SLATE_TAKE` and `SLATE_PART` name that part.
 
-**The sheet.** These take the record and the files that were found as given.
-- A recorder has made the roll exactly when it started before the roll closed. So one that starts within the window of the first required start has made it, whatever the others did. slate works out from the record which start rolled a take afresh. That's only tested for a start that was held up from before the last roll, or that shares its millisecond with another.
+**The sheet,** given the files that were found.
+- A recorder has made the roll exactly when it started before the roll closed. So one that starts within the window of the first required start has made it, whatever the others did. In a take that was rolled afresh, slate has to work out which start did that. If that start was held up, or shares its millisecond with another, finding it is only tested.
 - A take is complete exactly when all its parts have ended, and there's an instant at which every required recorder was recording. That takes a recorder that made the roll, and a part that has a file that isn't empty. The common stretches that slate works out are exactly those instants.
 - A sheet that's printed is headed `complete` exactly when its take is. Its `missing:` lines name exactly the required recorders for which no instant counts. No file's name can add a line to it.
-- A part's credit runs from its recorder's start to a time when its wrapper saw it alive, or to a stop, exit or suspension at most 600 ms after that. It gets no more after its wrapper has noted one of those three. So a wrapper that's held up can date an end up to 600 ms late.
-- Until then, a gap is noted exactly when two checks are more than 2 s apart. The part gets no credit for it, so it's only in a common stretch if that recorder isn't required, or another of its parts covered the time.
+- A part's time begins at its recorder's start, and stops growing once its wrapper notes a stop, an exit or a suspension. It ends at most 600 ms after the wrapper last saw the recorder alive.
+- While a part's time is growing, a gap is noted exactly when two checks are more than 2 s apart. The part gets no credit for it, so it's only in a common stretch if that recorder isn't required, or another of its parts covered the time.
 
 **Reading.** Loading a stage for `sheet` or a bare `shot`, and printing its sheets, write no file. They only say that a folder isn't a stage if it has no record.
 
