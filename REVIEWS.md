@@ -89,3 +89,73 @@ Most of these are limits that README.md or NOTES.md gives. I tried each, and eac
 - 50,000 takes, 25,000 parts in one take, and 200,000 files in one part. The slowest command took 2.6 s.
 
 I didn't try several users, several machines or a real power cut.
+
+## 2027-01-08, second review, at 8920a76
+The code is as it was for the first review, so I looked where that didn't, and didn't retry its bugs. Everything here was seen on the built program, with real processes. The window is 2 s in each finding.
+
+### Bugs, worst first
+
+**6. A cut also signals processes outside the recorder's process group, which spoils a file in a take that's called complete.** This recorder keeps its encoder in a session of its own, which is the usual way to let an encoder finish after a stop. Save it as cam.py:
+
+    import os, signal, subprocess, time
+    stop = []
+    for kind in signal.SIGTERM, signal.SIGINT: signal.signal(kind, lambda *_: stop.append(1))
+    out = open(os.environ["SLATE_FILE"] + ".gz", "wb")
+    encoder = subprocess.Popen(["gzip"], stdin=subprocess.PIPE, stdout=out, start_new_session=True)
+    while not stop: encoder.stdin.write(os.urandom(9000)); time.sleep(0.04)
+    encoder.communicate()
+
+Then:
+
+    slate stage setup cam
+    slate stage roll cam python3 cam.py &
+    sleep 3; slate stage cut --wait 5s
+    gzip -t stage/untitled/T001/cam.1/*.gz
+
+- Right: the file is whole. README.md and the cut's ticket say that the signal goes to the recorder's process group, and the encoder isn't in it. Without slate, SIGTERM to that group leaves a good file.
+- Seen, on every try: the encoder is killed, the end of the recording is lost, and gzip says `unexpected end of file`. `cut --wait` prints `complete`, and it and `roll` both exit with 0. SIGINT to the wrapper spoils the file too.
+- It also breaks rule 11. A recorder of T001 launched the next take's wrapper with `setsid slate stage roll …`, which opened T002. `cut untitled_T001` then stopped T002's recorder, with two SIGTERMs. A recorder under `roll cam -- slate stage roll witness …` gets two from one cut as well.
+
+**7. A start that has been waiting for the lock splits two recorders that start together.** The stage is locked for a few seconds, so the camera seems not to start, and the crew goes again:
+
+    slate stage setup cam snd
+    r() { slate stage roll $1 -- sh -c "echo $2 \$SLATE_TAKE | tee \$SLATE_FILE; sleep 3" & }
+    flock stage/.slate/lock sleep 4 & sleep 0.1
+    r cam first; sleep 3; r cam retry; r snd sound; wait
+
+- Right: `retry` and `sound` get the same take (SPEC.md, rule 1). Rule 1 excepts a start that's overtaken by one from outside its window, but `first` began before both. NOTES.md also says that the wait for the lock doesn't make a recorder late.
+- Seen, in 4 of 30 tries: `retry` gets T001, and `first` and `sound` get T002. Both takes are incomplete, with `snd (didn't start)` and `snd (missed the roll)`.
+- The pair needn't wait at all. I held `first` with SIGSTOP while it waited, and freed the lock. Then I started `retry`, continued `first`, and started `sound`, 0.3 s apart. They were split in the same way, and T002 was dated 4 s before T001.
+- README.md's proved rule allows this, since it ends whenever a start from outside the window opens the next take. That's wider than the limit that you accepted.
+
+### For the owner to decide
+
+**A take is called complete with no picture.** Any file that isn't empty counts as a recording.
+- A camera couldn't open its device, wrote the error to a log in its folder, and exited with 1 after 2 ms. Its .mov was empty. After 5 s of sound, `cut --wait` printed `complete`.
+- A camera wrote nothing, and its take was incomplete. A .DS_Store that was put in its folder afterward made the take complete.
+
+**A recording lands in another take than the crew would expect.**
+- The sound crashes in shot A, and the camera runs on. After `shot B --next 7`, the sound starts and then a new camera does. Both get A_T001, part 2, so two shots show as one complete take.
+- The only required recorder crashes after 3 s, and is restarted at once with `--rejoin`. It gets T002, with no word that it couldn't rejoin, and both halves are complete takes.
+- A script restarts a recorder that fails, as in `slate … roll cam … || slate … roll --rejoin cam …`. A cut makes `roll` exit with 143, so the restart opens the next take and records on. A bare `cut --wait` then reports on that take.
+- A bare `cut` is waiting for the lock when the camera starts for the next take. In 14 of 20 tries it closed that new take, which began 2 s after `cut` was typed, and not the old one.
+
+**A recorder gets no chance to close its file, or isn't stopped.**
+- Each wrapper has a helper process, which `pidof` finds too if it's given slate's path. If both get SIGKILL, the recorder dies at once, without the SIGTERM and the 10 s that NOTES.md gives. One inside `sh -c` runs on, and no cut reaches it.
+- SIGUSR1 to a wrapper kills it. Its recorder needed 12 s to finish, and was killed before it had. So was one that was finishing after a cut when its wrapper got SIGKILL, and that one had a second SIGTERM first. Both takes were complete.
+- If the wrapper is started with SIGTERM ignored, as after `trap '' TERM`, a recorder with no handler of its own ignores the cut.
+
+**A good take loses its credit, or its sheet.**
+- A recorder that's suspended for just 10 ms gets no credit for the rest of its run.
+- If STAGE/.slate/live is removed during a take, `cut --wait` lists both recorders as `nothing recorded`, though they have files and are still finishing. The sheet says the same if the wrappers are killed and their progress files are emptied, as a power cut may leave them.
+- I removed STAGE/.slate/lock while `shot B` was held up in a slow sync, as someone might clear a lock that looks stale. A take then rolled, `cut --wait` said `complete`, and `shot C --next 7` exited with 0. When `shot B` went on, the take and the waiting number both vanished from the record, with no warning. README.md doesn't say to leave the lock alone.
+
+### Also tried, with nothing found
+- 735 rolls, each with a failed system call or a SIGKILL injected at a different point. None panicked, hung, damaged the record, reused a number or lost a waiting one.
+- Recorders whose main thread exits first, that have an odd process name, or that can't be dumped. A wrapper with SIGCHLD ignored, one that's killed while its recorder is suspended, and stop signals to both a wrapper and its helper.
+- A recorder's variables, limits, signal mask and priority, against a run without slate. Empty arguments, and ones that look like options.
+- Names such as `aux`, `help`, `null` and `T001`, 21 ways to write the stage's path, an empty STAGE or TAKE, and odd values for `--wait` and `--cut-signal`.
+- 1,500 sheets while a recorder made, renamed and removed files and folders. Eight loops of `sheet` on 10,000 takes didn't hold up a roll.
+- 300 recorders in one take, which `cut --wait` stopped in 0.8 s. A wrapper's memory and open files didn't grow in 84 s.
+
+I didn't try several users, several machines or a real power cut either.
