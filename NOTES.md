@@ -1,8 +1,7 @@
 # Notes
 
 ## Open questions about the spec
-- **May `--next` go back to a number that's free, but below one that the shot has used?** We say no, and exit with 1, as for a number that's been used itself (rule 2). Counting on from it would run into the higher take, and a number that was passed over may have been used elsewhere. So a slip such as 70 for 7 can't be put right once T070 has opened. The alternative is to allow it, and skip the used numbers as they come up.
-- **What if a take folder with the waiting number, or a higher one, appears before the take opens?** We say that the take is numbered past that folder, as any take is, and the waiting number is dropped. The alternative is to refuse the roll, which would lose a performance.
+None.
 
 ## Rules that must always hold
 1. Recorders that start within the window of each other get the same take number, whichever is first, so long as no recorder stops or ends between their starts, their take isn't closed between them, none uses `--rejoin`, and none is held up until a start from outside that window has overtaken it and opened the next take. If the setup changes, a take keeps the window that it opened with.
@@ -34,7 +33,8 @@
 - The shot is `untitled` until it's named. A shot that comes back goes on with its numbers.
 - Numbers also skip past any take folder that the shot has, in case the record was lost. A take whose recorder couldn't start still uses up its number.
 - A number from `--next`, 1 to 9999, waits in its shot until a take opens there, and later takes count on from it. Only another `--next` for that shot replaces it. A start that joins a take doesn't use it up.
-- `--next` has to be above every number that its shot has in the record or as a folder. If it's refused, the shot's name and any waiting number stay as they were.
+- `--next` has to be above every number that its shot has in the record or as a folder, so even a free number below the highest is refused. Then the shot's name and any waiting number stay as they were.
+- If a take folder with the waiting number, or a higher one, appears before the take opens, the take is numbered past that folder, and the waiting number is dropped.
 - If `--next` can't be saved, the old record is put back. If the disk refuses that too, after the record was replaced, it exits with 1 and says that the change couldn't be undone.
 - Numbers that are passed over get no sheet and no folder.
 - A damaged record is reported and never overwritten, and nothing rolls until it's mended or removed.
