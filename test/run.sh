@@ -1,10 +1,7 @@
 #!/bin/sh
 # Runs real recorders under the built program, $PROGRAM, for what a simulation can't show: signals,
 # process trees and the kernel's locks. It starts in an empty folder.
-set -eu
-
-wrappers=
-trap 'kill -KILL $wrappers 2> /dev/null || true' EXIT
+. "$(dirname "$0")/helpers.sh"
 
 # This recorder saves its process id as its file. Once it's told to stop, it closes that file when
 # there's no file named `hold.PID`.
@@ -15,37 +12,6 @@ echo $$ > "$SLATE_DIR/clip"
 for _ in $(seq 1200); do sleep 0.05; done
 END
 chmod +x recorder
-
-slate() { "$PROGRAM" stage "$@"; }
-
-# Starts a wrapper in the background, and sets $wrapper to its process id.
-start() {
-  "$PROGRAM" stage roll "$1" "${2:-./recorder}" 2>> log &
-  wrapper=$!
-  wrappers="$wrappers $wrapper"
-}
-
-eventually() {
-  for _ in $(seq 400); do
-    if "$@"; then return; fi
-    sleep 0.05
-  done
-  echo "never true: $*"
-  slate sheet
-  exit 1
-}
-
-sheet_has() { slate sheet "$1" 2>> log | grep -q -- "$2"; }
-recorder_of() { head -n 1 "stage/$1/clip"; }
-is_up() { eventually test -s "stage/$1/clip"; }
-
-expect_exit() {
-  expected=$1
-  shift
-  code=0
-  "$@" 2>> log || code=$?
-  [ "$code" = "$expected" ] || { echo "$*: exited with $code, and not $expected"; exit 1; }
-}
 
 slate setup camera screens sound --window 30s
 slate shot 12A
