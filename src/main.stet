@@ -6,7 +6,7 @@ import exec
 import io
 import json
 import system
-import unix
+import unix { ProcessControl }
 import ./layout
 import ./names { Name }
 import ./outcome
@@ -16,6 +16,7 @@ import ./stage { BoardNumber, Stage }
 import ./store
 import ./takes { Recorders, Setup }
 import ./wrapper
+import ./recorder
 
 // Lets recorders that are started separately agree on one take. STAGE is the folder that they
 // share.
@@ -109,6 +110,14 @@ claim never uses files except [
   presence.remove_all_but,
   exec.start,
 ]
+
+// While a recorder runs, a signal goes to its process group and to nothing else. For a tree,
+// `Exec.signal` reaches every descendant, even one in another session.
+claim before ProcessControl.signal_group(group, _) {
+  last Exec.pid(_) returned pid and group == pid
+}
+
+claim before Exec.signal(_, _, _) { recorder.is_running returned false }
 
 const first_shot: Name = "untitled"
 
