@@ -14,7 +14,7 @@ None.
 8. A recorder that starts in a take within the window of its first required start has made the roll, whatever the recorders that aren't required did.
 9. Reading a stage never needs the right to write to it.
 10. Once a take is closed, no part is ever added to it, and no time after the cut counts toward it. Once `cut` has printed, the take stays closed, whatever crashes.
-11. A cut stops every running recorder of its take with one signal, and never stops a recorder of another take.
+11. A cut stops every running recorder of its take with one signal, and never stops a recorder of another take. The exception is a wrapper that another recorder launched, and the owner accepts that limit.
 12. `cut --wait` says `complete` only if that take's sheet would.
 13. Setting one shot's number never changes the numbers of another shot.
 14. Once `shot NAME --next NUMBER` has exited with 0, a crash doesn't lose the setting.
@@ -44,8 +44,8 @@ None.
 - An unseen gap belongs to its part, so another part of the same recorder may cover that time. A part that ends before any check after a pause has no gap, and ends at the last check before it.
 - On one machine, a take's times come from the uptime, so setting the date doesn't affect them.
 - A sheet lists the regular files that are there when it's printed, so a take whose files are moved away becomes incomplete.
-- SIGINT, SIGTERM, SIGHUP and SIGQUIT go to the recorder's whole process group, and the recorder may take as long as it needs to exit.
-- If the wrapper is killed, or the recorder exits and leaves processes behind, those get SIGTERM and then 10 s to end. After a stop by SIGINT or SIGTERM they first get up to 60 s, so a script should `exec` a recorder that's slow to finish.
+- SIGINT, SIGTERM, SIGHUP and SIGQUIT go to the recorder's whole process group and no further, as a cut's signal does, and the recorder may take as long as it needs to exit.
+- If the wrapper is killed, or the recorder exits and leaves processes behind, those get SIGTERM and then 10 s to end, in any group or session. If the recorder exited after a signal from its wrapper, they first get 60 s from that exit.
 - A wrapper that's signaled before it starts its recorder just ends. If it had a part by then, that has lost its wrapper, and has no vote.
 - A word is filled in wherever it's in an argument, even in a script's `${file}`.
 - A recorder gets the wrapper's standard input, unless that's a terminal.

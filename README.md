@@ -57,6 +57,14 @@ With `--wait`, from 1ms to 24h, it waits that long at most for the take's parts 
 | `12A_T003 incomplete`, and the sheet's `missing:` lines | 3 |
 | `12A_T003 finishing`, and a line such as `  waiting for: sound part 1` for each part that hasn't ended | 4 |
 
+## Stopping a recorder
+A cut's signal, like any that the wrapper passes on, only reaches the recorder's process group. So an encoder in a session of its own gets to finish its file.
+
+Processes that outlast the recorder are ended, in any group or session, and the part lasts until they've gone. If the recorder had been signaled, they first have 60 s from its exit, as a program inside `sh -c` needs. Then they get SIGTERM, and SIGKILL 10 s later. That has limits:
+- A script should `exec` a program that needs more than 60 s to finish.
+- If a wrapper is killed, all of its recorder's processes get SIGTERM at once, even an encoder.
+- A wrapper that another recorder launched may be ended that way too, even if it's in another take. If it's in that recorder's process group, it may pass on a second signal.
+
 ## Who belongs together
 If the newest take is closed, the next start opens the next take. Cuts and starts are judged in the order that they reach the record. Where nobody calls `cut`, slate has to work out where a take ended.
 
@@ -121,6 +129,7 @@ The proofs take the record, the clocks and what each wrapper sees as given. They
 - `cut` closes no take but the one that's named, or else the newest, and changes nothing if that's closed already. It prints nothing until the take that it found is closed on disk. That it finds and names the one you asked for is only tested.
 - Closing a take makes its running parts stopped on purpose, and leaves the others as they were. From then on, whatever a wrapper reports, no time from the cut on counts, and the cut takes away no credit from before it.
 - A wrapper only sees a cut if the record has its own take closed. It sends the cut's signal at most once, and not after it has passed on another. That it does send it, promptly, and only once it has seen the cut, is only tested.
+- slate only asks for a signal to go beyond the recorder's process group once it has seen that the recorder has gone. When those processes get theirs is only tested, and the full 60 s only by slow/leftovers.sh.
 - `cut --wait` prints `complete`, or exits with 0, only if the take that it names is complete by the rule for the sheet, and exits with 3 only if it isn't.
 
 **Names and numbers.**

@@ -21,6 +21,10 @@ pub data Invocation {
 // with no parent.
 const orphan_grace = 10s
 
+// How long they're left alone before that, if they outlast a recorder that was told to stop. A
+// shell exits at once, while the program inside it is still finishing.
+const finishing_time = 60s
+
 // Once the take is closed, a check only waits long enough to hear of an exit or a suspension.
 const glance = 10ms
 
@@ -56,7 +60,7 @@ fn start(invocation: Invocation) -> exec.StartResult {
     passes_inherited_fds: true,
     env: invocation.facts.map(fact => exec.Variable { name: fact.variable, value: fact.value }),
     // Nothing that it starts can go on writing after its part has ended.
-    group: :tree(0s),
+    group: :tree(finishing_time),
     ends_group: :after(orphan_grace),
     parent_death_signal: :term,
   }
@@ -97,7 +101,7 @@ fn supervise(
 
   // `Exec.wait` lasts until the recorder's leftover processes have gone too, and those aren't
   // recording. So its own process is watched as well, and no event is dated after that has gone.
-  var gone_at: Moment? = none, was_signaled = false
+  var gone_at: Moment? = none, was_signaled = false, kill_at: MonotonicTime? = none
   loop {
     invariant if pass_on called { was_signaled }
 
@@ -119,13 +123,23 @@ fn supervise(
 
     // An exit can win the race against a signal that came before it.
     if (signal else signals.next(wait: 0s)) is some(kind) {
-      if not has_exited { pass_on(child, kind) }
+      if not has_exited { pass_on(pid, kind) }
       was_signaled = true
       witness(:told_to_stop(now))
     } else if hears_cut and not has_exited and gone_at is none {
       // There's nothing to note, since the record has stopped the part, and ends it at the cut.
-      signal_cut(child, cut_signal)
+      signal_cut(pid, cut_signal)
       was_signaled = true
+    }
+
+    // After a stop, the tree ends the leftovers. Otherwise they aren't finishing, and needn't wait.
+    if gone_at is not none and not has_exited {
+      if kill_at is some(time) {
+        if Clock.monotonic() >= time { signal_leftovers(child, :kill) }
+      } else if not was_signaled {
+        signal_leftovers(child, :term)
+        kill_at = Clock.monotonic() + orphan_grace
+      }
     }
 
     code = match status {
@@ -159,15 +173,21 @@ fn wait_until_gone(pid: Int) -> Bool {
   not is_running(pid)
 }
 
-fn signal_cut(child: exec.Child, signal: unix.SignalKind) { pass_on(child, signal) }
+fn signal_cut(pid: Int, signal: unix.SignalKind) { pass_on(pid, signal) }
 
-fn pass_on(child: exec.Child, signal: unix.SignalKind) {
+// The recorder isn't reaped until its leftovers have gone, so no other group can have its number.
+fn pass_on(pid: Int, signal: unix.SignalKind) {
   // A recorder that's suspended can't act on the signal until it's continued.
   for kind in [signal, :cont] {
-    if Exec.signal(child, kind, true) is :failed(cause) {
+    if ProcessControl.signal_group(pid, kind) is :failed(cause) and cause is not :missing {
       Log.line("slate: can't signal the recorder: {cause}")
     }
   }
+}
+
+// This reaches them in any group or session. If it fails, the tree still ends them later.
+fn signal_leftovers(child: exec.Child, signal: unix.SignalKind) {
+  _ = Exec.signal(child, signal, true)
 }
 
 test "only the known words are filled in, and a value isn't read again" {

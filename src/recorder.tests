@@ -96,6 +96,10 @@ test "a signal that's sent before the exit is a stop, however late the wrapper h
   }
 }
 
+fn group_signals() -> List<unix.SignalKind> {
+  ProcessControl.signal_group.calls.map(call => call.args.what)
+}
+
 test "a cut is signaled once and promptly, unless the recorder was told to stop or has exited" (
   life_ms: Milliseconds,
   cut_ms: Milliseconds,
@@ -104,14 +108,22 @@ test "a cut is signaled once and promptly, unless the recorder was told to stop 
   if stop_ms is some(ms) { Signals.after(1ms * ms, :term) }
   _ = progress_of(1ms * life_ms, 5s, 0, cut_after: 1ms * cut_ms)
   over_ms = min(life_ms, stop_ms else life_ms)
-  sent = Exec.signals.count(kind => kind is :hup)
+  sent = group_signals().count(kind => kind is :hup)
   expect sent <= 1
   if over_ms <= cut_ms { expect sent == 0 }
   if over_ms > cut_ms + 250 { expect sent == 1 }
-  expect Exec.signals.has(:term) == (stop_ms is not none)
+  expect group_signals().has(:term) == (stop_ms is not none)
 }
 
 test "a recorder whose take was closed before it started is signaled as it starts" {
   _ = progress_of(20ms, 0s, 0, cut_after: 0s)
-  expect Exec.signals == [:hup, :cont]
+  expect group_signals() == [:hup, :cont]
+}
+
+test "leftovers are only signaled at once, and killed after 10 s, if there was no stop" {
+  (stop_after, leftover, expected): (Duration, Duration, List<unix.SignalKind>) =
+    each((500ms, 30s, []), (2s, 9900ms, [:term]), (1h, 9900ms, [:term]), (1h, 30s, [:term, :kill]))
+  Signals.after(stop_after, each(:int, :term, :hup, :quit))
+  _ = progress_of(1s, leftover, 137)
+  expect Exec.signals == expected
 }
