@@ -1,6 +1,6 @@
 #!/usr/bin/env python3
 # Rolls recorders at an interactive prompt, on a real terminal.
-import os, pty, select, shlex, signal, subprocess, sys, time
+import os, pty, select, shlex, signal, subprocess, sys, termios, time
 from pathlib import Path
 
 PROGRAM = os.environ["PROGRAM"]
@@ -63,8 +63,12 @@ class Prompt:
         self.until("recorded", lambda: text_of(clip))
         return int(text_of(clip))
 
+    def has_interrupt_key(self):
+        _, _, _, local, _, _, keys = termios.tcgetattr(self.terminal)
+        return local & termios.ISIG and keys[termios.VINTR] == b"\x03"
+
     def interrupt(self):
-        self.watch(0.5)
+        self.until("ready for Ctrl-C", self.has_interrupt_key)
         self.type("\x03")
         self.until("stopped", lambda: "stopped with code 9" in slate("sheet", self.shot))
         assert text_of(f"{self.shot}.heard") == "INT\n", self.shot
@@ -72,14 +76,38 @@ class Prompt:
 
 slate("setup", "camera")
 
-print("A recorder that sets up its terminal records, and Ctrl-C stops it with one signal.")
-with Prompt("echo") as prompt:
-    prompt.roll("stty -echo </dev/tty; . ./record")
-    prompt.interrupt()
+print("Whatever a recorder does to the terminal, it records, and Ctrl-C stops it with one signal.")
+meter = f"{shlex.quote(sys.executable)} -c 'import curses; curses.initscr().refresh(); curses.%s()'"
+uses = {
+    "echo": "stty -echo </dev/tty",
+    "raw": "stty raw </dev/tty",
+    "no-key": "stty intr undef </dev/tty",
+    "read": "! read line </dev/tty",
+    "print": "stty tostop </dev/tty && echo level >/dev/tty",
+    "meter": meter % "cbreak" + " >/dev/tty",
+    "raw-meter": meter % "raw" + " >/dev/tty",
+}
+for name, use in uses.items():
+    for way, redirections in {"plain": "", "redirected": "</dev/null >>log 2>&1"}.items():
+        with Prompt(f"{name}-{way}") as prompt:
+            prompt.roll(f"{use} && . ./record", redirections)
+            prompt.interrupt()
+            assert "suspended" not in prompt.screen + text_of("log") + slate("sheet", prompt.shot)
 
-print("A wrapper says once that its recorder is suspended.")
-with Prompt("suspended") as prompt:
-    os.kill(prompt.roll(". ./record"), signal.SIGSTOP)
-    prompt.until("warned", lambda: "is suspended" in prompt.screen)
-    prompt.interrupt()
-    assert prompt.screen.count("is suspended") == 1
+print("However a recorder is suspended, and however often, its wrapper says so once.")
+for name, script, send in [
+    ("alone", ". ./record", os.kill),
+    ("group", ". ./record", os.killpg),
+    ("inside", "trap : INT; sh ./record; exit 9", os.kill),
+]:
+    for kind in signal.SIGSTOP, signal.SIGTSTP:
+        with Prompt(f"{name}-{kind.name}") as prompt:
+            recorder = prompt.roll(script)
+            send(recorder, kind)
+            prompt.until("warned", lambda: "suspended" in prompt.screen)
+            send(recorder, signal.SIGCONT)
+            prompt.watch(0.3)
+            send(recorder, kind)
+            prompt.watch(0.5)
+            prompt.interrupt()
+            assert prompt.screen.count("suspended") == 1, prompt.screen
