@@ -49,6 +49,9 @@ None.
 - A wrapper that's signaled before it starts its recorder just ends. If it had a part by then, that has lost its wrapper, and has no vote.
 - A word is filled in wherever it's in an argument, even in a script's `${file}`.
 - A recorder gets the wrapper's standard input, unless that's a terminal.
+- At a terminal, a recorder is started through /usr/bin/env, so a script with no #! line runs as it would from a shell. If env has no `--ignore-signal`, or the program's name has `=`, /bin/sh is used, which may drop variables with unusual names.
+- A wrapper in the foreground keeps Ctrl-C on if it was on when its recorder started, whoever turns it off. It leaves the terminal's other modes as the recorder set them.
+- A wrapper only reports the first suspension in its part. Only that of the recorder itself ends the part's time. One of a process that it started is missed if it falls between two checks, or if a thread other than the main one started that process.
 - A full disk doesn't make the wrapper stop a recorder that has started. If it's still full when the part ends, the part is credited until it filled, and the sheet says that it lost its wrapper. A stop still counts, so long as an empty file can be made.
 - Commands wait for the stage's lock for as long as it takes. The wait doesn't make a recorder late.
 - Starts, stops and cuts are judged in the order that they reach the record. A stop that's noted while a start waits for the lock counts as before that start, and only the take that's newest by then can be joined.

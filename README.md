@@ -65,6 +65,11 @@ Processes that outlast the recorder are ended, in any group or session, and the 
 - If a wrapper is killed, all of its recorder's processes get SIGTERM at once, even an encoder.
 - A wrapper that another recorder launched may be ended that way too, even if it's in another take. If it's in that recorder's process group, it may pass on a second signal.
 
+## At a terminal
+A recorder may print, draw on the terminal and change its modes, but it doesn't get the keyboard: a read of /dev/tty fails. Ctrl-C goes to the wrapper, which passes it on. If the recorder turns that key off, as raw mode does, a wrapper in the foreground turns it on again within 200 ms. If the recorder, or a process that it started, is suspended, the wrapper says so once on standard error. There are limits:
+- The recorder is started with SIGTTIN and SIGTTOU ignored. A program that undoes that, as `timeout` does for its command, can still be suspended by the terminal.
+- After `stty tostop`, a wrapper that's in the background is itself suspended when it prints, as any job is. Send its standard error to a file.
+
 ## Who belongs together
 If the newest take is closed, the next start opens the next take. Cuts and starts are judged in the order that they reach the record. Where nobody calls `cut`, slate has to work out where a take ended.
 
@@ -114,7 +119,7 @@ If `--next` fails, the shot's name and any waiting number stay as they were. The
 Earlier versions of slate refuse a record while a number is waiting in it, so upgrade all of a stage's wrappers before you use `--next`.
 
 ## What's proved
-The proofs take the record, the clocks and what each wrapper sees as given. They assume that only slate changes the record, and that STAGE leads to the same folder for as long as a wrapper runs. A *recorder* here is the program that its wrapper started. For `sh -c` that's the shell, so a program that's suspended inside it isn't noticed.
+The proofs take the record, the clocks and what each wrapper sees as given. They assume that only slate changes the record, and that STAGE leads to the same folder for as long as a wrapper runs. A *recorder* here is the program that its wrapper started. For `sh -c` that's the shell, so a program that's suspended inside it gets a warning, but its part keeps its credit.
 
 **Who belongs together,** in a take that isn't closed.
 - A take is cut exactly when the vote above says so. A part counts as stopped on purpose exactly when its wrapper has noted a signal or an exit with 0, even if that wrapper is then killed. Checking on a wrapper never undoes a stop that's in the record.
@@ -155,6 +160,7 @@ The proofs take the record, the clocks and what each wrapper sees as given. They
 - Measuring time and putting it on a take's clock, noticing that a recorder or its wrapper has died, getting that news into the record, and passing on signals. That includes giving no credit for a recorder's leftover processes, and keeping a stop that comes with the exit or on a full disk.
 - How long `cut --wait` waits, and the lines that it prints about who's missing or finishing. That a cut outlasts a kill or a power cut is simulated. No test runs wrappers as different users.
 - That `--next` puts the old record back if its save fails, and that its number outlasts a kill or a power cut. Those are simulated. That numbers which are passed over get no sheet and no folder.
+- What happens at a terminal, and the warning of a suspension. test/terminal.py tries those at a real prompt, and needs Python.
 - Reading the command line, refusing a shot that can't have a folder, and telling a recorder its other variables and its words.
 - Finding a part's files, choosing which sheets to print, and the rest of the sheet: its times, cut, parts, gaps, files and reasons, and telling `rolling` from `finishing`.
 - That the lock keeps wrappers apart and isn't held while a recorder runs, and that the record holds up when wrappers race, are killed or lose power, and when the disk fails. Those are simulated. test/run.sh uses real processes, including 50 that start at once, and 50 that one cut stops.

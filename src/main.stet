@@ -15,6 +15,7 @@ import ./sheet
 import ./stage { BoardNumber, Stage }
 import ./store
 import ./takes { Recorders, Setup }
+import ./tty
 import ./wrapper
 import ./recorder
 
@@ -97,7 +98,7 @@ claim before store.load(_) { io.File.lock returned _ or store.find_lock returned
 claim before store.save(_, _, _) { not store.find_lock called }
 
 // Besides the record, it only writes folders, the stage's lock and the wrappers' presence. A
-// recorder may write anything.
+// recorder may write anything, and its wrapper opens the terminal.
 claim never uses files except [
   files.read,
   io.make_folders,
@@ -109,6 +110,7 @@ claim never uses files except [
   presence.Presence.publish,
   presence.remove_all_but,
   exec.start,
+  tty.open,
 ]
 
 // While a recorder runs, a signal goes to its process group and to nothing else. For a tree,

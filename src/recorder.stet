@@ -6,6 +6,7 @@ import system
 import tasks
 import unix { Machine, ProcessControl }
 import ./progress { Event, beat }
+import ./tty { Tty }
 
 // Something that the recorder is told, as `{word}` in its arguments and in a variable.
 pub data Fact { word: Text, variable: Setting, value: Text }
@@ -36,10 +37,11 @@ pub fn run(
   witness: fn(Event),
   is_closed: fn() -> Bool,
 ) -> u8 {
+  terminal = tty.open()
   sockets.receive_signals([:int, :term, :hup, :quit], signals => {
-    code = match start(invocation) {
+    code = match start(invocation, has_terminal: terminal is not none) {
       :started(child) =>
-        return supervise(child, signals, invocation.cut_signal, clock, witness, is_closed)
+        return supervise(child, terminal, signals, invocation.cut_signal, clock, witness, is_closed)
       :failed(:missing) => io.report(127, "slate: can't find {invocation.program}")
       :failed(cause) => io.report(126, "slate: can't run {invocation.program}: {cause}")
       :not_runnable => io.report(126, "slate: {invocation.program} isn't a program")
@@ -50,10 +52,10 @@ pub fn run(
   })
 }
 
-fn start(invocation: Invocation) -> exec.StartResult {
+fn start(invocation: Invocation, has_terminal: Bool) -> exec.StartResult {
   arguments = invocation.arguments.map(argument => fill_in(argument, invocation.facts))
   options = exec.Start {
-    // The recorder has a process group of its own, so reading the terminal would suspend it.
+    // The recorder has a process group of its own, so it can't read the terminal.
     input: if Terminal.is_terminal(:input) { :discard } else { :inherit },
     output: :inherit,
     error: :inherit,
@@ -65,7 +67,28 @@ fn start(invocation: Invocation) -> exec.StartResult {
     parent_death_signal: :term,
   }
 
-  exec.start(exec.any_program(invocation.program, arguments), options)
+  command = exec.any_program(invocation.program, arguments)
+  if not has_terminal { return exec.start(command, options) }
+  exec.check_exists(command, options) catch e { return :failed(e) }
+  exec.start(without_terminal_stops(invocation.program.text(), arguments, options.env), options)
+}
+
+// A terminal suspends a program that uses it from the background, unless that ignores SIGTTIN and
+// SIGTTOU. A Start can't ask for that, so this goes through a program that does, and then becomes
+// the recorder.
+fn without_terminal_stops(program: Str, arguments: [Text], env: [exec.Variable]) -> exec.Command {
+  ignoring: List<Text> = ["--ignore-signal=TTIN,TTOU", "--"]
+  if not program.contains("=")
+      and exec.start(exec.any_program("/usr/bin/env", ignoring), exec.Start { env })
+        is :started(trial)
+      and exec.wait_for_end(trial) is :exited(0) {
+    return exec.any_program("/usr/bin/env", ignoring + [program] + arguments)
+  }
+
+  // An older env lacks that option, and any takes a name with = for a variable. A shell is second
+  // best, since it may drop variables with unusual names.
+  script: List<Text> = ["-c", `trap '' TTIN TTOU; exec "$@"`, "slate", program]
+  exec.any_program("/bin/sh", script + arguments)
 }
 
 // Replaces each `{word}` that names a fact. Any other braces are the recorder's own.
@@ -87,6 +110,7 @@ fn fill_in(argument: Str, facts: [Fact]) -> Text {
 
 fn supervise(
   child: exec.Child,
+  terminal: Tty?,
   signals: sockets.SignalQueue,
   cut_signal: unix.SignalKind,
   clock: fn() -> Moment,
@@ -102,8 +126,11 @@ fn supervise(
   // `Exec.wait` lasts until the recorder's leftover processes have gone too, and those aren't
   // recording. So its own process is watched as well, and no event is dated after that has gone.
   var gone_at: Moment? = none, was_signaled = false, kill_at: MonotonicTime? = none
+  var has_warned = false
   loop {
     invariant if pass_on called { was_signaled }
+
+    if terminal is some(own) { own.keep_interrupt_key() }
 
     // This comes first, so that the check below is after the cut, and the credit reaches that far.
     hears_cut = not was_signaled and gone_at is none and is_closed()
@@ -142,6 +169,12 @@ fn supervise(
       }
     }
 
+    if not has_warned
+        and (status is :stopped(_) or (gone_at is none and has_suspended_child(pid))) {
+      Log.line("slate: the recorder, or a process that it started, was suspended")
+      has_warned = true
+    }
+
     code = match status {
       :exited(number) => u8(number)
       :killed(number) => u8(128 + number)
@@ -162,6 +195,17 @@ fn supervise(
 }
 
 fn is_running(pid: Int) -> Bool { pid > 0 and Machine.process(pid) is not :failed(:missing) }
+
+// It looks at any depth. Only a process's parent is told of its suspension, and a shell keeps
+// quiet.
+fn has_suspended_child(pid: Int) -> Bool {
+  // A process may have exited by now, or be hidden.
+  children = io.read_text("/proc/{pid}/task/{pid}/children") catch _ { return false }
+  children.words().filter_map(word => word.to_int()).any(child => {
+    status = io.read("/proc/{child}/status") catch _ { return false }
+    status.contains("\nState:\tT") or has_suspended_child(child)
+  })
+}
 
 // Returns false if the wait is canceled, or if the system hides the process.
 fn wait_until_gone(pid: Int) -> Bool {

@@ -1,6 +1,7 @@
 import exec { FakeExec, FakeStreams, Script, Scripts }
 import sim
 import sockets { FakeSignals }
+import system { FakeDisk }
 import unix { Children, FakeMachine, FakeProcess, Process, ProcessControl }
 import ./progress { Progress }
 
@@ -42,6 +43,7 @@ LateSignals is Signals {
 }
 
 with Exec, Scripts = FakeExec.new(),
+  Fs, Disk, FileInfo, FileControl = FakeDisk.new(),
   Net = FakeStreams.new(),
   Signals = FakeSignals.new(),
   Children = OwnProcess {},

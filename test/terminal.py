@@ -111,3 +111,18 @@ for name, script, send in [
             prompt.watch(0.5)
             prompt.interrupt()
             assert prompt.screen.count("suspended") == 1, prompt.screen
+
+print("A recorder gets the same arguments, variables and exit code as it does with no terminal.")
+Path("a=b").write_text('#!/bin/sh\nstty -echo </dev/tty && echo "$@"\nexit 7\n')
+Path("a=b").chmod(0o755)
+with Prompt("same") as prompt:
+    for at, (command, expected) in enumerate([
+        ("printenv log.level", "all\nexit 0\n"),
+        ("./a=b -i 'c  d' e=f", "-i c  d e=f\nexit 7\n"),
+        ("./absent", "slate: can't find ./absent\nexit 127\n"),
+        ("./record", "slate: can't run ./record: access is denied\nexit 126\n"),
+    ]):
+        roll = f'env log.level=all "$PROGRAM" stage roll camera -- {command}'
+        prompt.type(f"({roll}; echo exit $?) >told.{at} 2>&1\n")
+        prompt.until("exited", lambda: "exit" in text_of(f"told.{at}"))
+        assert text_of(f"told.{at}").split("\n", 1)[1] == expected, text_of(f"told.{at}")
