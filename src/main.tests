@@ -1026,6 +1026,25 @@ test "a cut doesn't stop a recorder whose take had the same name on a stage that
   })
 }
 
+fn point(at: Path, target: Path) {
+  delete(at)
+  link(at, target)
+}
+
+test "a wrapper hears its stage's cut and is credited there, though its link has been changed" {
+  on_stage(() => {
+    expect run_command("other setup camera").exit_code == 0
+    link("today", "stage")
+    camera = start_command("today roll camera steady")
+    wait(1s)
+    point("today", "other")
+    wait(3s)
+    call_cut()
+    expect camera.wait_for_exit(1s) == 143
+    expect sheet_of("").contains("camera part 1: 0s to 4s, stopped with code 143")
+  })
+}
+
 test "a held-up wrapper stops its recorder when it can, and only a long pause ends the part early" {
   (pause, reaches_cut) = each((700ms, true), (3s, false))
   on_stage(() => {
