@@ -19,6 +19,7 @@ None.
 13. Setting one shot's number never changes the numbers of another shot.
 14. Once `shot NAME --next NUMBER` has exited with 0, a crash doesn't lose the setting.
 15. A stage where nobody uses `--next` is numbered as before.
+16. A recorder's time counts only toward the take that it joined, on the stage where it joined.
 
 ## Other rules that a user would notice
 - Unless the take is closed, a restart is told from the next take by a vote of the required recorders, which README.md gives with its limits.
@@ -67,5 +68,7 @@ None.
 - A cut only takes credit away. If it falls in an unseen gap, the part ends at the check before the gap. A recorder that starts after the cut has no time on the sheet.
 - A part was running at the cut if its wrapper hadn't noted a stop or an end by then. So a crash that a frozen wrapper only learns of afterward shows as a stop.
 - The cut's signal is followed by SIGCONT, as any that's passed on is, so that a suspended recorder can act on it.
-- A wrapper that can't read the record warns once, keeps recording, and hears of a cut when it can read it again.
+- A wrapper that can't read the record, or can't find its take there, warns once, keeps recording, and hears of a cut once that's mended. It never saves a record that lacks its take.
+- If a stage's folder is renamed or replaced while a command waits, `roll`, `shot NAME`, `sheet` and the verdict of `cut --wait` fail. So do `shot NAME` and `sheet` if their link is changed. `setup` and the cut itself act on the stage that they found.
+- Links inside STAGE/.slate aren't followed.
 - The time for `cut --wait` runs from when the take is closed, and doesn't limit a wait for the stage's lock, to close the take or to judge it once its parts have ended.

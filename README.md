@@ -105,6 +105,11 @@ That has two limits:
 - A shorter pause counts as recorded.
 - A longer one doesn't, even if only the wrapper was held up, as by a slow disk or Ctrl-Z.
 
+## If a stage moves
+A wrapper stays with the stage that it joined, hears its cut and is credited there, even if STAGE is a link that's then pointed elsewhere. It never changes another stage, even a new one at the same path.
+
+If the folder itself is renamed, the wrapper warns once that it can't hear a cut at the old path, and a cut at the new one still stops it. If the record is deleted, it warns once and records on until you signal it. A recorder's own paths can't follow a rename, so a file that it opens afterward fails, or lands in whatever is at the old path.
+
 ## Take numbers
 A new take is numbered past every take of its shot that's in the record, STAGE/.slate/stage.json, or that has a folder. So either can be deleted. If both are, nothing remembers the number: with the record and the shot's folder gone, a new `setup` gives out T001 again.
 
@@ -119,7 +124,7 @@ If `--next` fails, the shot's name and any waiting number stay as they were. The
 Earlier versions of slate refuse a record while a number is waiting in it, so upgrade all of a stage's wrappers before you use `--next`.
 
 ## What's proved
-The proofs take the record, the clocks and what each wrapper sees as given. They assume that only slate changes the record, and that STAGE leads to the same folder for as long as a wrapper runs. A *recorder* here is the program that its wrapper started. For `sh -c` that's the shell, so a program that's suspended inside it gets a warning, but its part keeps its credit.
+The proofs take the record, the clocks and what each wrapper sees as given. They assume that only slate changes the record, and that a stage's folder isn't replaced just as a command lists or makes its takes' folders. A *recorder* here is the program that its wrapper started. For `sh -c` that's the shell, so a program that's suspended inside it gets a warning, but its part keeps its credit.
 
 **Who belongs together,** in a take that isn't closed.
 - A take is cut exactly when the vote above says so. A part counts as stopped on purpose exactly when its wrapper has noted a signal or an exit with 0, even if that wrapper is then killed. Checking on a wrapper never undoes a stop that's in the record.
@@ -143,7 +148,7 @@ The proofs take the record, the clocks and what each wrapper sees as given. They
 - The record accepts a number from `--next` exactly when it's higher than the used ones, and a refusal changes nothing. The command only succeeds once that shot and number are on disk.
 - A number waits until a take opens in its shot or `--next` replaces it. That's proved of each kind of change to the record. That a whole command, such as `setup`, keeps the current shot's number is only tested.
 - Setting one shot's number changes neither another's waiting number nor the take that a start in another gets.
-- No command drops or relabels a take that it loaded, changes its setup or drops its parts, and none saves over a record that it couldn't read. Naming a shot changes no take.
+- No command drops or relabels a take that it loaded, changes its setup or drops its parts, and none saves over a record that it couldn't read. Naming a shot changes no take. A wrapper whose part has ended only saves a record that has its take.
 - A start adds a part to the newest take, and changes no earlier part. A restart has a higher part number than that recorder's earlier parts in the record. Parts that differ in take, recorder or number get differently named folders. That doesn't protect a part that the record has lost, as when a backup is put back during a take.
 - A wrapper doesn't start its recorder until the record with its new part, and that part's folder, are both on disk. `SLATE_TAKE` and `SLATE_PART` name that part.
 
@@ -160,6 +165,7 @@ The proofs take the record, the clocks and what each wrapper sees as given. They
 - Measuring time and putting it on a take's clock, noticing that a recorder or its wrapper has died, getting that news into the record, and passing on signals. That includes giving no credit for a recorder's leftover processes, and keeping a stop that comes with the exit or on a full disk.
 - How long `cut --wait` waits, and the lines that it prints about who's missing or finishing. That a cut outlasts a kill or a power cut is simulated. No test runs wrappers as different users.
 - That `--next` puts the old record back if its save fails, and that its number outlasts a kill or a power cut. Those are simulated. That numbers which are passed over get no sheet and no folder.
+- That a command stays with its stage when a link is changed or a folder is renamed, and that a wrapper warns when it can't hear a cut.
 - What happens at a terminal, and the warning of a suspension. test/terminal.py tries those at a real prompt, and needs Python.
 - Reading the command line, refusing a shot that can't have a folder, and telling a recorder its other variables and its words.
 - Finding a part's files, choosing which sheets to print, and the rest of the sheet: its times, cut, parts, gaps, files and reasons, and telling `rolling` from `finishing`.

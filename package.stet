@@ -6,3 +6,4 @@ limits src/main.stet
   may read /proc
   may run anything
   only src/recorder may use exec.any_program
+  only src/sites may use system.any_path

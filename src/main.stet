@@ -12,6 +12,7 @@ import ./names { Name }
 import ./outcome
 import ./presence
 import ./sheet
+import ./sites { Site }
 import ./stage { BoardNumber, Stage }
 import ./store
 import ./takes { Recorders, Setup }
@@ -81,9 +82,9 @@ CutOptions is cli.Cli { name as "TAKE", wait as "--wait DURATION" }
 SetupOptions is cli.Cli { required as "RECORDER" }
 
 // No command drops or relabels a take that it loaded, or saves over a record that it couldn't read.
-claim before store.save(folder, now, _) {
+claim before store.save(site, now, _) {
   last store.load(loaded_from) returned loaded
-    and loaded_from == folder
+    and loaded_from == site
     and if loaded is some(was) { stage.keeps_takes(was, now) }
 }
 
@@ -103,7 +104,8 @@ claim never uses files except [
   files.read,
   io.make_folders,
   io.File.lock,
-  io.sync_parent,
+  io.Folder.open_to_edit,
+  io.Folder.sync,
   store.save,
   store.take_turn,
   presence.announce,
@@ -126,22 +128,23 @@ const first_shot: Name = "untitled"
 fn set_up(folder: Path, options: SetupOptions) {
   var required = List<Name>()
   for recorder in options.required { required.push_unique(recorder) }
-  store.set_up(folder, Stage(Setup { required, window: options.window }, first_shot))
+  store.set_up(Site.create(folder), Stage(Setup { required, window: options.window }, first_shot))
 }
 
-fn name_shot(folder: Path, name: Name) {
-  store.change(folder, (edit current) => {
+fn name_shot(site: Site, name: Name) {
+  store.change(site, (edit current) => {
     // Every roll uses the shot's folder, so find out now if it can't, and not on "action".
-    layout.check_shot(folder, name)
+    layout.check_shot(site.path, name)
     current.name_shot(name)
   })
 }
 
-fn set_next(folder: Path, name: Name, number: BoardNumber) {
+fn set_next(site: Site, name: Name, number: BoardNumber) {
   // It only succeeds once the record has the shot and its number, and has been synced.
   claim if succeeds {
-    last io.save(path, saved, durable) returned _
-      and path == store.record_path(folder)
+    last io.Folder.save(own, path, saved, _, durable) returned _
+      and own == site.own
+      and path == store.record_name
       and durable
       and any current: Stage {
         json.spells(saved, current)
@@ -153,14 +156,14 @@ fn set_next(folder: Path, name: Name, number: BoardNumber) {
   // The number is checked against the folders of the shot that it's for.
   claim before Stage.set_next(_, shot, _, highest) {
     last layout.highest_number(searched, listed) returned found
-      and searched == folder
+      and searched == site.path
       and listed == shot
       and found == highest
   }
 
-  store.change_or_undo(folder, (edit current) => {
-    layout.check_shot(folder, name)
-    current.set_next(name, number, layout.highest_number(folder, name))
+  store.change_or_undo(site, (edit current) => {
+    layout.check_shot(site.path, name)
+    current.set_next(name, number, layout.highest_number(site.path, name))
   })
 }
 
@@ -176,48 +179,51 @@ fn roll(folder: Path, options: RollOptions) -> u8 {
   )
 }
 
-fn cut(folder: Path, name: Text?, wait: Span?) -> u8 {
+fn cut(site: Site, name: Text?, wait: Span?) -> u8 {
   // It says nothing until the cut is on disk.
-  claim before Console.print(_) { store.close(folder, name) returned _ }
+  claim before Console.print(_) { store.close(site, name) returned _ }
 
-  closed = store.close(folder, name)
-  if wait is some(limit) { return outcome.report(folder, closed, limit) }
+  closed = store.close(site, name)
+  if wait is some(limit) { return outcome.report(site, closed, limit) }
   Console.print("{closed.label.name()} cut")
   0
 }
 
-fn print_sheets(folder: Path, name: Text?) {
+fn print_sheets(site: Site, name: Text?) {
   // It needs no right to write.
   claim never uses files except [files.read, io.File.lock]
 
   // Apart from blank lines, it only prints the sheets of takes that are in the record.
   claim before Console.print(printed) {
     printed.is_empty()
-      or (last store.look(folder) returned looked
-        and last layout.inspect(folder, _) returned found
+      or (last store.look(site) returned looked
+        and last layout.inspect(site.path, _) returned found
         and looked.takes.has(found.of)
         and printed == sheet.text(found))
   }
 
-  current = store.look(folder)
+  current = store.look(site)
+  site.check_path()
   chosen =
     current.takes.filter(one => name is none or name == one.label.shot or name == one.label.name())
   if name is not none and chosen.is_empty() { fail store.no_take(name) }
   for at, one in chosen {
     if at > 0 { Console.print("") }
-    Console.print(sheet.text(layout.inspect(folder, one)))
+    Console.print(sheet.text(layout.inspect(site.path, one)))
   }
 }
 
 fn run(folder: Path, action: Action) -> u8 {
   match action {
     :setup(options) => set_up(folder, options)
-    :shot(ShotOptions { name: some(name), next: none }) => name_shot(folder, name)
-    :shot(ShotOptions { name: some(name), next: some(number) }) => set_next(folder, name, number)
-    :shot(ShotOptions { name: none, .. }) => Console.print(store.look(folder).shot)
+    :shot(ShotOptions { name: some(name), next: none }) => name_shot(Site.open(folder), name)
+    :shot(ShotOptions { name: some(name), next: some(number) }) =>
+      set_next(Site.open(folder), name, number)
+    :shot(ShotOptions { name: none, .. }) =>
+      Console.print(store.look(Site.open_to_read(folder)).shot)
     :roll(options) => return roll(folder, options)
-    :cut(options) => return cut(folder, options.name, options.wait)
-    :sheet(name) => print_sheets(folder, name)
+    :cut(options) => return cut(Site.resolve(folder), options.name, options.wait)
+    :sheet(name) => print_sheets(Site.open_to_read(folder), name)
   }
 
   0

@@ -223,7 +223,7 @@ test "a number is only given out again if both the record and its folder are del
 
 // Returns what the next command would find of the newest take.
 fn newest_take() -> takes.Take {
-  current = main_host().run_function(() => store.look("stage") catch e { panic("{e}") })
+  current = main_host().run_function(() => store.look(Site.open("stage")) catch e { panic("{e}") })
   current.takes[current.takes.size - 1]
 }
 
@@ -1422,7 +1422,7 @@ test "whatever fails, the shot and its number are both set or neither is" {
   on_stage(() => check_all_or_nothing("stage shot 13 --next 7", reads: ["stage shot"]))
 }
 
-test "whatever fails, --next lasts if it exits with 0, and has changed nothing if it exits with 1" {
+test "whatever fails, --next lasts if it exits with 0, and with 1 it changed nothing or says so" {
   set_time_limit(120s)
   on_stage(() => {
     run_quietly(["shot 13 --next 70", "shot 12A"])
@@ -1436,7 +1436,7 @@ test "whatever fails, --next lasts if it exits with 0, and has changed nothing i
     found = (shot, next_take())
     match result.exit_code {
       0 => expect found is ("13\n", "13_T007")
-      1 => expect found is ("12A\n", "13_T070")
+      1 if not result.stderr.contains("couldn't be undone") => expect found is ("12A\n", "13_T070")
       else => expect found is ("13\n", "13_T007") | ("12A\n", "13_T070")
     }
   })

@@ -4,6 +4,7 @@ import ./coverage { Findings, is_complete }
 import ./layout
 import ./presence
 import ./sheet
+import ./sites { Site }
 import ./stage { Stage }
 import ./store
 import ./takes { Take }
@@ -11,29 +12,29 @@ import ./takes { Take }
 const poll_interval = 50ms
 
 // Returns the exit code.
-pub fn report(folder: Path, closed: Take, limit: Duration) -> u8 {
+pub fn report(site: Site, closed: Take, limit: Duration) -> u8 {
   // It only says that the take is complete, or exits with 0, if that take's sheet would say so.
   claim before Console.print(printed) {
     if printed == "{closed.label.name()} complete" {
-      last store.look(folder) returned looked
-        and last layout.inspect(folder, _) returned found
+      last store.look(site) returned looked
+        and last layout.inspect(site.path, _) returned found
         and shows_complete(looked, found, closed)
     }
   }
 
   claim if succeeds and result == 0 {
-    last store.look(folder) returned looked
-      and last layout.inspect(folder, _) returned found
+    last store.look(site) returned looked
+      and last layout.inspect(site.path, _) returned found
       and shows_complete(looked, found, closed)
   }
 
   // And it never calls a complete take incomplete.
   claim if succeeds and result == 3 {
-    last layout.inspect(folder, _) returned found and not is_complete(found)
+    last layout.inspect(site.path, _) returned found and not is_complete(found)
   }
 
   name = closed.label.name()
-  unfinished = wait_for_parts(folder, closed, limit)
+  unfinished = wait_for_parts(site, closed, limit)
   if not unfinished.is_empty() {
     Console.print("{name} finishing")
     for at in unfinished {
@@ -43,8 +44,9 @@ pub fn report(folder: Path, closed: Take, limit: Duration) -> u8 {
     return 4
   }
 
-  current = store.look(folder)
-  found = layout.inspect(folder, current.latest_of(closed) else fail store.no_take(name))
+  current = store.look(site)
+  site.check_path()
+  found = layout.inspect(site.path, current.latest_of(closed) else fail store.no_take(name))
   if found.verdict() is :complete {
     Console.print("{name} complete")
     return 0
@@ -61,11 +63,11 @@ spec fn shows_complete(current: Stage, found: Findings, closed: Take) -> Bool {
 
 // Returns the positions of the parts that haven't ended in time, in the sheet's order. It doesn't
 // take the stage's lock, so it neither holds up other commands nor is held up by them.
-fn wait_for_parts(folder: Path, closed: Take, limit: Duration) -> List<Size> {
+fn wait_for_parts(site: Site, closed: Take, limit: Duration) -> List<Size> {
   deadline = Clock.monotonic() + limit
   var unfinished = sheet.part_order(closed).filter(at => closed.parts[at].progress.state.is_alive())
   loop {
-    unfinished.retain(at => presence.is_alive(folder, closed.part_key(at)))
+    unfinished.retain(at => presence.is_alive(site, closed.part_key(at)))
     left = deadline - Clock.monotonic()
     if unfinished.is_empty() or left <= 0s { return unfinished }
     _ = tasks.sleep(min(left, poll_interval))

@@ -5,50 +5,52 @@
 import io
 import json
 import ./progress { Progress }
+import ./sites { Site }
 
-pub type Presence { folder: Path, lock: io.File, has_warned: Bool = false }
+// Its folder is held open, since a record that has lost this part may give its key to another.
+pub type Presence { folder: io.Folder, lock: io.File, has_warned: Bool = false }
 
-fn folder_of(stage: Path, key: Str) -> Path { "{stage}/.slate/live/{key}" }
+fn folder_of(key: Str) -> Text { "live/{key}" }
 
 // The part counts as alive until the result is dropped. Call this with the stage locked.
-pub fn announce(stage: Path, key: Str) -> Presence {
-  folder = folder_of(stage, key)
-  io.remove_tree(folder, durable: false)
-  io.make_folders(folder, durable: false)
-  lock = io.open_to_write("{folder}/lock", durable: false)
+pub fn announce(site: Site, key: Str) -> Presence {
+  site.own.remove_tree(folder_of(key), durable: false)
+  site.own.make_folders(folder_of(key), durable: false)
+  folder = site.own.subfolder(folder_of(key))
+  lock = folder.open_to_write("lock", durable: false)
   lock.lock(wait: 0s)
   Presence { folder, lock }
 }
 
 // A failure here, as on a full disk, mustn't stop a recording. The part just gets less credit.
 pub fn Presence.publish(edit self, latest: Progress) {
-  io.save("{@folder}/progress", json.encode(latest), durable: false) catch e {
+  @folder.save("progress", json.encode(latest), durable: false) catch e {
     if not @has_warned { Log.line("slate: can't note the recorder's progress: {e}") }
     @has_warned = true
 
     // Without its stop, the next take could be merged into this one. An empty file takes no room.
     if latest.state.is_stop() {
-      _ = io.open_to_write("{@folder}/stopped", durable: false) catch _ { return }
+      _ = @folder.open_to_write("stopped", durable: false) catch _ { return }
     }
   }
 }
 
 // Returns the latest on a part that was alive when `saved` was saved. Call this with the stage
 // locked.
-pub fn check(stage: Path, key: Str, saved: Progress) -> Progress {
+pub fn check(site: Site, key: Str, saved: Progress) -> Progress {
   // A stop that has reached the record stays, whatever is left of the presence.
   claim if succeeds and saved.state.is_stop() { result.state.is_stop() }
 
-  folder = folder_of(stage, key)
+  folder = folder_of(key)
 
   // The lock is tested first. The other way round, a wrapper could finish in between, and seem
   // lost.
-  has_wrapper = is_locked("{folder}/lock")
-  published = io.read("{folder}/progress") catch io.Error { reason: :missing, .. } { [] }
+  has_wrapper = is_locked(site, "{folder}/lock")
+  published = site.own.read("{folder}/progress") catch io.Error { reason: :missing, .. } { [] }
 
   // This file isn't synced, so a power cut may leave it unreadable, or out of date.
   var latest = json.try_decode<Progress>(published.utf8_lossy()) else saved
-  if not latest.state.is_stop() and (saved.state.is_stop() or io.exists("{folder}/stopped")) {
+  if not latest.state.is_stop() and (saved.state.is_stop() or site.own.exists("{folder}/stopped")) {
     // A cut can reach the record first, and then the recorder may exit before its wrapper hears.
     latest.state = if latest.state is :crashed(code) { :stopped(code) } else { :stopping }
   }
@@ -59,18 +61,18 @@ pub fn check(stage: Path, key: Str, saved: Progress) -> Progress {
 
 // Says whether a part that's in the record has yet to end. This needs no lock, since its presence
 // is only removed once it has.
-pub fn is_alive(stage: Path, key: Str) -> Bool { check(stage, key, Progress {}).state.is_alive() }
+pub fn is_alive(site: Site, key: Str) -> Bool { check(site, key, Progress {}).state.is_alive() }
 
-fn is_locked(path: Path) -> Bool {
-  file = io.open(path) catch io.Error { reason: :missing, .. } { return false }
+fn is_locked(site: Site, path: Str) -> Bool {
+  file = site.own.open(path) catch io.Error { reason: :missing, .. } { return false }
   file.lock(wait: 0s, shared: true) catch io.Error { reason: :busy, .. } { return true }
   false
 }
 
 // Removes what ended parts have left. Call this with the stage locked, once their ends are saved.
-pub fn remove_all_but(stage: Path, alive: [Text]) {
-  keys = io.list_names("{stage}/.slate/live") catch io.Error { reason: :missing, .. } { return }
+pub fn remove_all_but(site: Site, alive: [Text]) {
+  keys = site.own.list_names("live") catch io.Error { reason: :missing, .. } { return }
   for key in keys {
-    if not alive.has(key) { io.remove_tree(folder_of(stage, key), durable: false) }
+    if not alive.has(key) { site.own.remove_tree(folder_of(key), durable: false) }
   }
 }

@@ -3,27 +3,29 @@ import ./stretches { Stretch }
 
 with Fs, Disk, FileInfo, FileControl = FakeDisk.new()
 
+fn site() -> Site { Site.create("stage") }
+
 fn running_for(length: Duration) -> Progress {
   Progress { recorded: Stretch { from: Moment.epoch(), to: Moment.epoch() + length } }
 }
 
 test "a part whose progress can't be read keeps the credit that was saved" {
-  _ = announce("stage", "key")
+  _ = announce(site(), "key")
   io.save("stage/.slate/live/key/progress", each("", `{"state":`))
-  expect check("stage", "key", running_for(5s)) == Progress { ..running_for(5s), state: :lost }
+  expect check(site(), "key", running_for(5s)) == Progress { ..running_for(5s), state: :lost }
 }
 
 test "a new part gets no credit from what a lost record's part left under its key" {
   io.make_folders("stage/.slate/live/key")
   io.save("stage/.slate/live/key/progress", json.encode(running_for(5s)))
-  _presence = announce("stage", "key")
-  expect check("stage", "key", Progress {}) == Progress {}
+  _presence = announce(site(), "key")
+  expect check(site(), "key", Progress {}) == Progress {}
 }
 
 test "a stop that was saved outlasts a power cut that brings back older progress" {
-  _ = announce("stage", "key")
+  _ = announce(site(), "key")
   io.save("stage/.slate/live/key/progress", json.encode(running_for(1s)))
-  expect check("stage", "key", Progress { ..running_for(5s), state: :stopping }).state
+  expect check(site(), "key", Progress { ..running_for(5s), state: :stopping }).state
     == :lost_stopping
 }
 
@@ -32,7 +34,7 @@ type Step = notes(progress.Event) | disk_fills | disk_is_cleared
 test "others see a stop exactly when the wrapper has noted one, whenever the disk is full" (
   steps: List<Step>,
 ) {
-  var presence = announce("stage", "key"), latest = Progress {}
+  var presence = announce(site(), "key"), latest = Progress {}
   for step in steps {
     match step {
       :notes(event) => if latest.state.is_alive() {
@@ -43,10 +45,10 @@ test "others see a stop exactly when the wrapper has noted one, whenever the dis
       :disk_is_cleared => Disk.fullness = :not_full
     }
 
-    expect check("stage", "key", Progress {}).state.is_stop() == latest.state.is_stop()
+    expect check(site(), "key", Progress {}).state.is_stop() == latest.state.is_stop()
   }
 
   _ = take presence
-  found = check("stage", "key", Progress {}).state
+  found = check(site(), "key", Progress {}).state
   expect not found.is_alive() and found.is_stop() == latest.state.is_stop()
 }

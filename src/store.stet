@@ -2,39 +2,43 @@
 import error
 import io
 import json
-import system
 import ./clocks
 import ./presence
+import ./sites { Site, not_set_up }
 import ./stage { Stage }
 import ./takes { Take }
 
+pub const record_name = "stage.json"
+const lock_name = "lock"
+
 // Saves `fresh` as the folder's stage if it has none, and otherwise gives the stage its setup.
-pub fn set_up(folder: Path, fresh: Stage) {
-  io.make_folders("{folder}/.slate")
-  turn = take_turn(folder)
-  var current = load(folder) else fresh
+pub fn set_up(site: Site, fresh: Stage) {
+  turn = take_turn(site)
+  var current = load(site) else fresh
   current.set_up(fresh.setup)
-  save(folder, current, turn)
+  save(site, current, turn)
 }
 
-pub fn change<T: Owned, E>(folder: Path, apply: fn(edit Stage) -> T fails E) -> T {
-  turn = take_turn(folder)
-  var current = load_latest(folder)
+pub fn change<T: Owned, E>(site: Site, apply: fn(edit Stage) -> T fails E) -> T {
+  turn = take_turn(site)
+  var current = load_latest(site)
+  site.check_path()
   answer = apply(edit current)
-  save(folder, current, turn)
+  save(site, current, turn)
   answer
 }
 
 // Like `change`, but a failure leaves the record as it was, if the disk allows that.
-pub fn change_or_undo<E>(folder: Path, apply: fn(edit Stage) fails E) {
-  turn = take_turn(folder)
-  was = load_latest(folder)
+pub fn change_or_undo<E>(site: Site, apply: fn(edit Stage) fails E) {
+  turn = take_turn(site)
+  was = load_latest(site)
+  site.check_path()
   var current = copy was
   apply(edit current)
-  save(folder, current, turn) catch e {
+  save(site, current, turn) catch e {
     // A save's last sync can fail when it has already replaced the record.
-    save(folder, was, turn) catch _ {
-      if current != was and load(folder) == current {
+    save(site, was, turn) catch _ {
+      if current != was and load(site) == current {
         fail error.other("{e}. The change couldn't be undone, and may or may not last")
       }
     }
@@ -44,16 +48,16 @@ pub fn change_or_undo<E>(folder: Path, apply: fn(edit Stage) fails E) {
 }
 
 // Closes the take with this name, or else the newest, and returns it once that's on disk.
-pub fn close(folder: Path, name: Text?) -> Take {
+pub fn close(site: Site, name: Text?) -> Take {
   // It's closed in a record that this call has synced.
   claim if succeeds {
     result.closed is not none
       and ((last save(saved_in, saved, _) returned _
-          and saved_in == folder
+          and saved_in == site
           and saved.takes.has(result))
-        or (last load_latest(folder) returned loaded
+        or (last load_latest(site) returned loaded
           and loaded.takes.has(result)
-          and io.sync_parent(record_path(folder)) returned _))
+          and io.Folder.sync(site.own, "") returned _))
   }
 
   // It closes no take but that one.
@@ -66,18 +70,18 @@ pub fn close(folder: Path, name: Text?) -> Take {
     }
   }
 
-  turn = take_turn(folder)
-  var current = load_latest(folder)
+  turn = take_turn(site)
+  var current = load_latest(site)
   at = current.takes.find_last_where(one => name is none or name == one.label.name())
     else fail no_take(name)
 
   if current.takes[at].closed is none {
     // The clocks are read under the lock, so that all that's in the record came before the cut.
     current.close(at, clocks.read_now(clocks.boot_id()))
-    save(folder, current, turn)
+    save(site, current, turn)
   } else {
     // Whoever closed it may have been killed before the record's new name was synced.
-    io.sync_parent(record_path(folder))
+    site.own.sync()
   }
 
   current.takes[at]
@@ -88,90 +92,87 @@ pub fn no_take(name: Text?) -> error.Error {
   error.other("no take matches {unknown}")
 }
 
+pub fn lost_take(joined: Take) -> error.Error {
+  error.other("the record no longer has {joined.label.name()}")
+}
+
 // Saves how parts have ended, so that it outlasts a power cut, and clears away their presence.
-pub fn settle(folder: Path) {
+pub fn settle(site: Site, joined: Take) {
   // Until the save, a part's presence is all that says how it ended.
   claim before presence.remove_all_but(_, _) { save returned _ }
 
-  turn = take_turn(folder)
-  current = load_latest(folder)
-  save(folder, current, turn)
-  presence.remove_all_but(folder, current.alive_parts().map(id => current.part_key(id)))
+  // A record that was deleted and set up anew is another stage's, though it's in the same folder.
+  claim before save(_, saved, _) {
+    any one in saved.takes { one.label == joined.label and one.opened == joined.opened }
+  }
+
+  turn = take_turn(site)
+  current = load_latest(site)
+  if current.latest_of(joined) is none { fail lost_take(joined) }
+  save(site, current, turn)
+  presence.remove_all_but(site, current.alive_parts().map(id => current.part_key(id)))
 }
 
 // This needs no right to write, so it works on an archived stage too.
-pub fn look(folder: Path) -> Stage {
+pub fn look(site: Site) -> Stage {
   claim never uses files except [files.read, io.File.lock]
 
   // Only a folder with no record is said not to be a stage.
   claim before not_set_up(_) { last load(_) returned loaded and loaded is none }
 
-  file = find_lock(folder) else {
+  file = find_lock(site) else {
     // A writer makes the lock file first, so if there's still none, nobody wrote during this read.
-    unlocked = load_latest(folder)
-    find_lock(folder) else return unlocked
+    unlocked = load_latest(site)
+    find_lock(site) else return unlocked
   }
 
   file.lock(shared: true)
-  load_latest(folder)
+  load_latest(site)
 }
 
-pub fn record_path(folder: Path) -> Path { "{folder}/.slate/stage.json" }
-
-fn lock_path(folder: Path) -> Path { "{folder}/.slate/lock" }
-
-fn find_lock(folder: Path) -> io.File? {
-  io.open(lock_path(folder)) catch io.Error { reason: :missing, .. } { return none }
+fn find_lock(site: Site) -> io.File? {
+  site.own.open(lock_name) catch io.Error { reason: :missing, .. } { return none }
 }
 
 // Waits for the stage's lock, which lasts until the file is closed. It isn't `io.lock`, whose file
 // only one user could open.
-fn take_turn(folder: Path) -> io.File {
+fn take_turn(site: Site) -> io.File {
   claim if succeeds { io.File.lock(shared: false) returned _ }
 
-  file = io.open_to_write(
-    lock_path(folder),
-    durable: false,
-  ) catch io.Error { reason: :missing, .. } {
-    fail not_set_up(folder)
+  file = site.own.open_to_write(lock_name, durable: false) catch io.Error { reason: :missing, .. } {
+    fail not_set_up(site.path)
   }
 
   file.lock()
   file
 }
 
-fn not_set_up(folder: Path) -> error.Error {
-  error.other("{folder} isn't a stage yet. Run its setup command first")
-}
-
 // Returns the saved stage, brought up to date with what its wrappers have done since.
-fn load_latest(folder: Path) -> Stage {
-  var current = load(folder) else fail not_set_up(folder)
+fn load_latest(site: Site) -> Stage {
+  var current = load(site) else fail not_set_up(site.path)
   spec loaded = current
   for id in current.alive_parts() {
     invariant stage.keeps_takes(loaded, current)
     invariant identical(current.next_numbers, loaded.next_numbers)
 
-    current.set_progress(
-      id,
-      presence.check(folder, current.part_key(id), current.part(id).progress),
-    )
+    current.set_progress(id, presence.check(site, current.part_key(id), current.part(id).progress))
   }
 
   current
 }
 
 // The record is replaced whole, so this needs no lock. But its parts may have got further since.
-pub fn load(folder: Path) -> Stage? {
+pub fn load(site: Site) -> Stage? {
   // A record that's damaged or can't be read never passes for a missing one.
-  claim if succeeds and result is none { io.read failed io.Error { reason: :missing, .. } }
+  claim if succeeds and result is none { io.Folder.read failed io.Error { reason: :missing, .. } }
 
-  path = record_path(folder)
-  saved = io.read(path) catch io.Error { reason: :missing, .. } { return none }
-  json.decode_saved<Stage>(saved) catch e { fail error.other("{path} is damaged: {e}") }
+  saved = site.own.read(record_name) catch io.Error { reason: :missing, .. } { return none }
+  json.decode_saved<Stage>(saved) catch e {
+    fail error.other("{site.own.name_of(record_name)} is damaged: {e}")
+  }
 }
 
 // It borrows the locked file, so that a caller can't have dropped the lock by now.
-fn save(folder: Path, current: Stage, _turn: io.File) {
-  io.save(record_path(folder), json.encode(current))
+fn save(site: Site, current: Stage, _turn: io.File) {
+  site.own.save(record_name, json.encode(current))
 }

@@ -11,6 +11,7 @@ import ./names { Name }
 import ./presence { Presence }
 import ./progress { Progress }
 import ./recorder { Fact, Invocation }
+import ./sites { Site }
 import ./stage { Stage }
 import ./store
 import ./takes { Arrival, Take }
@@ -29,10 +30,11 @@ pub fn roll(
 ) -> u8 {
   // No recorder starts until the record with its part in it has been saved, and synced.
   claim never uses programs except [record]
-  claim before record(_, place, arrival, _, _, _) {
+  claim before record(site, place, arrival, _, _, _) {
     arrival.recorder == name
-      and last io.save(path, saved, durable) returned _
-      and path == store.record_path(folder)
+      and last io.Folder.save(own, path, saved, _, durable) returned _
+      and own == site.own
+      and path == store.record_name
       and durable
       and any current: Stage {
         json.spells(saved, current) and has_new_part(current, place, name)
@@ -42,18 +44,24 @@ pub fn roll(
   // A take is numbered past the folders of the shot that it's opened in.
   claim before Stage.admit(current, _, highest) {
     last layout.highest_number(searched, shot) returned found
-      and searched == folder
+      and (any Site.resolve(_) returned site { searched == site.path })
       and shot == current.shot
       and found == highest
   }
 
+  // It finds its stage once, and stays with it.
+  claim Site.open.calls.size <= 1
+
   // The clocks are read before any file, so that a slow disk or a busy lock can't make it late.
   launched = clocks.read_now(boot: "")
   arrival = Arrival { recorder: name, at: Reading { ..launched, boot: clocks.boot_id() }, rejoins }
-  code = record(folder, join(folder, arrival), arrival, program, arguments, cut_signal)
+  site = Site.resolve(folder)
+  place = join(site, arrival)
+  joined = copy place.joined
+  code = record(site, place, arrival, program, arguments, cut_signal)
 
   // The recording is over either way, and the next command will find how it ended.
-  store.settle(folder) catch e { Log.line("slate: can't save the end of the part: {e}") }
+  store.settle(site, joined) catch e { Log.line("slate: can't save the end of the part: {e}") }
   code
 }
 
@@ -69,19 +77,19 @@ spec fn tells(told: [exec.Variable], name: Str, value: [u8]) -> Bool {
   any variable in told { variable.name.text() == name and variable.value == value }
 }
 
-fn join(folder: Path, arrival: Arrival) -> Place {
-  store.change(folder, (edit current) => {
-    id = current.admit(arrival, layout.highest_number(folder, current.shot))
+fn join(site: Site, arrival: Arrival) -> Place {
+  store.change(site, (edit current) => {
+    id = current.admit(arrival, layout.highest_number(site.path, current.shot))
     Place {
       joined: current.takes[id.take_at],
       part_at: id.part_at,
-      presence: presence.announce(folder, current.part_key(id)),
+      presence: presence.announce(site, current.part_key(id)),
     }
   })
 }
 
 fn record(
-  folder: Path,
+  site: Site,
   take place: Place,
   arrival: Arrival,
   program: Setting,
@@ -98,13 +106,14 @@ fn record(
   // Its folder is on disk by then, which keeps the take's number if the record is lost.
   claim before exec.start(_, _) {
     any io.make_folders(made, durable) returned _ {
-      made == layout.part_folder(folder, label, arrival.recorder, part) and durable
+      made == layout.part_folder(site.path, label, arrival.recorder, part) and durable
     }
   }
 
   joined = take place.joined
   number = joined.part_number(place.part_at)
-  destination = layout.part_folder(folder, joined.label, arrival.recorder, number)
+  destination = layout.part_folder(site.path, joined.label, arrival.recorder, number)
+  site.check_path()
   io.make_folders(destination)
   facts = facts_for(joined, arrival.recorder, number, io.real_path(destination))
   Log.line("slate: {arrival.recorder} is in {joined.label.name()}, part {number}")
@@ -112,7 +121,7 @@ fn record(
     Log.line("slate: {arrival.recorder} missed the roll, and won't count toward this take")
   }
 
-  var latest = Progress {}, lookout = Lookout(folder, joined)
+  var latest = Progress {}, lookout = Lookout(joined)
   recorder.run(
     Invocation { program, arguments, facts, cut_signal },
     () => clocks.read_now(arrival.at.boot).on_clock_of(joined.opened),
@@ -120,7 +129,7 @@ fn record(
       latest.note(event)
       place.presence.publish(latest)
     },
-    () => lookout.sees_cut(),
+    () => lookout.sees_cut(site),
   )
 }
 

@@ -247,3 +247,22 @@ test "$(slate cut --wait 20s)" = 'fifty_T001 complete'
 cut=$(slate sheet fifty | sed -n '2s/^  cut: //p')
 test "$(slate sheet fifty | grep -c " to $cut, stopped with code 143")" = 50
 wait
+
+echo "A wrapper stays with its stage when its link is changed, and then its folder is renamed."
+rm -r stage
+slate setup camera
+"$PROGRAM" other setup camera
+ln -s stage today
+"$PROGRAM" today roll camera ./plain 2> warnings &
+wrapper=$!
+wrappers="$wrappers $wrapper"
+is_up untitled/T001/camera.1
+ln -sfn other today
+mv stage moved
+cp -r moved stage
+eventually grep -q "can't hear a cut" warnings
+before=$(ls -liR --full-time stage other)
+test "$("$PROGRAM" moved cut --wait 20s)" = 'untitled_T001 complete'
+expect_exit 143 wait $wrapper
+test "$(ls -liR --full-time stage other)" = "$before"
+test "$(wc -l < warnings)" = 2

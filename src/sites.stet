@@ -1,0 +1,58 @@
+// Keeps a command with the stage that it found, wherever that stage's path leads later.
+import error
+import io
+import system
+
+pub type Site {
+  // The way to its shots, which may be links. Call `check_path` before you go by it.
+  pub readonly path: Path,
+  // Its .slate folder. That's held open, so nothing in it is ever another stage's.
+  pub readonly own: io.Folder,
+}
+
+pub fn Site.open(folder: Path) -> Site {
+  own = io.Folder.open_to_edit(own_path(folder)) catch io.Error { reason: :missing, .. } {
+    fail not_set_up(folder)
+  }
+
+  Site { path: folder, own }
+}
+
+pub fn Site.open_to_read(folder: Path) -> Site {
+  claim before not_set_up(_) {
+    io.Folder.open_to_read failed io.Error { reason: :missing, .. }
+  }
+
+  own = io.Folder.open_to_read(own_path(folder)) catch io.Error { reason: :missing, .. } {
+    fail not_set_up(folder)
+  }
+
+  Site { path: folder, own }
+}
+
+pub fn Site.create(folder: Path) -> Site {
+  io.make_folders(own_path(folder))
+  Site.open(folder)
+}
+
+// Opens a stage by a path with no links in it, for a command that has to outlast a change of one.
+pub fn Site.resolve(folder: Path) -> Site {
+  if not io.exists(own_path(folder)) { fail not_set_up(folder) }
+  Site.open(system.any_path(io.real_path(folder)))
+}
+
+// Fails unless its path still leads to it.
+pub fn Site.check_path(self) {
+  is_there = io.stat(own_path(@path)) is some(there)
+    and @own.stat() is some(held)
+    and there.is_same_file(held)
+  if not is_there {
+    fail error.other("the stage at {@path} has been moved or removed")
+  }
+}
+
+pub fn not_set_up(folder: Path) -> error.Error {
+  error.other("{folder} isn't a stage yet. Run its setup command first")
+}
+
+fn own_path(folder: Path) -> Path { "{folder}/.slate" }
