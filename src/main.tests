@@ -1277,6 +1277,31 @@ fn hold_lock(time: Duration) {
   file.unlock()
 }
 
+test "a start that was held up, and reaches the record between two others, joins their take" {
+  on_stage(() => {
+    expect run_command("stage setup camera sound").exit_code == 0
+    (_, first) = tasks.all(
+      () => main_host().run_function(() => hold_lock(1s) catch e { panic("{e}") }),
+      () => {
+        wait(100ms)
+        waiting = start_command("stage roll camera steady")
+        wait(100ms)
+        waiting.signal(:stop)
+        waiting
+      },
+    )
+    wait(3s)
+    retry = start("camera")
+    first.signal(:cont)
+    wait(500ms)
+    sound = start("sound")
+    expect first.stderr() == "slate: camera is in 12A_T001, part 2\n"
+    expect sound.stderr() == "slate: sound is in 12A_T001, part 1\n"
+    stop([first, retry, sound])
+    expect sheet_of("").starts_with("12A_T001  complete")
+  })
+}
+
 test "interrupting the wait leaves the take closed and its recorder finishing" {
   on_stage(() => {
     camera = start("camera", "stubborn")
