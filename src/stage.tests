@@ -473,15 +473,20 @@ fn Model.is_cut(self) -> Bool {
 
 fn Model.start(edit self, member: Member, rejoins: Bool, second: Int, step: Int) {
   is_held = required_members.any(other => @records(other)) and not @records(member)
+  is_recorded = @runs.any(run => run.is_recording)
+  is_near = @runs.any(run => (second - run.began).abs() <= 2)
+  was_overtaken = is_recorded and @runs.any(run => second < run.began)
   if @is_closed {
     self = Model { number: @number + 1, rolled: second }
-  } else if @number > 0 and second <= @rolled + 2 and @runs.all(run => run.member != member) {
+  } else if @runs.first() is some(opener)
+      and opener.began - 2 <= second <= @rolled + 2
+      and @runs.all(run => run.member != member) {
     if @is_cut() {
       @rolled = second
       @rolled_in_step = step
     }
-  } else if not (rejoins and @runs.any(run => run.is_recording))
-      and (@is_cut() or not (is_held or @runs.any(run => second <= run.began + 2))) {
+  } else if not (rejoins and is_recorded)
+      and (@is_cut() or not (is_held or is_near or was_overtaken)) {
     self = Model { number: @number + 1, rolled: second }
   }
 
@@ -518,7 +523,11 @@ fn Stage.observe(edit self, member: Member, happen: fn(edit Progress)) {
   }
 }
 
-test "whoever starts and stops, the stage agrees with a plain model" (steps: List<Step>) {
+test "whoever starts and stops, the stage agrees with a plain model" (
+  steps: List<Step>,
+  slow: Member,
+  held_up: SmallNumber,
+) {
   var current = stage_of_three(), model = Model {}, second = 0
   for at, step in steps {
     now = reading(1s * second)
@@ -554,5 +563,11 @@ test "whoever starts and stops, the stage agrees with a plain model" (steps: Lis
       expect newest.is_cut() == model.is_cut()
       expect Member.all.all(member => newest.made_roll(member.name) == model.made_roll(member))
     }
+
+    // So does a start that was held up until now. It's tried on copies.
+    began = second - held_up
+    var trial = copy current, expected = copy model
+    expected.start(slow, false, began, at)
+    expect trial.start(slow.name, 1s * began) == "12A_T{expected.number.zero_pad(3)}"
   }
 }

@@ -17,7 +17,8 @@ pub type Change =
 
 // Whatever went before, those who start within the window of the first of them all get its take,
 // in any order, and none is refused. The shot, its next number, the setup and the folders on disk
-// may change in between. The window is that take's own.
+// may change in between. The window is that take's own. A start that began earlier still, however
+// long it was held up, never splits them.
 pub fn crew_stays_together(
   take current: Stage,
   first: Arrival,
@@ -41,10 +42,11 @@ pub fn crew_stays_together(
 
     match change {
       :starts(other, highest_on_disk) => {
-        is_crew = (other.at.on_clock_of(shared.opened) - began).abs() <= shared.setup.window
+        time = other.at.on_clock_of(shared.opened)
+        is_crew = time < began or time - began <= shared.setup.window
         id = current.admit(other, highest_on_disk) catch _ { return not is_crew }
 
-        // A start outside the window may open the next take, and then this one can't be joined.
+        // A start after the window may open the next take, and then this one can't be joined.
         if id.take_at != take_at { return not is_crew }
       }
       :names_shot(shot) => current.name_shot(shot)
