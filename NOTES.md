@@ -1,10 +1,10 @@
 # Notes
 
 ## Open questions about the spec
-None.
+- **Should a held-up start also join a take that nobody is recording?** Say that the first of a pair crashes at once, and an old start reaches the record before the second does. The ticket says that such a start never splits a pair, but also that it's judged as before unless someone is recording. We follow the second, so it opens the next take, and the second recorder doesn't get the first's (rules 1 and 17). The alternative is to let it add a part to a take that's over.
 
 ## Rules that must always hold
-1. Recorders that start within the window of each other get the same take number, whichever is first, so long as no recorder stops or ends between their starts, their take isn't closed between them, none uses `--rejoin`, and none is held up until a start from outside that window has overtaken it and opened the next take. If the setup changes, a take keeps the window that it opened with.
+1. Recorders that start within the window of each other get the same take number, whichever is first, so long as no recorder stops or ends between their starts, their take isn't closed between them, none uses `--rejoin`, and none is held up until a start from after that window has overtaken it and opened the next take. If the setup changes, a take keeps the window that it opened with.
 2. A number is never used twice within a shot, whatever crashes or is deleted, so long as either the record or that take's folder still has it. The owner accepts that limit.
 3. A take is called complete only if every required recorder covered a common stretch, and an unseen gap is never part of one.
 4. Changing the shot name never relabels a take that's already rolling.
@@ -20,6 +20,7 @@ None.
 14. Once `shot NAME --next NUMBER` has exited with 0, a crash doesn't lose the setting.
 15. A stage where nobody uses `--next` is numbered as before.
 16. A recorder's time counts only toward the take that it joined, on the stage where it joined.
+17. A start that began before two recorders that start together is never what splits them, so long as their take is being recorded, and is neither closed nor cut, when it reaches the record.
 
 ## Other rules that a user would notice
 - Unless the take is closed, a restart is told from the next take by a vote of the required recorders, which README.md gives with its limits.

@@ -81,6 +81,7 @@ A recorder is *stopped on purpose* if its wrapper is signaled, or if it exits wi
 | with `--rejoin`, while anyone is recording that take | adds a part to it |
 | after that take was cut | opens the next take |
 | within the window of any start in that take | adds a part to it |
+| before any one of that take's starts, and reaches the record while anyone is recording it | adds a part to it |
 | while a required recorder is recording that take, and it isn't | adds a part to it |
 | at any other time | opens the next take |
 
@@ -94,7 +95,8 @@ These rules have limits:
 - A recorder that has exited also looks as if it's recording, until the processes that it left have gone. A restart in those 10 s or so needs `--rejoin`.
 - If a recorder's second run is stopped on purpose, and its first then crashes, it counts as stopped. With two required recorders, its restart needs `--rejoin`.
 - A recorder that isn't required, such as a witness, keeps a take open if it keeps restarting. If the crew fails and starts again meanwhile, two performances can show as one complete take.
-- Only the newest take can be joined. So if a start is held up, and one from outside its window overtakes it and opens the next take, it's split from those that it started with.
+- Only the newest take can be joined. So if a start is held up, and one from after its window overtakes it and opens the next take, it's split from those that it started with.
+- A start that was held up for longer than the window opens the next take if nobody is recording the newest, as when its only recorder has just crashed.
 
 ## Unseen time
 A wrapper checks on its recorder every 200 ms, and the recorder's start counts as a check. When more than 2 s pass between two checks that see it alive, as in a paused container or while the machine sleeps, the time between them isn't credited. Credit resumes at the later check. The part keeps its start, end, state and vote, and its line on the sheet ends with each gap:
@@ -128,10 +130,10 @@ The proofs take the record, the clocks and what each wrapper sees as given. They
 
 **Who belongs together,** in a take that isn't closed.
 - A take is cut exactly when the vote above says so. A part counts as stopped on purpose exactly when its wrapper has noted a signal or an exit with 0, even if that wrapper is then killed. Checking on a wrapper never undoes a stop that's in the record.
-- If a recorder starts without `--rejoin`, all who then start within the window of it get its take, whatever went before. The window is the one that the take opened with, and a new shot, next number, setup or take folder makes no difference. That lasts until the take is closed, the record gets news of a stop or an end in it, or a start from outside that window opens the next take.
+- If a recorder starts without `--rejoin`, all who then start within the window of it get its take, whatever went before. The window is the one that the take opened with, and a new shot, next number, setup or take folder makes no difference. That lasts until the take is closed, the record gets news of a stop or an end in it, or a start from after that window opens the next take. A start that began earlier gets that take too, however long it was held up.
 - A recorder that starts within the newest take's window, and isn't in it yet, joins it. If the take was cut, then it no longer is, its window runs again, and exactly the parts that had been stopped on purpose lose their vote. No other start rolls a take afresh.
-- Until the cut, a recorder that starts within the window of any start in the newest take joins it. With `--rejoin`, it joins whenever anyone is recording that take. After the cut, any other start opens the next take, unless it rolls this one afresh.
-- Past those windows, and without `--rejoin`, a recorder joins the newest take exactly when it isn't cut, a required recorder is recording it, and this one isn't. So one that isn't required doesn't keep it open by running on.
+- Until the cut, a recorder that starts within the window of any start in the newest take joins it. So does one that began before any of those starts, if anyone is recording it. With `--rejoin`, it joins whenever anyone is recording that take. After the cut, any other start opens the next take, unless it rolls this one afresh.
+- Past those windows, and without `--rejoin`, a recorder that began after all of its starts joins the newest take exactly when it isn't cut, a required recorder is recording it, and this one isn't. So one that isn't required doesn't keep it open by running on.
 - A recorder that's still finishing doesn't change which take anyone gets, if it was told to stop or a later take has opened. It doesn't count toward a later take either: a new take has only its opener's part, and a part never moves.
 
 **Calling cut.**

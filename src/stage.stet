@@ -352,10 +352,18 @@ pub fn Stage.admit(edit self, arrival: Arrival, highest_on_disk: Int) -> PartId 
     succeeds and result.take_at == count - 1
   }
 
+  // And so does one that began before any of its starts, while anyone is recording it.
+  claim if (old @takes).last() is some(newest)
+      and was_overtaken(newest, arrival)
+      and not newest.is_cut() {
+    succeeds and result.take_at == count - 1
+  }
+
   // Past the windows, only a required recorder keeps a take open, and it does so until the cut.
   claim if succeeds
       and (old @takes).last() is some(newest)
       and not can_rejoin(newest, arrival)
+      and not was_overtaken(newest, arrival)
       and not is_in_window(newest, arrival)
       and every part in newest.parts { not starts_within(newest, part.arrived, arrival) } {
     (result.take_at == count - 1)
@@ -404,6 +412,11 @@ spec fn is_new_to(one: Take, arrival: Arrival) -> Bool {
 
 spec fn can_rejoin(one: Take, arrival: Arrival) -> Bool {
   arrival.rejoins and any part in one.parts { part.progress.state is :running }
+}
+
+spec fn was_overtaken(one: Take, arrival: Arrival) -> Bool {
+  (any part in one.parts { arrival.at.on_clock_of(one.opened) < part.arrived })
+    and any part in one.parts { part.progress.state is :running }
 }
 
 fn Stage.stragglers(self) -> List<Straggler> {

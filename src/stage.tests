@@ -291,6 +291,24 @@ test "a start that was slow to get the lock doesn't split two others" {
   expect current.start("camera", 11s) == "12A_T001"
 }
 
+test "a held-up start joins if it began before any one of the take's starts" {
+  var current = rolling(["camera", "sound"])
+  _ = current.start("witness", 1m)
+  (time, expected) = each((0s - 1h, "12A_T001"), (30s, "12A_T001"), (62001ms, "12A_T002"))
+  expect current.start("camera", time) == expected
+}
+
+test "a held-up start opens the next take if the newest is closed, cut or not being recorded" {
+  var current = rolling(["camera", "sound"])
+  match each(0..3) {
+    0 => current.close(0, reading(1s))
+    1 => current.mark("sound", :stopped(0))
+    else => for recorder in ["camera", "sound"] { current.mark(recorder, :crashed(1)) }
+  }
+
+  expect current.start("camera", 0s - 4s) == "12A_T002"
+}
+
 test "a recorder that's started twice at once doesn't split the take" {
   var current = rolling()
   expect current.start("camera", 1s) == "12A_T001"

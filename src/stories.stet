@@ -39,6 +39,7 @@ pub fn crew_stays_together(
     invariant current.takes[take_at].setup == shared.setup
     invariant first_at < current.takes[take_at].parts.size
       and current.takes[take_at].parts[first_at].arrived == began
+      and current.takes[take_at].parts[first_at].progress.state is :running
 
     match change {
       :starts(other, highest_on_disk) => {

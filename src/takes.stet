@@ -237,6 +237,9 @@ pub fn Take.accepts(self, arrival: Arrival) -> Bool {
   if @is_cut() { return false }
   if @parts.any(part => @are_together(part.arrived, now)) { return true }
 
+  // It was held up, and opening the next take would split those who overtook it.
+  if @has_anyone_recording() and @parts.any(part => now < part.arrived) { return true }
+
   // It's restarting or late, unless its own last run is still going, and so must be finishing.
   @setup.required.any(recorder => @is_recording(recorder)) and not @is_recording(arrival.recorder)
 }
