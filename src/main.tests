@@ -1487,3 +1487,30 @@ test "the record only has a field that earlier versions refuse while a number is
     expect read_file("stage/.slate/stage.json") is some(used) and not used.contains("next_numbers")
   })
 }
+
+fn saved_record() -> Text {
+  read_file("stage/.slate/stage.json") else panic("there's no record")
+}
+
+test "a restart is numbered past a part that the record has lost, which gets no line" {
+  on_stage(() => {
+    expect run_command("stage setup camera --window 24h").exit_code == 0
+    expect start("camera", "crashes").wait_for_exit(5s) == 3
+    backup = saved_record()
+    expect start("camera", "crashes").wait_for_exit(5s) == 3
+    write_file("stage/.slate/stage.json", backup)
+    third = start("camera", "crashes \{dir} \{part} \{file}")
+    dir = "/here/stage/12A/T001/camera.3"
+    expect Exec.calls[2][1..4] == [dir, "3", "{dir}/12A_T001_camera_p3"]
+    expect third.wait_for_exit(5s) == 3
+    expect sheet_of("") == """
+      12A_T001  complete
+        common: 0s to 4s (4s)
+        common: 8s to 12s (4s)
+        camera part 1: 0s to 4s, failed with code 3
+          12A/T001/camera.1/clip  4 bytes
+        camera part 3: 8s to 12s, failed with code 3
+          12A/T001/camera.3/clip  4 bytes
+      """
+  })
+}
