@@ -1514,3 +1514,37 @@ test "a restart is numbered past a part that the record has lost, which gets no 
       """
   })
 }
+
+type Mending = rolls(is_camera: Bool) | oldest_is_killed | backs_up | swaps_in_backup | restores
+
+test "whichever record is put back, each run gets a new folder, and only its own time" (
+  steps: [Mending; 10],
+) {
+  on_stage(() => {
+    expect run_command("stage setup camera sound --window 24h").exit_code == 0
+    var running: List<HostProcess> = [start("camera")], backup = saved_record()
+    for step in steps {
+      match step {
+        :rolls(is_camera) => {
+          name = if is_camera { "camera" } else { "camera.1" }
+          stem = "/here/stage/12A/T001/{name}"
+          earlier = takes_given().count(dir => dir.cut_last('.').0 == stem)
+          running.push(start(name))
+          expect takes_given().last() == "{stem}.{earlier + 1}"
+        }
+        :oldest_is_killed => if not running.is_empty() { running.remove(0).signal(:kill) }
+        :backs_up => backup = saved_record()
+        :swaps_in_backup =>
+          write_file("stage/.slate/stage.json", replace(edit backup, saved_record()))
+        :restores => write_file("stage/.slate/stage.json", backup)
+      }
+
+      wait(300ms)
+      for part in newest_take().parts {
+        if part.progress.recorded is some(stretch) {
+          expect 0s <= stretch.from - part.arrived < 100ms
+        }
+      }
+    }
+  })
+}
