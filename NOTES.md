@@ -8,7 +8,7 @@
 2. A number is never used twice within a shot, whatever crashes or is deleted, so long as either the record or that take's folder still has it. The owner accepts that limit.
 3. A take is called complete only if every required recorder covered a common stretch, and an unseen gap is never part of one.
 4. Changing the shot name never relabels a take that's already rolling.
-5. A recorder that restarts midway adds a part, and never overwrites an earlier one.
+5. A recorder that restarts midway adds a part, and is never given a folder that an earlier part has used, so long as the record has that part or its folder is still there.
 6. A recorder that's still finishing the last take neither holds up the next one nor counts toward it.
 7. A recorder that isn't required never keeps a take open for more than a window after its latest start, except for `--rejoin`. So a witness that keeps restarting can keep one open, and merge two performances. The owner accepts that limit.
 8. A recorder that starts in a take within the window of its first required start has made the roll, whatever the recorders that aren't required did.
@@ -39,6 +39,8 @@
 - If a take folder with the waiting number, or a higher one, appears before the take opens, the take is numbered past that folder, and the waiting number is dropped.
 - If `--next` can't be saved, the old record is put back. If the disk refuses that too, after the record was replaced, it exits with 1 and says that the change couldn't be undone.
 - Numbers that are passed over get no sheet and no folder.
+- Only a folder or a link with exactly a part's name, such as camera.2, counts as a part. A file with such a name is only passed over if it's in the way.
+- A start that would join a take fails if that take's folder is there but can't be listed.
 - A damaged record is reported and never overwritten, and nothing rolls until it's mended or removed.
 - A recorder that isn't required may join. It's on the sheet, but has no vote on the cut, and no say in the common stretch.
 - A part's time runs from the start of its program until it exits, is told to stop or is first suspended, or until its take is closed. slate can't see a recorder's own warm-up.

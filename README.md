@@ -125,6 +125,9 @@ If `--next` fails, the shot's name and any waiting number stay as they were. The
 
 Earlier versions of slate refuse a record while a number is waiting in it, so upgrade all of a stage's wrappers before you use `--next`.
 
+## Part numbers
+A part is numbered past all of its recorder's parts in that take, in the record or as folders. So if you put an older record back during a take, a restart overwrites nothing. A part that the record has lost keeps its files, but gets no line on the sheet and no credit. Once a part has passed over a number, earlier versions of slate refuse the record.
+
 ## What's proved
 The proofs take the record, the clocks and what each wrapper sees as given. They assume that only slate changes the record, and that a stage's folder isn't replaced just as a command lists or makes its takes' folders. A *recorder* here is the program that its wrapper started. For `sh -c` that's the shell, so a program that's suspended inside it gets a warning, but its part keeps its credit.
 
@@ -151,7 +154,7 @@ The proofs take the record, the clocks and what each wrapper sees as given. They
 - A number waits until a take opens in its shot or `--next` replaces it. That's proved of each kind of change to the record. That a whole command, such as `setup`, keeps the current shot's number is only tested.
 - Setting one shot's number changes neither another's waiting number nor the take that a start in another gets.
 - No command drops or relabels a take that it loaded, changes its setup or drops its parts, and none saves over a record that it couldn't read. Naming a shot changes no take. A wrapper whose part has ended only saves a record that has its take.
-- A start adds a part to the newest take, and changes no earlier part. A restart has a higher part number than that recorder's earlier parts in the record. Parts that differ in take, recorder or number get differently named folders. That doesn't protect a part that the record has lost, as when a backup is put back during a take.
+- A start adds a part to the newest take, and changes no earlier part. A restart has a higher part number than that recorder's earlier parts in the record. Parts that differ in take, recorder or number get differently named folders. For a start that joins a take, slate works out a number whose folder's name isn't in the listing that it's given. Listing the right folder, and giving the part that very number, are only tested.
 - A wrapper doesn't start its recorder until the record with its new part, and that part's folder, are both on disk. `SLATE_TAKE` and `SLATE_PART` name that part.
 
 **The sheet,** given the files that were found.
@@ -168,6 +171,7 @@ The proofs take the record, the clocks and what each wrapper sees as given. They
 - How long `cut --wait` waits, and the lines that it prints about who's missing or finishing. That a cut outlasts a kill or a power cut is simulated. No test runs wrappers as different users.
 - That `--next` puts the old record back if its save fails, and that its number outlasts a kill or a power cut. Those are simulated. That numbers which are passed over get no sheet and no folder.
 - That a command stays with its stage when a link is changed or a folder is renamed, and that a wrapper warns when it can't hear a cut.
+- That a part is numbered past every folder of its recorder's, and that no part gets the time of one that the record has lost.
 - What happens at a terminal, and the warning of a suspension. test/terminal.py tries those at a real prompt, and needs Python.
 - Reading the command line, refusing a shot that can't have a folder, and telling a recorder its other variables and its words.
 - Finding a part's files, choosing which sheets to print, and the rest of the sheet: its times, cut, parts, gaps, files and reasons, and telling `rolling` from `finishing`.

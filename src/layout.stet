@@ -6,8 +6,10 @@ import ./takes { Label, Take }
 
 fn take_folder_name(number: Int) -> Text { "T{number.zero_pad(3)}" }
 
+fn part_folder_name(recorder: Str, number: Int) -> Text { "{recorder}.{number}" }
+
 fn part_place(label: Label, recorder: Str, part_number: Int) -> Text {
-  "{label.shot}/{take_folder_name(label.number)}/{recorder}.{part_number}"
+  "{label.shot}/{take_folder_name(label.number)}/{part_folder_name(recorder, part_number)}"
 }
 
 // No two parts share a folder, so none overwrites another's files, or gets the credit for them.
@@ -93,3 +95,32 @@ fn highest_among(folders: [Text]) -> Int {
 }
 
 fn number_of(folder: Str) -> Int? { (try folder.strip_prefix("T")).to_int() }
+
+// Returns how many numbers the recorder's next part in this take has to pass over, for the folders
+// that the record doesn't know of.
+pub fn numbers_to_skip(stage: Path, of: Take, recorder: Str) -> Size {
+  folder: Path = "{stage}/{of.label.shot}/{take_folder_name(of.label.number)}"
+  entries = io.list(folder) catch io.Error { reason: :missing, .. } { return 0 }
+  recorded = takes.highest_part(of.parts, recorder)
+  Size.of(next_part(entries, recorder, recorded) - recorded - 1)
+    else fail io.error(folder, :too_large)
+}
+
+fn next_part(entries: [io.Entry], recorder: Str, recorded: Int) -> Int {
+  // It's past the parts in the record, and nothing that's there has its folder's name.
+  claim result > recorded
+  claim every entry in entries { entry.name != part_folder_name(recorder, result) }
+
+  on_disk = entries.filter_map(entry => part_number_of(entry, recorder)).max() else 0
+  var number = max(recorded, on_disk) + 1
+
+  // A file isn't a part, but it may be in the way.
+  while entries.any(entry => entry.name == part_folder_name(recorder, number)) { number += 1 }
+  number
+}
+
+fn part_number_of(entry: io.Entry, recorder: Str) -> Size? {
+  number = try (try entry.name.strip_prefix("{recorder}.")).to_int()
+  if entry.stat.kind is :file or entry.name != part_folder_name(recorder, number) { return none }
+  Size.of(number)
+}

@@ -132,11 +132,15 @@ fn set_up(folder: Path, options: SetupOptions) {
 }
 
 fn name_shot(site: Site, name: Name) {
-  store.change(site, (edit current) => {
-    // Every roll uses the shot's folder, so find out now if it can't, and not on "action".
-    layout.check_shot(site.path, name)
-    current.name_shot(name)
-  })
+  store.change(
+    site,
+    (edit current) => {
+      // Every roll uses the shot's folder, so find out now if it can't, and not on "action".
+      layout.check_shot(site.path, name)
+      current.name_shot(name)
+    },
+    _ => {},
+  )
 }
 
 fn set_next(site: Site, name: Name, number: BoardNumber) {

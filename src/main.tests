@@ -1548,3 +1548,55 @@ test "whichever record is put back, each run gets a new folder, and only its own
     }
   })
 }
+
+test "only a recorder's own folders move its number, and a file only if it's in the way" {
+  (entry, part) = each(
+    ("camera.10/clip", 11),
+    ("camera.10", 2),
+    ("camera.2", 3),
+    ("camera.010/clip", 2),
+    ("camera.5.7/clip", 2),
+    ("camera.-3/clip", 2),
+    ("camera.9223372036854775807/clip", 2),
+    ("sound.10/clip", 2),
+  )
+  on_stage(() => {
+    _ = start("camera")
+    write_file("stage/12A/T001/{entry}", "data")
+    expect start("camera").stderr() == "slate: camera is in 12A_T001, part {part}\n"
+
+    // Earlier versions refuse this field.
+    expect saved_record().contains("skipped") == (part != 2)
+    delete("stage/12A")
+    expect start("camera").stderr() == "slate: camera is in 12A_T001, part {part + 1}\n"
+  })
+}
+
+test "a take whose folder can't be listed isn't joined blindly, and doesn't hold up the next" {
+  on_stage(() => {
+    _ = start("camera")
+    main_host().edit_disk(disk => disk.denied = ["stage/12A/T001"])
+    expect run_command("stage roll camera quick").exit_code == 125
+    expect newest_take().parts.size == 1
+    expect next_take() == "12A_T002"
+  })
+}
+
+test "restarts that race with an older record being put back get different folders" {
+  on_stage(() => {
+    expect run_command("stage setup camera --window 24h").exit_code == 0
+    _ = start("camera")
+    backup = saved_record()
+    roll = `stage roll camera crashes {dir}`
+    delay = each(0..12)
+    _ = tasks.all(
+      () => run_command(roll),
+      () => run_command(roll),
+      () => {
+        wait(2ms * delay)
+        write_file("stage/.slate/stage.json", backup)
+      },
+    )
+    expect Set.of(takes_given()).size == 3
+  })
+}

@@ -67,7 +67,7 @@ fn wait_for_parts(site: Site, closed: Take, limit: Duration) -> List<Size> {
   deadline = Clock.monotonic() + limit
   var unfinished = sheet.part_order(closed).filter(at => closed.parts[at].progress.state.is_alive())
   loop {
-    unfinished.retain(at => presence.is_alive(site, closed.part_key(at)))
+    unfinished.retain(at => presence.is_alive(site, closed.part_key(at), closed.parts[at]))
     left = deadline - Clock.monotonic()
     if unfinished.is_empty() or left <= 0s { return unfinished }
     _ = tasks.sleep(min(left, poll_interval))

@@ -6,19 +6,28 @@ import io
 import json
 import ./progress { Progress }
 import ./sites { Site }
+import ./takes { Part }
 
 // Its folder is held open, since a record that has lost this part may give its key to another.
 pub type Presence { folder: io.Folder, lock: io.File, has_warned: Bool = false }
 
 fn folder_of(key: Str) -> Text { "live/{key}" }
 
+// A lock file says whose it is, since a record that's put back may have another part with its key.
+fn owner(part: Part) -> Text { "{part.recorder} {part.arrived}" }
+
 // The part counts as alive until the result is dropped. Call this with the stage locked.
-pub fn announce(site: Site, key: Str) -> Presence {
-  site.own.remove_tree(folder_of(key), durable: false)
+pub fn announce(site: Site, key: Str, part: Part) -> Presence {
+  site.own.remove_tree(folder_of(key), durable: false) catch io.Error { reason: :not_empty, .. } {
+    // The wrapper of a part that the record has lost was just writing there.
+    site.own.remove_tree(folder_of(key), durable: false)
+  }
+
   site.own.make_folders(folder_of(key), durable: false)
   folder = site.own.subfolder(folder_of(key))
   lock = folder.open_to_write("lock", durable: false)
   lock.lock(wait: 0s)
+  lock.add(owner(part))
   Presence { folder, lock }
 }
 
@@ -35,18 +44,26 @@ pub fn Presence.publish(edit self, latest: Progress) {
   }
 }
 
-// Returns the latest on a part that was alive when `saved` was saved. Call this with the stage
-// locked.
-pub fn check(site: Site, key: Str, saved: Progress) -> Progress {
+// Returns the latest on a part that was alive when it was saved. Call this with the stage locked.
+pub fn check(site: Site, key: Str, part: Part) -> Progress {
   // A stop that has reached the record stays, whatever is left of the presence.
-  claim if succeeds and saved.state.is_stop() { result.state.is_stop() }
+  claim if succeeds and part.progress.state.is_stop() { result.state.is_stop() }
 
+  saved = part.progress
   folder = folder_of(key)
 
   // The lock is tested first. The other way round, a wrapper could finish in between, and seem
   // lost.
   has_wrapper = is_locked(site, "{folder}/lock")
   published = site.own.read("{folder}/progress") catch io.Error { reason: :missing, .. } { [] }
+
+  // An earlier version left it empty.
+  signed = site.own.read("{folder}/lock") catch io.Error { reason: :missing, .. } { [] }
+  if not signed.is_empty() and signed != owner(part).bytes {
+    var lost = saved
+    lost.lose_wrapper()
+    return lost
+  }
 
   // This file isn't synced, so a power cut may leave it unreadable, or out of date.
   var latest = json.try_decode<Progress>(published.utf8_lossy()) else saved
@@ -61,7 +78,9 @@ pub fn check(site: Site, key: Str, saved: Progress) -> Progress {
 
 // Says whether a part that's in the record has yet to end. This needs no lock, since its presence
 // is only removed once it has.
-pub fn is_alive(site: Site, key: Str) -> Bool { check(site, key, Progress {}).state.is_alive() }
+pub fn is_alive(site: Site, key: Str, part: Part) -> Bool {
+  check(site, key, part).state.is_alive()
+}
 
 fn is_locked(site: Site, path: Str) -> Bool {
   file = site.own.open(path) catch io.Error { reason: :missing, .. } { return false }

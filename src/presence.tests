@@ -5,27 +5,42 @@ with Fs, Disk, FileInfo, FileControl = FakeDisk.new()
 
 fn site() -> Site { Site.create("stage") }
 
+fn camera(progress: Progress = Progress {}) -> Part {
+  Part { recorder: "camera", arrived: Moment.epoch(), progress }
+}
+
 fn running_for(length: Duration) -> Progress {
   Progress { recorded: Stretch { from: Moment.epoch(), to: Moment.epoch() + length } }
 }
 
 test "a part whose progress can't be read keeps the credit that was saved" {
-  _ = announce(site(), "key")
+  _ = announce(site(), "key", camera())
   io.save("stage/.slate/live/key/progress", each("", `{"state":`))
-  expect check(site(), "key", running_for(5s)) == Progress { ..running_for(5s), state: :lost }
+  expect check(site(), "key", camera(running_for(5s)))
+    == Progress { ..running_for(5s), state: :lost }
 }
 
 test "a new part gets no credit from what a lost record's part left under its key" {
   io.make_folders("stage/.slate/live/key")
   io.save("stage/.slate/live/key/progress", json.encode(running_for(5s)))
-  _presence = announce(site(), "key")
-  expect check(site(), "key", Progress {}) == Progress {}
+  _presence = announce(site(), "key", camera())
+  expect check(site(), "key", camera()) == Progress {}
+}
+
+test "a part gets no credit from another's presence, but does from one of an earlier version" {
+  other =
+    each(Part { ..camera(), recorder: "sound" }, Part { ..camera(), arrived: Moment.from_ms(1) })
+  var presence = announce(site(), "key", other)
+  presence.publish(running_for(5s))
+  expect check(site(), "key", camera()) == Progress { state: :lost }
+  presence.lock.resize(0)
+  expect check(site(), "key", camera()) == running_for(5s)
 }
 
 test "a stop that was saved outlasts a power cut that brings back older progress" {
-  _ = announce(site(), "key")
+  _ = announce(site(), "key", camera())
   io.save("stage/.slate/live/key/progress", json.encode(running_for(1s)))
-  expect check(site(), "key", Progress { ..running_for(5s), state: :stopping }).state
+  expect check(site(), "key", camera(Progress { ..running_for(5s), state: :stopping })).state
     == :lost_stopping
 }
 
@@ -34,7 +49,7 @@ type Step = notes(progress.Event) | disk_fills | disk_is_cleared
 test "others see a stop exactly when the wrapper has noted one, whenever the disk is full" (
   steps: List<Step>,
 ) {
-  var presence = announce(site(), "key"), latest = Progress {}
+  var presence = announce(site(), "key", camera()), latest = Progress {}
   for step in steps {
     match step {
       :notes(event) => if latest.state.is_alive() {
@@ -45,10 +60,10 @@ test "others see a stop exactly when the wrapper has noted one, whenever the dis
       :disk_is_cleared => Disk.fullness = :not_full
     }
 
-    expect check(site(), "key", Progress {}).state.is_stop() == latest.state.is_stop()
+    expect check(site(), "key", camera()).state.is_stop() == latest.state.is_stop()
   }
 
   _ = take presence
-  found = check(site(), "key", Progress {}).state
+  found = check(site(), "key", camera()).state
   expect not found.is_alive() and found.is_stop() == latest.state.is_stop()
 }

@@ -225,8 +225,9 @@ pub fn Stage.close(edit self, take_at: Size, now: Reading) {
 }
 
 // Adds a part for the arrival, to the newest take or else to a new one. `highest_on_disk` is the
-// highest number that has a folder in the current shot, which this record may not know of.
-pub fn Stage.admit(edit self, arrival: Arrival, highest_on_disk: Int) -> PartId {
+// highest number that has a folder in the current shot, which this record may not know of. The
+// part passes over `skipped` numbers.
+pub fn Stage.admit(edit self, arrival: Arrival, highest_on_disk: Int, skipped: Size = 0) -> PartId {
   spec count = old @takes.size
 
   // Nobody joins a closed take, so if that's the newest, a start opens the next.
@@ -239,6 +240,7 @@ pub fn Stage.admit(edit self, arrival: Arrival, highest_on_disk: Int) -> PartId 
       and @takes[result.take_at].parts[result.part_at] == Part {
         recorder: arrival.recorder,
         arrived: arrival.at.on_clock_of(@takes[result.take_at].opened),
+        skipped,
       }
   }
 
@@ -392,7 +394,7 @@ pub fn Stage.admit(edit self, arrival: Arrival, highest_on_disk: Int) -> PartId 
 
   take_at = @takes.size - 1
   edit joined = @takes[take_at]
-  joined.join(arrival)
+  joined.join(arrival, skipped)
   PartId { take_at, part_at: joined.parts.size - 1 }
 }
 

@@ -19,12 +19,18 @@ pub fn set_up(site: Site, fresh: Stage) {
   save(site, current, turn)
 }
 
-pub fn change<T: Owned, E>(site: Site, apply: fn(edit Stage) -> T fails E) -> T {
+// `finish` runs once the change is on disk, and before any other can begin.
+pub fn change<T: Owned, E>(
+  site: Site,
+  apply: fn(edit Stage) -> T fails E,
+  finish: fn(T) fails E,
+) -> T {
   turn = take_turn(site)
   var current = load_latest(site)
   site.check_path()
   answer = apply(edit current)
   save(site, current, turn)
+  finish(answer)
   answer
 }
 
@@ -155,7 +161,7 @@ fn load_latest(site: Site) -> Stage {
     invariant stage.keeps_takes(loaded, current)
     invariant identical(current.next_numbers, loaded.next_numbers)
 
-    current.set_progress(id, presence.check(site, current.part_key(id), current.part(id).progress))
+    current.set_progress(id, presence.check(site, current.part_key(id), current.part(id)))
   }
 
   current

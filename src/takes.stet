@@ -1,4 +1,5 @@
 // One take, and the rule for who belongs to it. Every Moment here is on the take's own clock.
+import json { Json }
 import time
 import ./clocks { Reading }
 import ./names { Name }
@@ -18,7 +19,16 @@ pub data Label { shot: Name, number: Int }
 pub fn Label.name(self) -> Text { "{@shot}_T{@number.zero_pad(3)}" }
 
 // One run of one recorder.
-pub data Part { recorder: Name, arrived: Moment, progress: Progress = Progress {} }
+pub data Part {
+  recorder: Name,
+  arrived: Moment,
+  progress: Progress = Progress {},
+  // How many numbers it passed over, as those of parts that the record had lost.
+  skipped: Size = 0,
+}
+
+// An earlier version refuses a field that it doesn't know.
+pub Part is Json { omits_defaults = true }
 
 // A recorder that was still busy with an earlier take.
 pub data Straggler { recorder: Name, finishing: Label }
@@ -58,7 +68,12 @@ pub fn Take.has_part_of(self, recorder: Str) -> Bool {
 
 // Each recorder's parts are numbered from 1.
 pub fn Take.part_number(self, part_at: Size) -> Int {
-  @parts[..part_at].count(part => part.recorder == @parts[part_at].recorder) + 1
+  highest_part(@parts[..part_at + 1], @parts[part_at].recorder)
+}
+
+// Returns the number of the recorder's last part among a take's first parts, or 0.
+pub fn highest_part(parts: [Part], recorder: Str) -> Int {
+  parts.sum(part => if part.recorder == recorder { part.skipped + 1 } else { 0 })
 }
 
 // So a restart never gets the folder of an earlier part.
@@ -245,7 +260,7 @@ pub fn Take.accepts(self, arrival: Arrival) -> Bool {
 }
 
 // Adds a part for an arrival that this take accepts, or that has just opened it.
-pub fn Take.join(edit self, arrival: Arrival) {
+pub fn Take.join(edit self, arrival: Arrival, skipped: Size) {
   // A start never cuts a take, and a fresh roll always undoes the cut.
   claim if not (old self).is_cut() or (old self).awaits(arrival) { not @is_cut() }
 
@@ -269,7 +284,7 @@ pub fn Take.join(edit self, arrival: Arrival) {
     }
   }
 
-  @parts.push(Part { recorder: arrival.recorder, arrived: now })
+  @parts.push(Part { recorder: arrival.recorder, arrived: now, skipped })
 
   prove @parts[was.parts.size].arrived == now
   prove if was.awaits(arrival) and was.is_cut() {

@@ -19,6 +19,11 @@ import ./takes { Arrival, Take }
 // A wrapper's place in a take. Dropping it ends the part.
 type Place { joined: Take, part_at: Size, presence: Presence }
 
+fn Place.folder(self, site: Site) -> Path {
+  name = @joined.parts[@part_at].recorder
+  layout.part_folder(site.path, @joined.label, name, @joined.part_number(@part_at))
+}
+
 // Returns the recorder's exit code.
 pub fn roll(
   folder: Path,
@@ -41,12 +46,33 @@ pub fn roll(
       }
   }
 
+  // Its folder is on disk by then, which keeps its number and its take's if the record is lost.
+  claim before record(site, place, _, _, _, _) {
+    any io.make_folders(made, durable) returned _ {
+      made == layout.part_folder(
+        site.path,
+        place.joined.label,
+        name,
+        place.joined.part_number(place.part_at),
+      ) and durable
+    }
+  }
+
   // A take is numbered past the folders of the shot that it's opened in.
-  claim before Stage.admit(current, _, highest) {
+  claim before Stage.admit(current, _, highest, _) {
     last layout.highest_number(searched, shot) returned found
       and (any Site.resolve(_) returned site { searched == site.path })
       and shot == current.shot
       and found == highest
+  }
+
+  // A part is numbered past its recorder's folders in the take that it joins.
+  claim before Stage.admit(current, arrival, _, skipped) {
+    if current.takes.last() is some(newest) and newest.accepts(arrival) {
+      last layout.numbers_to_skip(searched, newest, arrival.recorder) returned found
+        and (any Site.resolve(_) returned site { searched == site.path })
+        and found == skipped
+    }
   }
 
   // It finds its stage once, and stays with it.
@@ -78,14 +104,29 @@ spec fn tells(told: [exec.Variable], name: Str, value: [u8]) -> Bool {
 }
 
 fn join(site: Site, arrival: Arrival) -> Place {
-  store.change(site, (edit current) => {
-    id = current.admit(arrival, layout.highest_number(site.path, current.shot))
-    Place {
-      joined: current.takes[id.take_at],
-      part_at: id.part_at,
-      presence: presence.announce(site, current.part_key(id)),
-    }
-  })
+  store.change(
+    site,
+    (edit current) => {
+      // A take that isn't joined isn't listed, so an unreadable one doesn't hold up the next.
+      skipped = if current.takes.last() is some(newest) and newest.accepts(arrival) {
+        layout.numbers_to_skip(site.path, newest, arrival.recorder)
+      } else {
+        0
+      }
+
+      id = current.admit(arrival, layout.highest_number(site.path, current.shot), skipped)
+      Place {
+        joined: current.takes[id.take_at],
+        part_at: id.part_at,
+        presence: presence.announce(site, current.part_key(id), current.part(id)),
+      }
+    },
+    place => {
+      // The next start has to find this folder, even if an older record is put back first.
+      site.check_path()
+      io.make_folders(place.folder(site))
+    },
+  )
 }
 
 fn record(
@@ -103,18 +144,9 @@ fn record(
   claim before exec.start(_, options) { tells(options.env, "SLATE_TAKE", label.name()) }
   claim before exec.start(_, options) { tells(options.env, "SLATE_PART", signed_decimal(part)) }
 
-  // Its folder is on disk by then, which keeps the take's number if the record is lost.
-  claim before exec.start(_, _) {
-    any io.make_folders(made, durable) returned _ {
-      made == layout.part_folder(site.path, label, arrival.recorder, part) and durable
-    }
-  }
-
+  destination = place.folder(site)
   joined = take place.joined
   number = joined.part_number(place.part_at)
-  destination = layout.part_folder(site.path, joined.label, arrival.recorder, number)
-  site.check_path()
-  io.make_folders(destination)
   facts = facts_for(joined, arrival.recorder, number, io.real_path(destination))
   Log.line("slate: {arrival.recorder} is in {joined.label.name()}, part {number}")
   if not joined.made_roll(arrival.recorder) {
