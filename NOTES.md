@@ -71,7 +71,7 @@
 - A cut only takes credit away. If it falls in an unseen gap, the part ends at the check before the gap. A recorder that starts after the cut has no time on the sheet.
 - A part was running at the cut if its wrapper hadn't noted a stop or an end by then. So a crash that a frozen wrapper only learns of afterward shows as a stop.
 - The cut's signal is followed by SIGCONT, as any that's passed on is, so that a suspended recorder can act on it.
-- A wrapper that can't read the record, or can't find its take there, warns once, keeps recording, and hears of a cut once that's mended. It never saves a record that lacks its take.
-- If a stage's folder is renamed or replaced while a command waits, `roll`, `shot NAME`, `sheet` and the verdict of `cut --wait` fail. So do `shot NAME` and `sheet` if their link is changed. `setup` and the cut itself act on the stage that they found.
+- A wrapper that can't read the record, or can't find its take there, warns once, keeps recording, and hears of a cut once that's mended. It never saves a record that lacks its take, though it goes on noting its progress in its own folder in .slate/live.
+- If a stage's folder is renamed or replaced while a command waits, a `roll` whose recorder hasn't started, `shot NAME`, `sheet` and the verdict of `cut --wait` fail. So do `shot NAME` and `sheet` if their link is changed. `setup` and the cut itself act on the stage that they found.
 - Links inside STAGE/.slate aren't followed.
 - The time for `cut --wait` runs from when the take is closed, and doesn't limit a wait for the stage's lock, to close the take or to judge it once its parts have ended.

@@ -153,6 +153,9 @@ fn record(
     Log.line("slate: {arrival.recorder} missed the roll, and won't count toward this take")
   }
 
+  // Those lines can block, and by now the recorder's path might be a part of another stage.
+  site.check_path()
+
   var latest = Progress {}, lookout = Lookout(joined)
   recorder.run(
     Invocation { program, arguments, facts, cut_signal },

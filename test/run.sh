@@ -266,3 +266,18 @@ test "$("$PROGRAM" moved cut --wait 20s)" = 'untitled_T001 complete'
 expect_exit 143 wait $wrapper
 test "$(ls -liR --full-time stage other)" = "$before"
 test "$(wc -l < warnings)" = 2
+
+echo "If its stage is replaced before its recorder starts, that isn't let into the new one's folder."
+slate cut >> log
+exec 8<> errors
+dd if=/dev/zero of=errors bs=1 oflag=nonblock 2>> log || true
+"$PROGRAM" stage roll camera touch '{dir}/clip' 2> errors &
+wrapper=$!
+wrappers="$wrappers $wrapper"
+eventually test -d stage/untitled/T002/camera.1
+mv stage replaced
+cp -r replaced stage
+dd if=errors of=/dev/null bs=64k count=1 2>> log
+expect_exit 125 wait $wrapper
+exec 8<&-
+test ! -e stage/untitled/T002/camera.1/clip
