@@ -144,7 +144,7 @@ The proofs take the record, the clocks and what each wrapper sees as given. They
 - `cut` closes no take but the one that's named, or else the newest, and changes nothing if that's closed already. It prints nothing until the take that it found is closed on disk. That it finds and names the one you asked for is only tested.
 - Closing a take makes its running parts stopped on purpose, and leaves the others as they were. From then on, whatever a wrapper reports, no time from the cut on counts, and the cut takes away no credit from before it.
 - A wrapper only sees a cut if the record has its own take closed. It sends the cut's signal at most once, and not after it has passed on another. That it does send it, promptly, and only once it has seen the cut, is only tested.
-- slate only asks for a signal to go beyond the recorder's process group once it has seen that the recorder has gone. When those processes get theirs is only tested, and the full 60 s only by slow/leftovers.sh.
+- slate only asks for a signal to go beyond the recorder's process group once it has seen that the recorder has gone. When its leftover processes are ended is only tested. slow/leftovers.sh tries the full 60 s, and is run by hand.
 - `cut --wait` prints `complete`, or exits with 0, only if the take that it names is complete by the rule for the sheet, and exits with 3 only if it isn't.
 
 **Names and numbers.**
@@ -154,7 +154,7 @@ The proofs take the record, the clocks and what each wrapper sees as given. They
 - A number waits until a take opens in its shot or `--next` replaces it. That's proved of each kind of change to the record. That a whole command, such as `setup`, keeps the current shot's number is only tested.
 - Setting one shot's number changes neither another's waiting number nor the take that a start in another gets.
 - No command drops or relabels a take that it loaded, changes its setup or drops its parts, and none saves over a record that it couldn't read. Naming a shot changes no take. A wrapper whose part has ended only saves a record that has its take.
-- A start adds a part to the newest take, and changes no earlier part. A restart has a higher part number than that recorder's earlier parts in the record. Parts that differ in take, recorder or number get differently named folders. For a start that joins a take, slate works out a number whose folder's name isn't in the listing that it's given. Listing the right folder, and giving the part that very number, are only tested.
+- A start adds a part to the newest take, and changes no earlier part. A restart has a higher part number than that recorder's earlier parts in the record. Parts that differ in take, recorder or number get differently named folders. Given the names in a take's folder, the number that slate picks for a part is one whose folder isn't among them. Listing the right folder, and giving the part that very number, are only tested.
 - A wrapper doesn't start its recorder until the record with its new part, and that part's folder, are both on disk. `SLATE_TAKE` and `SLATE_PART` name that part.
 
 **The sheet,** given the files that were found.

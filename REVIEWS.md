@@ -1,5 +1,7 @@
 # Reviews
 
+Bugs 1, 2, 3, 6 and 7 have been fixed. 4 and 5 are open.
+
 ## 2027-01-08, at d0f5ba6
 Everything here was seen on the built program, with real processes. The window is 2 s unless it's given.
 
