@@ -73,25 +73,25 @@ A recorder may print, draw on the terminal and change its modes, but it doesn't 
 ## Who belongs together
 If the newest take is closed, the next start opens the next take. Cuts and starts are judged in the order that they reach the record. Where nobody calls `cut`, slate has to work out where a take ended.
 
-A recorder is *stopped on purpose* if its wrapper is signaled, or if it exits with 0. A take is *cut* once some required recorders were stopped on purpose, and they're at least as many as those still recording. A recorder with several parts is recording if any of them is. Otherwise a stop of any part counts, unless one that started later ran at least as far, by the sheet's times. The first row that fits decides.
+A recorder is *stopped on purpose* if its wrapper is signaled, or if it exits with 0. A take is *voted over* once some required recorders were stopped on purpose, and they're at least as many as those still recording. A recorder with several parts is recording if any of them is. Otherwise a stop of any part counts, unless one that started later ran at least as far, by the sheet's times. The first row that fits decides.
 
 | A recorder starts | It |
 |-|-|
-| within the window of the newest take, and isn't in it yet | joins that take, and rolls it afresh if it was cut |
+| within the window of the newest take, and isn't in it yet | joins that take, and rolls it afresh if it was voted over |
 | with `--rejoin`, while anyone is recording that take | adds a part to it |
-| after that take was cut | opens the next take |
+| after that take was voted over | opens the next take |
 | within the window of any start in that take | adds a part to it |
 | before any one of that take's starts, and reaches the record while anyone is recording it | adds a part to it |
 | while a required recorder is recording that take, and it isn't | adds a part to it |
 | at any other time | opens the next take |
 
-A take is *rolled afresh* so that a false start doesn't split the crew. Any recorder can do it, required or not. Stops from before its start no longer count toward a cut, and the window for joining runs again from that start. The take keeps its name, setup and earlier parts, and the sheet's times still count from its opening.
+A take is *rolled afresh* so that a false start doesn't split the crew. Any recorder can do it, required or not. Stops from before its start no longer have a vote, and the window for joining runs again from that start. The take keeps its name, setup and earlier parts, and the sheet's times still count from its opening.
 
 The *roll* closes one window after the take's first start by a required recorder, which is the first to reach the record. If the take was rolled afresh, that's the first such start from its latest fresh roll on, unless that one was held up, and would close it sooner. Until there's one, nobody is late, and the roll never closes before the window for joining does. A recorder whose first part began after it closed has missed the roll. Its files are kept with the take, but it's listed as missing.
 
 These rules have limits:
-- With two required recorders, stopping one on purpose cuts the take. So a deliberate restart needs `--rejoin`, or it opens the next take.
-- Recorders that are finishing with no signal to their wrappers look as if they're recording. If most are, the take isn't cut, and the next start adds a part to it.
+- With two required recorders, stopping one on purpose gets the take voted over. So a deliberate restart needs `--rejoin`, or it opens the next take.
+- Recorders that are finishing with no signal to their wrappers look as if they're recording. If most are, the take isn't voted over, and the next start adds a part to it.
 - A recorder that has exited also looks as if it's recording, until the processes that it left have gone. A restart in those 10 s or so needs `--rejoin`.
 - If a recorder's second run is stopped on purpose, and its first then crashes, it counts as stopped. With two required recorders, its restart needs `--rejoin`.
 - A recorder that isn't required, such as a witness, keeps a take open if it keeps restarting. If the crew fails and starts again meanwhile, two performances can show as one complete take.
@@ -132,11 +132,11 @@ A part is numbered past all of its recorder's parts in that take, in the record 
 The proofs take the record, the clocks and what each wrapper sees as given. They assume that only slate changes the record, and that a stage's folder isn't replaced just as a command lists or makes its takes' folders. A *recorder* here is the program that its wrapper started. For `sh -c` that's the shell, so a program that's suspended inside it gets a warning, but its part keeps its credit.
 
 **Who belongs together,** in a take that isn't closed.
-- A take is cut exactly when the vote above says so. A part counts as stopped on purpose exactly when its wrapper has noted a signal or an exit with 0, even if that wrapper is then killed. Checking on a wrapper never undoes a stop that's in the record.
+- A take is voted over exactly when the rule above says so. A part counts as stopped on purpose exactly when its wrapper has noted a signal or an exit with 0, even if that wrapper is then killed. Checking on a wrapper never undoes a stop that's in the record.
 - If a recorder starts without `--rejoin`, all who then start within the window of it get its take, whatever went before. The window is the one that the take opened with, and a new shot, next number, setup or take folder makes no difference. That lasts until the take is closed, the record gets news of a stop or an end in it, or a start from after that window opens the next take. A start that began earlier gets that take too, however long it was held up.
-- A recorder that starts within the newest take's window, and isn't in it yet, joins it. If the take was cut, then it no longer is, its window runs again, and exactly the parts that had been stopped on purpose lose their vote. No other start rolls a take afresh.
-- Until the cut, a recorder that starts within the window of any start in the newest take joins it. So does one that began before any of those starts, if anyone is recording it. With `--rejoin`, it joins whenever anyone is recording that take. After the cut, any other start opens the next take, unless it rolls this one afresh.
-- Past those windows, and without `--rejoin`, a recorder that began after all of its starts joins the newest take exactly when it isn't cut, a required recorder is recording it, and this one isn't. So one that isn't required doesn't keep it open by running on.
+- A recorder that starts within the newest take's window, and isn't in it yet, joins it. If the take was voted over, then it no longer is, its window runs again, and exactly the parts that had been stopped on purpose lose their vote. No other start rolls a take afresh.
+- Until the take is voted over, a recorder that starts within the window of any start in the newest take joins it. So does one that began before any of those starts, if anyone is recording it. With `--rejoin`, it joins whenever anyone is recording that take. Once it's voted over, any other start opens the next take, unless it rolls this one afresh.
+- Past those windows, and without `--rejoin`, a recorder that began after all of its starts joins the newest take exactly when it isn't voted over, a required recorder is recording it, and this one isn't. So one that isn't required doesn't keep it open by running on.
 - A recorder that's still finishing doesn't change which take anyone gets, if it was told to stop or a later take has opened. It doesn't count toward a later take either: a new take has only its opener's part, and a part never moves.
 
 **Calling cut.**

@@ -103,7 +103,7 @@ pub fn Findings.verdict(self) -> Verdict {
   claim (result is :complete) == is_complete(self)
   claim (result is :complete | :incomplete) == is_over(@of)
 
-  if @of.has_anyone_recording() and not @of.is_cut() { return :rolling }
+  if @of.has_anyone_recording() and not @of.is_voted_over() { return :rolling }
   if @of.parts.any(part => part.progress.state.is_alive()) { return :finishing }
   common = @common()
   if common.is_empty() { :incomplete } else { :complete }

@@ -337,7 +337,7 @@ test "the sheet says who was still finishing, and who missed the roll" {
   })
 }
 
-test "a stop still cuts the take if its wrapper is killed before the recorder exits" {
+test "a stop still has its vote if its wrapper is killed before the recorder exits" {
   on_stage(() => {
     (camera, sound) = (start("camera", "stubborn"), start("sound", "stubborn"))
     _ = start("screens")  // It finishes with no signal, so the others have to outvote it.
@@ -782,7 +782,7 @@ test "a disk that fills up doesn't stop a recording" {
   })
 }
 
-test "a stop still cuts the take if the disk was full at the time" {
+test "a stop still has its vote if the disk was full at the time" {
   on_stage(() => {
     crew = [start("camera"), start("sound")]
     _ = start("screens")  // It finishes with no signal, so the others have to outvote it.

@@ -174,7 +174,7 @@ pub fn Stage.set_progress(edit self, id: PartId, latest: Progress) {
 
   // Neither more credit for a recorder nor its exit after a stop changes the vote.
   claim if vote.are_alike((old @takes)[id.take_at].parts[id.part_at].progress, latest) {
-    vote.cuts(@takes[id.take_at]) == vote.cuts((old @takes)[id.take_at])
+    vote.says_over(@takes[id.take_at]) == vote.says_over((old @takes)[id.take_at])
   }
 
   var kept = latest
@@ -258,11 +258,11 @@ pub fn Stage.admit(edit self, arrival: Arrival, highest_on_disk: Int, skipped: S
     @takes[at] == Take { ..was, parts: @takes[at].parts, fresh_roll: @takes[at].fresh_roll }
   }
 
-  // The window only runs again for a newcomer to a take that's cut, and never closes any earlier.
+  // The window only runs again for a newcomer to a take that's voted over, and never ends sooner.
   claim every at, was in old @takes {
     if succeeds
         and at == result.take_at
-        and was.is_cut()
+        and was.is_voted_over()
         and is_in_window(was, arrival)
         and is_new_to(was, arrival) {
       window_start(@takes[at]) == max(window_start(was), arrival.at.on_clock_of(was.opened))
@@ -275,7 +275,7 @@ pub fn Stage.admit(edit self, arrival: Arrival, highest_on_disk: Int, skipped: S
   claim if succeeds
       and (old @takes).last() is some(was)
       and was.closed is none
-      and was.is_cut()
+      and was.is_voted_over()
       and is_in_window(was, arrival)
       and is_new_to(was, arrival) {
     every at: Int {
@@ -318,10 +318,10 @@ pub fn Stage.admit(edit self, arrival: Arrival, highest_on_disk: Int, skipped: S
       and @takes[result.take_at].fresh_roll is none
   }
 
-  // After the cut, a start opens the next take at once, unless it rolls this one afresh or rejoins.
+  // Once it's voted over, a start opens the next take, unless it rolls this one afresh or rejoins.
   claim if succeeds
       and (old @takes).last() is some(newest)
-      and vote.cuts(newest)
+      and vote.says_over(newest)
       and not (is_in_window(newest, arrival) and is_new_to(newest, arrival))
       and not can_rejoin(newest, arrival) {
     result.take_at == count
@@ -346,22 +346,22 @@ pub fn Stage.admit(edit self, arrival: Arrival, highest_on_disk: Int, skipped: S
     succeeds and result.take_at == count - 1
   }
 
-  // Until the cut, so does whoever starts together with anyone who's in it.
+  // Unless it's voted over, so does whoever starts together with anyone who's in it.
   claim if (old @takes).last() is some(newest)
       and newest.closed is none
       and (any part in newest.parts { starts_within(newest, part.arrived, arrival) })
-      and not newest.is_cut() {
+      and not newest.is_voted_over() {
     succeeds and result.take_at == count - 1
   }
 
   // And so does one that began before any of its starts, while anyone is recording it.
   claim if (old @takes).last() is some(newest)
       and was_overtaken(newest, arrival)
-      and not newest.is_cut() {
+      and not newest.is_voted_over() {
     succeeds and result.take_at == count - 1
   }
 
-  // Past the windows, only a required recorder keeps a take open, and it does so until the cut.
+  // Past the windows, only a required recorder keeps a take open, until that's voted over.
   claim if succeeds
       and (old @takes).last() is some(newest)
       and not can_rejoin(newest, arrival)
@@ -369,17 +369,17 @@ pub fn Stage.admit(edit self, arrival: Arrival, highest_on_disk: Int, skipped: S
       and not is_in_window(newest, arrival)
       and every part in newest.parts { not starts_within(newest, part.arrived, arrival) } {
     (result.take_at == count - 1)
-      == (not newest.is_cut()
+      == (not newest.is_voted_over()
         and not is_running(newest, arrival.recorder)
         and any recorder in newest.setup.required { is_running(newest, recorder) })
   }
 
-  // Nobody is left in a take that's cut, where those who start with it couldn't follow.
-  claim if succeeds and not arrival.rejoins { not @takes[result.take_at].is_cut() }
+  // Nobody is left in a take that's voted over, where those who start with it couldn't follow.
+  claim if succeeds and not arrival.rejoins { not @takes[result.take_at].is_voted_over() }
 
-  // Not even a `--rejoin` cuts a take.
-  claim if succeeds and (old @takes).last() is some(newest) and not newest.is_cut() {
-    not @takes[result.take_at].is_cut()
+  // Not even a `--rejoin` gets a take voted over.
+  claim if succeeds and (old @takes).last() is some(newest) and not newest.is_voted_over() {
+    not @takes[result.take_at].is_voted_over()
   }
 
   if not (@takes.last() is some(newest) and newest.accepts(arrival)) {

@@ -220,20 +220,20 @@ test "the window runs again from a fresh roll, whether or not its recorder is re
 test "a stop from before a fresh roll doesn't count once its recorder exits, but later ones do" {
   var current = rolled_afresh_by("camera")
   current.mark("sound", :stopped(0))
-  expect not current.takes[0].is_cut()
+  expect not current.takes[0].is_voted_over()
   expect current.start("sound", 2s) == "12A_T001"
   current.mark(each("camera", "sound"), :stopping)
   expect current.start("sound", 3s) == "12A_T002"
 }
 
-test "a recorder that rolls on through a fresh roll can cut the take, and it can roll afresh again" {
+test "a recorder that rolls on through a fresh roll keeps its vote, and another roll can follow" {
   var current = stage_of_three()
   for recorder in ["camera", "sound"] { _ = current.start(recorder, 0s) }
   current.mark("sound", :stopped(0))
-  expect current.start("witness", 2s) == "12A_T001" and not current.takes[0].is_cut()
+  expect current.start("witness", 2s) == "12A_T001" and not current.takes[0].is_voted_over()
   current.mark("camera", :stopped(0))
-  expect current.takes[0].is_cut()
-  expect current.start("screens", 4s) == "12A_T001" and not current.takes[0].is_cut()
+  expect current.takes[0].is_voted_over()
+  expect current.start("screens", 4s) == "12A_T001" and not current.takes[0].is_voted_over()
   expect current.start("stills", 6s) == "12A_T001" and current.takes[0].made_roll("stills")
 }
 
@@ -242,7 +242,7 @@ test "a fresh roll that was slow to get the lock doesn't make anyone late" {
   _ = current.start("sound", 10s)
   _ = current.start("screens", 12s)
   current.mark("sound", :stopped(0))
-  expect current.start("camera", 9s) == "12A_T001" and not current.takes[0].is_cut()
+  expect current.start("camera", 9s) == "12A_T001" and not current.takes[0].is_voted_over()
   expect current.takes[0].made_roll("screens")
 }
 
@@ -298,7 +298,7 @@ test "a held-up start joins if it began before any one of the take's starts" {
   expect current.start("camera", time) == expected
 }
 
-test "a held-up start opens the next take if the newest is closed, cut or not being recorded" {
+test "a held-up start opens the next take if the newest is closed, voted over or not recording" {
   var current = rolling(["camera", "sound"])
   match each(0..3) {
     0 => current.close(0, reading(1s))
@@ -321,12 +321,12 @@ fn Stage.end_part(edit self, part_at: Size, state: State, time: Duration) {
 }
 
 test "a stop counts unless a later part of that recorder's ran as far, and crashed" {
-  (crash, is_cut) = each((2s, true), (4999ms, true), (5s, false), (9s, false))
+  (crash, is_voted_over) = each((2s, true), (4999ms, true), (5s, false), (9s, false))
   var current = rolling(["camera", "sound"])
   _ = current.start("camera", 1s)
   current.end_part(0, :stopped(0), 5s)
   current.end_part(2, :crashed(1), crash)
-  expect current.takes[0].is_cut() == is_cut
+  expect current.takes[0].is_voted_over() == is_voted_over
 }
 
 test "a stop of a recorder's latest part counts, even if an earlier one hangs on and is killed" {
@@ -334,10 +334,10 @@ test "a stop of a recorder's latest part counts, even if an earlier one hangs on
   _ = current.start("camera", 1s)
   current.end_part(2, :stopped(0), 5s)
   current.end_part(0, :crashed(137), 9s)
-  expect current.takes[0].is_cut()
+  expect current.takes[0].is_voted_over()
 }
 
-test "a recorder that isn't required can't cut a take, or keep it rolling" {
+test "a recorder that isn't required can't vote a take over, or keep it rolling" {
   var current = rolling(["camera", "sound"])
   for recorder in ["stills", "witness"] { _ = current.start(recorder, 0s) }
   current.mark("stills", :stopped(0))
@@ -478,7 +478,7 @@ fn Model.records(self, member: Member) -> Bool {
   @runs.any(run => run.member == member and run.is_recording)
 }
 
-fn Model.is_cut(self) -> Bool {
+fn Model.is_voted_over(self) -> Bool {
   runs = @runs.filter(run => not (run.stopped_in_step is some(step) and step < @rolled_in_step))
   stopped = required_members.count(member => {
     runs.last_where(run => run.member == member) is some(latest)
@@ -499,12 +499,12 @@ fn Model.start(edit self, member: Member, rejoins: Bool, second: Int, step: Int)
   } else if @runs.first() is some(opener)
       and opener.began - 2 <= second <= @rolled + 2
       and @runs.all(run => run.member != member) {
-    if @is_cut() {
+    if @is_voted_over() {
       @rolled = second
       @rolled_in_step = step
     }
   } else if not (rejoins and is_recorded)
-      and (@is_cut() or not (is_held or is_near or was_overtaken)) {
+      and (@is_voted_over() or not (is_held or is_near or was_overtaken)) {
     self = Model { number: @number + 1, rolled: second }
   }
 
@@ -578,7 +578,7 @@ test "whoever starts and stops, the stage agrees with a plain model" (
     }
 
     if current.takes.last() is some(newest) {
-      expect newest.is_cut() == model.is_cut()
+      expect newest.is_voted_over() == model.is_voted_over()
       expect Member.all.all(member => newest.made_roll(member.name) == model.made_roll(member))
     }
 

@@ -34,7 +34,7 @@ pub fn crew_stays_together(
   spec first_at = shared.parts.size - 1
   for change in changes {
     invariant take_at == current.takes.size - 1
-    invariant not current.takes[take_at].is_cut() and current.takes[take_at].closed is none
+    invariant not current.takes[take_at].is_voted_over() and current.takes[take_at].closed is none
     invariant current.takes[take_at].opened == shared.opened
     invariant current.takes[take_at].setup == shared.setup
     invariant first_at < current.takes[take_at].parts.size

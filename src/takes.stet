@@ -1,4 +1,7 @@
 // One take, and the rule for who belongs to it. Every Moment here is on the take's own clock.
+//
+// A take can end in two ways. The cut command closes it, which is final. Until then, it may be
+// voted over, which is a guess from its recorders' stops, and can be undone.
 import json { Json }
 import time
 import ./clocks { Reading }
@@ -33,11 +36,11 @@ pub Part is Json { omits_defaults = true }
 // A recorder that was still busy with an earlier take.
 pub data Straggler { recorder: Name, finishing: Label }
 
-// A take that was cut is rolled afresh by a recorder that joins it within its window.
+// A take that was voted over is rolled afresh by a recorder that joins it within its window.
 pub data FreshRoll {
   // When the window began to run again.
   at: Moment,
-  // The positions of the parts that had been stopped by then. They no longer count toward a cut.
+  // The positions of the parts that had been stopped by then. They no longer have a vote.
   earlier_stops: List<Size>,
 }
 
@@ -50,7 +53,7 @@ pub data Take {
   parts: List<Part> = [],
   // The latest, if there have been several.
   fresh_roll: FreshRoll? = none,
-  // When the cut command closed it. Unlike the vote's cut, that's final.
+  // The time of the cut that closed it.
   closed: Moment? = none,
 }
 
@@ -188,7 +191,7 @@ pub fn Take.has_anyone_recording(self) -> Bool {
   @parts.any(part => part.progress.state is :running)
 }
 
-// A part that was stopped before a fresh roll has no say in the cut.
+// A part that was stopped before a fresh roll has no say in the vote.
 fn Take.speaks_for(self, part_at: Int, recorder: Str) -> Bool {
   @parts.get(part_at)?.recorder == recorder
     and not (@fresh_roll is some(roll) and roll.earlier_stops.any(at => at == part_at))
@@ -226,10 +229,10 @@ fn Take.was_stopped_on_purpose(self, recorder: Str) -> Bool {
 }
 
 // A recorder that's slow to finish looks just like one that's recording, so the required recorders
-// vote. One that crashed has no vote. A tie is a cut, because a take that's wrongly split shows on
-// the sheet, whereas two that are wrongly merged could pass for a complete one.
-pub fn Take.is_cut(self) -> Bool {
-  claim result == vote.cuts(self)
+// vote. One that crashed has no vote. A tie means over, because a take that's wrongly split shows
+// on the sheet, whereas two that are wrongly merged could pass for a complete one.
+pub fn Take.is_voted_over(self) -> Bool {
+  claim result == vote.says_over(self)
 
   stopped = @setup.required.count(recorder => @was_stopped_on_purpose(recorder))
   stopped > 0 and stopped >= @setup.required.count(recorder => @is_recording(recorder))
@@ -249,7 +252,7 @@ pub fn Take.accepts(self, arrival: Arrival) -> Bool {
   now = arrival.at.on_clock_of(@opened)
   if @awaits(arrival) { return true }
   if arrival.rejoins and @has_anyone_recording() { return true }
-  if @is_cut() { return false }
+  if @is_voted_over() { return false }
   if @parts.any(part => @are_together(part.arrived, now)) { return true }
 
   // It was held up, and opening the next take would split those who overtook it.
@@ -261,12 +264,12 @@ pub fn Take.accepts(self, arrival: Arrival) -> Bool {
 
 // Adds a part for an arrival that this take accepts, or that has just opened it.
 pub fn Take.join(edit self, arrival: Arrival, skipped: Size) {
-  // A start never cuts a take, and a fresh roll always undoes the cut.
-  claim if not (old self).is_cut() or (old self).awaits(arrival) { not @is_cut() }
+  // A start never gets a take voted over, and a fresh roll always undoes the vote.
+  claim if not (old self).is_voted_over() or (old self).awaits(arrival) { not @is_voted_over() }
 
   // The start that rolls a take afresh can be found again, if its time tells it from the others.
   spec start = arrival.at.on_clock_of(old @opened)
-  claim if (old self).is_cut()
+  claim if (old self).is_voted_over()
       and (old self).awaits(arrival)
       and start >= window_start(old self)
       and every part in old @parts { part.arrived != start } {
@@ -275,7 +278,7 @@ pub fn Take.join(edit self, arrival: Arrival, skipped: Size) {
 
   spec was = self
   now = arrival.at.on_clock_of(@opened)
-  if @awaits(arrival) and @is_cut() {
+  if @awaits(arrival) and @is_voted_over() {
     positions = List.filled_by(@parts.size, at => Size(at))
     @fresh_roll = FreshRoll {
       // A start that was slow to get the lock mustn't close the window early.
@@ -287,11 +290,11 @@ pub fn Take.join(edit self, arrival: Arrival, skipped: Size) {
   @parts.push(Part { recorder: arrival.recorder, arrived: now, skipped })
 
   prove @parts[was.parts.size].arrived == now
-  prove if was.awaits(arrival) and was.is_cut() {
+  prove if was.awaits(arrival) and was.is_voted_over() {
     every recorder in @setup.required { not @was_stopped_on_purpose(recorder) }
   }
 
-  prove if not was.is_cut() {
+  prove if not was.is_voted_over() {
     every recorder in @setup.required {
       if @was_stopped_on_purpose(recorder) { was.was_stopped_on_purpose(recorder) }
     }

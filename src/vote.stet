@@ -1,11 +1,11 @@
-// The vote on the cut, in README.md's words. It's only for claims, and calls none of the code that
-// they check.
+// The vote on whether a take is over, in README.md's words. It's only for claims, and calls none of
+// the code that they check.
 import ./progress { Progress, State }
 import ./takes { Part, Take }
 
 // Some required recorders were stopped on purpose, and they're at least as many as those still
 // recording.
-pub spec fn cuts(one: Take) -> Bool {
+pub spec fn says_over(one: Take) -> Bool {
   stopped = one.setup.required.count(recorder => was_stopped(one, recorder))
   stopped > 0 and stopped >= one.setup.required.count(recorder => is_running(one, recorder))
 }

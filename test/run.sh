@@ -145,7 +145,7 @@ expect_exit 143 wait $wrapper
 sheet_has frozen '^frozen_T001  incomplete'
 sheet_has frozen 'common: none'
 
-echo "A recorder that's new to a false start rolls it afresh, and only later stops cut it."
+echo "A recorder that's new to a false start rolls it afresh, and only later stops have a vote."
 # Rolls recorder $1, which exits with $2, and checks that it's given the take and part in $3.
 rolls_as() {
   expect_exit "$2" "$PROGRAM" afresh roll "$1" -- sh -c 'echo $SLATE_TAKE $SLATE_PART; exit '"$2" > told
