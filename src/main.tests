@@ -17,16 +17,15 @@ fn on_stage(scene: fn()) {
     Exec.register("quick", Script { steps: [:sleep(100ms)] })
     Exec.register("steady", Script { steps: [:sleep(1h)] })
     Exec.register("crashes", Script { steps: [:sleep(4s)], code: 3 })
-    expect run_command("stage setup camera screens sound") == CommandResult {}
-    expect run_command("stage shot 12A") == CommandResult {}
     Exec.register("stubborn", Script { steps: [:sleep(1m)], ignores_signals: true })
+    run_quietly(["setup camera screens sound", "shot 12A"])
     scene()
   })
 }
 
 test "the shot is kept, even through a new setup" {
   on_stage(() => {
-    expect run_command("stage setup camera --window 5s") == CommandResult {}
+    run_quietly(["setup camera --window 5s"])
     expect run_command("stage shot") == CommandResult { stdout: "12A\n" }
   })
 }
@@ -63,13 +62,13 @@ test "a folder that isn't a stage is refused" {
 
 test "a damaged record is reported, and isn't overwritten" {
   on_stage(() => {
-    write_file("stage/.slate/stage.json", "\{")
+    write_record("\{")
     (command, code) =
       each(("shot 3", 1), ("setup camera", 1), ("sheet", 1), ("cut", 1), ("roll camera quick", 125))
     result = run_command("stage {command}")
     expect result.exit_code == code and result.stderr.contains("is damaged")
     expect Exec.calls.is_empty()
-    expect read_file("stage/.slate/stage.json") == "\{"
+    expect saved_record() == "\{"
   })
 }
 
@@ -81,9 +80,12 @@ test "a shot that can't have a folder is refused before anyone rolls" {
   })
 }
 
-fn link(at: Path, target: Path) {
-  main_host().run_function(() => file_details.make_symlink(target, at) catch e { panic("{e}") })
+// Runs a test's own code on the simulated machine, where it mustn't fail.
+fn on_host<R, E: Shown>(act: fn() -> R fails E) -> R {
+  main_host().run_function(() => act() catch e { panic("{e}") })
 }
+
+fn link(at: Path, target: Path) { on_host(() => file_details.make_symlink(target, at)) }
 
 test "a shot whose folder is a link to nothing is refused, as a plain file is" {
   on_stage(() => {
@@ -151,7 +153,7 @@ test "a recorder is told every word, on each of its restarts" {
 test "of two recorders, one that was stopped only gets back into the take by --rejoin" {
   (roll, given) = each(("roll --rejoin", "12A_T001, part 2"), ("roll", "12A_T002, part 1"))
   on_stage(() => {
-    expect run_command("stage setup camera sound").exit_code == 0
+    run_quietly(["setup camera sound"])
     _ = start("camera")
     stop([start("sound")])
     expect run_command("stage {roll} sound quick").stderr == "slate: sound is in {given}\n"
@@ -201,9 +203,7 @@ test "folders are compared by their numbers, and only those of the current shot'
   })
 }
 
-fn delete(path: Path) {
-  main_host().run_function(() => io.remove_tree(path) catch e { panic("{e}") })
-}
+fn delete(path: Path) { on_host(() => io.remove_tree(path)) }
 
 test "a number is only given out again if both the record and its folder are deleted" {
   (loses_record, loses_folder, next) =
@@ -213,17 +213,15 @@ test "a number is only given out again if both the record and its folder are del
     power_loss()
     if loses_record { delete("stage/.slate") }
     if loses_folder { delete("stage/12A") }
-    for command in ["setup camera", "shot 12A", `roll camera quick {take}`] {
-      expect run_command("stage {command}").exit_code == 0
-    }
-
+    run_quietly(["setup camera", "shot 12A"])
+    expect run_command(`stage roll camera quick {take}`).exit_code == 0
     expect takes_given() == ["12A_T001", next]
   })
 }
 
 // Returns what the next command would find of the newest take.
 fn newest_take() -> takes.Take {
-  current = main_host().run_function(() => store.look(Site.open("stage")) catch e { panic("{e}") })
+  current = on_host(() => store.look(Site.open("stage")))
   current.takes[current.takes.size - 1]
 }
 
@@ -289,7 +287,7 @@ test "the sheet shows a restart, under the name that the take began with" {
   on_stage(() => {
     (camera, screens) = (start("camera"), start("screens"))
     _ = start("sound", "crashes")
-    expect run_command("stage shot 13").exit_code == 0
+    run_quietly(["shot 13"])
     wait(6s)
     sound = start("sound")
     expect sheet_of("12A").starts_with("12A_T001  rolling")
@@ -365,9 +363,9 @@ test "a second start that fails doesn't cost a recorder its vote when it's stopp
 
 test "a take that's rolled afresh is complete, and keeps its false start, name and times" {
   on_stage(() => {
-    expect run_command("stage setup camera sound --window 10s").exit_code == 0
+    run_quietly(["setup camera sound --window 10s"])
     stop([start("camera")])
-    expect run_command("stage shot 13").exit_code == 0
+    run_quietly(["shot 13"])
     wait(4s)
     (sound, camera) = (start("sound"), start("camera"))
     expect sheet_of("").starts_with("12A_T001  rolling")
@@ -388,7 +386,7 @@ test "a take that's rolled afresh is complete, and keeps its false start, name a
 
 test "a witness that starts early is alone in its take, which is still rolling" {
   on_stage(() => {
-    expect run_command("stage setup camera sound").exit_code == 0
+    run_quietly(["setup camera sound"])
     _ = start("witness")
     wait(3s)
     crew = [start("camera"), start("sound")]
@@ -412,7 +410,7 @@ const earlier_record: [u8] = embed "earlier_stage.json"
 
 test "a stage that an earlier version saved still has its sheets" {
   on_stage(() => {
-    write_file("stage/.slate/stage.json", earlier_record)
+    write_record(earlier_record)
     for part in ["T001/camera.1", "T001/sound.1", "T002/camera.1", "T002/witness.1"] {
       write_file("stage/12A/{part}/clip", "data\n")
     }
@@ -442,7 +440,7 @@ test "a stage that an earlier version saved still has its sheets" {
 
 test "a crew that starts together makes the roll, though a witness started first" {
   on_stage(() => {
-    expect run_command("stage setup camera sound").exit_code == 0
+    run_quietly(["setup camera sound"])
     witness = start("witness")
     wait(1800ms)
     camera = start("camera")
@@ -457,7 +455,7 @@ test "a crew that starts together makes the roll, though a witness started first
 test "a crew makes the roll in a take that a restarting witness has kept open" {
   on_stage(() => {
     Exec.register("unplugged", Script { steps: [], code: 1 })
-    expect run_command("stage setup camera sound").exit_code == 0
+    run_quietly(["setup camera sound"])
     for _ in 0..5 {
       expect run_command("stage roll witness unplugged").exit_code == 1
       wait(1s)
@@ -484,14 +482,11 @@ fn save_take(runs: [(Text, Duration, Duration, Int)], fresh_roll: Str = "null") 
   }
 
   setup = `{"required":["camera","sound"],"window":2000}`
-  write_file(
-    "stage/.slate/stage.json",
-    """
+  write_record("""
       \{"setup":{setup},"shot":"12A","takes":[\{"label":\{"shot":"12A","number":1},"setup":{setup},
       "stragglers":[],"opened":\{"date":"{opened}","boot":"a","uptime":60000},
       "parts":[{parts.join(",")}],"fresh_roll":{fresh_roll}}]}
-      """,
-  )
+      """)
 }
 
 // Returns the exact sheet of that take, less its files.
@@ -590,7 +585,7 @@ fn freeze(wrapper: HostProcess, meanwhile: fn()) {
 
 test "a camera that was frozen while the sound recorded doesn't make a take complete" {
   on_stage(() => {
-    expect run_command("stage setup camera sound").exit_code == 0
+    run_quietly(["setup camera sound"])
     camera = start("camera")
     wait(400ms)
     freeze(camera, () => {
@@ -630,7 +625,7 @@ test "a part's line ends with its gaps, in order, even if its wrapper is then ki
 
 test "a file's name can't add a line to the sheet, and a recorder that's named twice is listed once" {
   on_stage(() => {
-    expect run_command("stage setup camera sound sound").exit_code == 0
+    run_quietly(["setup camera sound sound"])
     expect run_command("stage roll camera quick").exit_code == 0
     write_file("stage/12A/T001/camera.1/reel/a\n  missing: camera", "data")
     expect sheet_of("") == """
@@ -645,7 +640,7 @@ test "a file's name can't add a line to the sheet, and a recorder that's named t
 
 test "a link isn't a recording, and a folder that can't be read isn't taken for an empty one" {
   on_stage(() => {
-    expect run_command("stage setup camera").exit_code == 0
+    run_quietly(["setup camera"])
     expect run_command("stage roll camera quick").exit_code == 0
     link("stage/12A/T001/camera.1/clip", "gone.mov")
     expect sheet_of("") == """
@@ -681,7 +676,7 @@ test "a recorder that's still finishing two takes doesn't count toward a third" 
 test "a take is judged by the setup that it was opened with" {
   on_stage(() => {
     expect run_command("stage roll camera quick").exit_code == 0
-    expect run_command("stage setup camera").exit_code == 0
+    run_quietly(["setup camera"])
     expect sheet_of("") == """
       12A_T001  incomplete
         common: none
@@ -715,15 +710,26 @@ test "a sheet that's asked for by name has to exist" {
 test "a sheet that's asked for by name has that shot or take, and none with a longer name" {
   on_stage(() => {
     expect run_command("stage roll camera quick").exit_code == 0
-    expect run_command("stage shot 12").exit_code == 0
+    run_quietly(["shot 12"])
     expect run_command("stage roll camera quick").exit_code == 0
     headings = sheet_of(each("12", "12_T001")).lines().filter(line => line.starts_with("12"))
     expect headings == ["12_T001  incomplete"]
   })
 }
 
-// Returns the take that each recorder so far was told to record.
-fn takes_given() -> List<Text> { Exec.calls.map(call => call[1]) }
+// Returns each recorder's take. They all have to have had {take} as their first argument.
+fn takes_given() -> List<Text> {
+  given: List<Text> = Exec.calls.map(call => call[1])
+  expect given.all(name => not name.contains("/"))
+  given
+}
+
+// Returns each recorder's folder. They all have to have had {dir} first, as they do from `start`.
+fn folders_given() -> List<Text> {
+  given: List<Text> = Exec.calls.map(call => call[1])
+  expect given.all(folder => folder.starts_with("/"))
+  given
+}
 
 test "three wrappers that race, with a change of shot, agree on one take" {
   on_stage(() => {
@@ -742,7 +748,7 @@ test "three wrappers that race, with a change of shot, agree on one take" {
 
 test "two wrappers that race after a false start agree on one take" {
   on_stage(() => {
-    expect run_command("stage setup camera sound --window 10s").exit_code == 0
+    run_quietly(["setup camera sound --window 10s"])
     expect run_command(`stage roll camera quick {take}`).exit_code == 0
     crew: List<Text> = ["camera", "sound"]
     _ = simulate(
@@ -815,8 +821,7 @@ test "a stage without its lock file has its sheets and its shot, even on a read-
     save_take([("camera", 0s, 8s, 0), ("sound", 100ms, 8500ms, 0)])
     delete("stage/.slate/lock")
     mode = each(0o755, 0o555)
-    main_host()
-      .run_function(() => file_details.chmod("stage/.slate", mode) catch e { panic("{e}") })
+    on_host(() => file_details.chmod("stage/.slate", mode))
     expect run_command("stage shot") == CommandResult { stdout: "12A\n" }
     expect saved_sheet() == """
       12A_T001  complete  2027-01-08T10:01:00.250Z
@@ -838,9 +843,9 @@ test "a folder with no record has no sheets and no shot, whatever else it has" {
 
 test "cut closes the newest take whatever the shot is now, and the next start opens another" {
   on_stage(() => {
-    expect run_command("stage setup camera sound --window 1h").exit_code == 0
+    run_quietly(["setup camera sound --window 1h"])
     expect run_command("stage roll camera quick").exit_code == 0
-    expect run_command("stage shot 13").exit_code == 0
+    run_quietly(["shot 13"])
     expect run_command("stage cut") == CommandResult { stdout: "12A_T001 cut\n" }
     for roll in ["roll --rejoin sound", "roll camera"] {
       expect run_command("stage {roll} quick").stderr.ends_with(" is in 13_T001, part 1\n")
@@ -895,7 +900,7 @@ test "a part that fails after the cut, before its wrapper has heard, was stopped
     camera = start("camera", "crashes")
     wait(3s)
     freeze(camera, () => {
-      expect run_command("stage cut").exit_code == 0
+      call_cut()
       wait(2s)
     })
 
@@ -913,12 +918,12 @@ test "a cut that can't be saved fails, and cutting a closed take saves nothing" 
     set_disk_fault(:ok)
     expect not sheet_of("").contains("cut:")
 
-    expect run_command("stage cut").exit_code == 0
-    closed = read_file("stage/.slate/stage.json")
+    call_cut()
+    closed = saved_record()
     wait(1m)
     set_disk_fault(:full, optional: true)
     expect run_command("stage cut") == CommandResult { stdout: "12A_T001 cut\n" }
-    expect read_file("stage/.slate/stage.json") == closed
+    expect saved_record() == closed
   })
 }
 
@@ -1015,10 +1020,7 @@ test "a cut doesn't stop a recorder whose take had the same name on a stage that
   on_stage(() => {
     earlier = start("camera")
     delete("stage")
-    for command in ["setup sound", "shot 12A"] {
-      expect run_command("stage {command}").exit_code == 0
-    }
-
+    run_quietly(["setup sound", "shot 12A"])
     later = start("sound")
     call_cut("12A_T001")
     wait(5s)
@@ -1033,7 +1035,7 @@ fn point(at: Path, target: Path) {
 
 test "a wrapper hears its stage's cut and is credited there, though its link has been changed" {
   on_stage(() => {
-    expect run_command("other setup camera").exit_code == 0
+    run_quietly(["setup camera"], on: "other")
     link("today", "stage")
     camera = start_command("today roll camera steady")
     wait(1s)
@@ -1057,7 +1059,7 @@ fn Upset.happen(self) -> Text? {
       return "stage"
     }
     :renamed => {
-      main_host().run_function(() => io.rename("stage", "moved") catch e { panic("{e}") })
+      on_host(() => io.rename("stage", "moved"))
       write_file("stage/notes.txt", "")
       return "moved"
     }
@@ -1075,10 +1077,7 @@ fn Upset.happen(self) -> Text? {
 
 // Sets up a stage at `today`, whose 12A_T001 has a camera that was killed, and isn't yet settled.
 fn make_rival() {
-  for command in ["setup camera", "shot 12A"] {
-    expect run_command("today {command}").exit_code == 0
-  }
-
+  run_quietly(["setup camera", "shot 12A"], on: "today")
   camera = start_command("today roll camera steady")
   wait(1s)
   expect camera.stderr() == "slate: camera is in 12A_T001, part 1\n"
@@ -1088,8 +1087,7 @@ fn make_rival() {
 
 // A file that's saved again shows as changed, even if its contents are the same.
 fn files_of_rival() -> List<(Text, io.Stat)> {
-  entries =
-    main_host().run_function(() => io.walk("today/", enter: _ => true) catch e { panic("{e}") })
+  entries = on_host(() => io.walk("today/", enter: _ => true))
   entries.map(entry => (copy entry.name, entry.stat))
 }
 
@@ -1132,7 +1130,7 @@ test "a command that's waiting for one stage's lock never changes another" {
     link("today", "stage")
     expect run_command("stage roll camera quick").exit_code == 0
     (_, (waiting, before)) = tasks.all(
-      () => main_host().run_function(() => hold_lock(10s) catch e { panic("{e}") }),
+      () => hold_lock(10s),
       () => {
         wait(1s)
         process = start_command("today {command}")
@@ -1181,11 +1179,11 @@ test "a held-up wrapper stops its recorder when it can, and only a long pause en
 test "a record that can't be read doesn't stop a recording, or hide a cut once it's mended" {
   on_stage(() => {
     camera = start("camera")
-    record = read_file("stage/.slate/stage.json") else panic("there's no record")
-    write_file("stage/.slate/stage.json", "\{")
+    record = saved_record()
+    write_record("\{")
     wait(5s)
     expect camera.exit_code() is none and camera.stderr().count("can't check for a cut") == 1
-    write_file("stage/.slate/stage.json", record)
+    write_record(record)
     call_cut()
     expect camera.wait_for_exit(1s) == 143
   })
@@ -1194,7 +1192,7 @@ test "a record that can't be read doesn't stop a recording, or hide a cut once i
 test "of starts that race with a cut, exactly those that got into its take are stopped" {
   on_stage(() => {
     Exec.register("long", Script { steps: [:sleep(20s)] })
-    expect run_command("stage setup camera sound --window 1h").exit_code == 0
+    run_quietly(["setup camera sound --window 1h"])
     expect run_command("stage roll witness quick").exit_code == 0
     commands: List<Text> = ["roll camera long", "roll sound long", "cut 12A_T001"]
     sim.set_max_delay(100ms)
@@ -1227,7 +1225,7 @@ test "cut --wait answers as soon as the last part has ended, while the next take
 
 test "cut --wait lists who's missing from a take, which may be closed already" {
   on_stage(() => {
-    expect run_command("stage setup camera sound --window 1h").exit_code == 0
+    run_quietly(["setup camera sound --window 1h"])
     _ = start("--cut-signal INT camera")
     call_cut()
     expect run_command("stage roll sound quick").stderr.contains("12A_T002")
@@ -1255,7 +1253,7 @@ test "cut --wait runs out on time even if the stage is locked, and lists the par
     _ = start("screens")
     waiting = start_command("stage cut --wait 5s")
     wait(1s)
-    main_host().run_function(() => hold_lock(4500ms) catch e { panic("{e}") })
+    hold_lock(4500ms)
     expect waiting.exit_code() == 4
     expect waiting.stdout() == """
       12A_T001 finishing
@@ -1271,17 +1269,19 @@ test "cut --wait runs out on time even if the stage is locked, and lists the par
 }
 
 fn hold_lock(time: Duration) {
-  file = io.open_to_write("stage/.slate/lock")
-  file.lock()
-  _ = tasks.sleep(time)
-  file.unlock()
+  on_host(() => {
+    file = io.open_to_write("stage/.slate/lock")
+    file.lock()
+    _ = tasks.sleep(time)
+    file.unlock()
+  })
 }
 
 test "a start that was held up, and reaches the record between two others, joins their take" {
   on_stage(() => {
-    expect run_command("stage setup camera sound").exit_code == 0
+    run_quietly(["setup camera sound"])
     (_, first) = tasks.all(
-      () => main_host().run_function(() => hold_lock(1s) catch e { panic("{e}") }),
+      () => hold_lock(1s),
       () => {
         wait(100ms)
         waiting = start_command("stage roll camera steady")
@@ -1316,7 +1316,7 @@ test "interrupting the wait leaves the take closed and its recorder finishing" {
 
 test "cut --wait doesn't wait for a part whose wrapper is killed" {
   on_stage(() => {
-    expect run_command("stage setup camera").exit_code == 0
+    run_quietly(["setup camera"])
     camera = start("camera", "stubborn")
     wait(1s)
     waiting = start_command("stage cut --wait 1h")
@@ -1329,7 +1329,7 @@ test "cut --wait doesn't wait for a part whose wrapper is killed" {
 
 test "two who call cut at once both get the sheet's answer, and each recorder gets one signal" {
   on_stage(() => {
-    expect run_command("stage setup camera sound").exit_code == 0
+    run_quietly(["setup camera sound"])
     _ = [start("camera"), start("sound")]
     wait(500ms)
     sim.set_max_delay(100ms)
@@ -1341,8 +1341,9 @@ test "two who call cut at once both get the sheet's answer, and each recorder ge
   })
 }
 
-fn run_quietly(commands: [Text]) {
-  for command in commands { expect run_command("stage {command}") == CommandResult {} }
+// Runs commands that have to succeed and print nothing.
+fn run_quietly(commands: [Text], on: Str = "stage") {
+  for command in commands { expect run_command("{on} {command}") == CommandResult {} }
 }
 
 // Rolls the camera once the last take is over, and returns the name of the take that it's given.
@@ -1356,14 +1357,14 @@ fn next_take() -> Text {
 
 test "a saved stage takes up the clapperboard's number, after a slip and a take of another shot" {
   on_stage(() => {
-    write_file("stage/.slate/stage.json", earlier_record)
+    write_record(earlier_record)
     for number in 1..=2 { write_file("stage/12A/T00{number}/camera.1/f", "x\n") }
     run_quietly(["shot 12A --next 70", "shot 12A --next 7", "shot 13"])
     expect next_take() == "13_T001"
     run_quietly(["shot 12A"])
     expect [next_take(), next_take()] == ["12A_T007", "12A_T008"]
 
-    folders = main_host().run_function(() => io.list_names("stage/12A") catch e { panic("{e}") })
+    folders = on_host(() => io.list_names("stage/12A"))
     expect folders == ["T001", "T002", "T007", "T008"]
     headings = sheet_of("12A").lines().filter(line => line.starts_with("12A"))
     expect headings.map(line => copy line) == folders.map(folder => "12A_{folder}  incomplete")
@@ -1481,12 +1482,13 @@ test "--next says so if the disk fails after its save, and won't take the old re
 test "the record only has a field that earlier versions refuse while a number is waiting" {
   on_stage(() => {
     run_quietly(["shot 12A --next 7"])
-    expect read_file("stage/.slate/stage.json") is some(waiting)
-      and waiting.contains("next_numbers")
+    expect saved_record().contains("next_numbers")
     expect next_take() == "12A_T007"
-    expect read_file("stage/.slate/stage.json") is some(used) and not used.contains("next_numbers")
+    expect not saved_record().contains("next_numbers")
   })
 }
+
+fn write_record(contents: [u8]) { write_file("stage/.slate/stage.json", contents) }
 
 fn saved_record() -> Text {
   read_file("stage/.slate/stage.json") else panic("there's no record")
@@ -1494,11 +1496,11 @@ fn saved_record() -> Text {
 
 test "a restart is numbered past a part that the record has lost, which gets no line" {
   on_stage(() => {
-    expect run_command("stage setup camera --window 24h").exit_code == 0
+    run_quietly(["setup camera --window 24h"])
     expect start("camera", "crashes").wait_for_exit(5s) == 3
     backup = saved_record()
     expect start("camera", "crashes").wait_for_exit(5s) == 3
-    write_file("stage/.slate/stage.json", backup)
+    write_record(backup)
     third = start("camera", "crashes \{dir} \{part} \{file}")
     dir = "/here/stage/12A/T001/camera.3"
     expect Exec.calls[2][1..4] == [dir, "3", "{dir}/12A_T001_camera_p3"]
@@ -1521,22 +1523,21 @@ test "whichever record is put back, each run gets a new folder, and only its own
   steps: [Mending; 10],
 ) {
   on_stage(() => {
-    expect run_command("stage setup camera sound --window 24h").exit_code == 0
+    run_quietly(["setup camera sound --window 24h"])
     var running: List<HostProcess> = [start("camera")], backup = saved_record()
     for step in steps {
       match step {
         :rolls(is_camera) => {
           name = if is_camera { "camera" } else { "camera.1" }
           stem = "/here/stage/12A/T001/{name}"
-          earlier = takes_given().count(dir => dir.cut_last('.').0 == stem)
+          earlier = folders_given().count(dir => dir.cut_last('.').0 == stem)
           running.push(start(name))
-          expect takes_given().last() == "{stem}.{earlier + 1}"
+          expect folders_given().last() == "{stem}.{earlier + 1}"
         }
         :oldest_is_killed => if not running.is_empty() { running.remove(0).signal(:kill) }
         :backs_up => backup = saved_record()
-        :swaps_in_backup =>
-          write_file("stage/.slate/stage.json", replace(edit backup, saved_record()))
-        :restores => write_file("stage/.slate/stage.json", backup)
+        :swaps_in_backup => write_record(replace(edit backup, saved_record()))
+        :restores => write_record(backup)
       }
 
       wait(300ms)
@@ -1584,7 +1585,7 @@ test "a take whose folder can't be listed isn't joined blindly, and doesn't hold
 
 test "restarts that race with an older record being put back get different folders" {
   on_stage(() => {
-    expect run_command("stage setup camera --window 24h").exit_code == 0
+    run_quietly(["setup camera --window 24h"])
     _ = start("camera")
     backup = saved_record()
     roll = `stage roll camera crashes {dir}`
@@ -1594,9 +1595,9 @@ test "restarts that race with an older record being put back get different folde
       () => run_command(roll),
       () => {
         wait(2ms * delay)
-        write_file("stage/.slate/stage.json", backup)
+        write_record(backup)
       },
     )
-    expect Set.of(takes_given()).size == 3
+    expect Set.of(folders_given()).size == 3
   })
 }
