@@ -1,4 +1,5 @@
-// These tests run the real main on a simulated machine.
+// These tests run the real main on a simulated machine. This file has what all commands share, and
+// scenes/ has a file for each group of rules.
 import exec { Script }
 import file_details
 import sim
@@ -7,12 +8,16 @@ import server/scenarios {
   CommandResult, check_all_or_nothing, check_concurrent, HostProcess, main_host, move_clock,
   power_loss, read_file, run_command, set_disk_fault, start_command, wait, write_file,
 }
-import ./progress
+import ./scenes/helpers {
+  call_cut, delete, earlier_record, first_progress, folders_given, freeze, hold_lock, link,
+  newest_take, next_take, on_host, run_quietly, save_take, saved_record, saved_sheet, sheet_of,
+  signals_sent, start, stop, takes_given, write_record,
+}
 
 with scenarios
 
 // Runs a scene on a stage that needs three recorders, and whose shot is 12A.
-fn on_stage(scene: fn()) {
+pub fn on_stage(scene: fn()) {
   scenarios.run(main, autostart: false, files: [("/proc/sys/kernel/random/boot_id", "a\n")], () => {
     Exec.register("quick", Script { steps: [:sleep(100ms)] })
     Exec.register("steady", Script { steps: [:sleep(1h)] })
@@ -79,13 +84,6 @@ test "a shot that can't have a folder is refused before anyone rolls" {
     expect run_command("stage shot").stdout == "12A\n"
   })
 }
-
-// Runs a test's own code on the simulated machine, where it mustn't fail.
-fn on_host<R, E: Shown>(act: fn() -> R fails E) -> R {
-  main_host().run_function(() => act() catch e { panic("{e}") })
-}
-
-fn link(at: Path, target: Path) { on_host(() => file_details.make_symlink(target, at)) }
 
 test "a shot whose folder is a link to nothing is refused, as a plain file is" {
   on_stage(() => {
@@ -203,8 +201,6 @@ test "folders are compared by their numbers, and only those of the current shot'
   })
 }
 
-fn delete(path: Path) { on_host(() => io.remove_tree(path)) }
-
 test "a number is only given out again if both the record and its folder are deleted" {
   (loses_record, loses_folder, next) =
     each((true, false, "12A_T002"), (false, true, "12A_T002"), (true, true, "12A_T001"))
@@ -218,14 +214,6 @@ test "a number is only given out again if both the record and its folder are del
     expect takes_given() == ["12A_T001", next]
   })
 }
-
-// Returns what the next command would find of the newest take.
-fn newest_take() -> takes.Take {
-  current = on_host(() => store.look(Site.open("stage")))
-  current.takes[current.takes.size - 1]
-}
-
-fn first_progress() -> progress.Progress { newest_take().parts[0].progress }
 
 test "a killed wrapper's part is lost, and keeps the time that it was seen to record" {
   on_stage(() => {
@@ -246,41 +234,6 @@ test "how a part ended outlasts a power cut" {
     expect first_progress().state == :crashed(3)
     expect first_progress().recorded is some(stretch) and stretch.to - stretch.from == 4s
   })
-}
-
-// Starts a recorder, and writes the file that it would, in the folder that it was given.
-fn start(recorder: Str, program: Str = "steady") -> HostProcess {
-  process = start_command("stage roll {recorder} {program} \{dir}")
-  wait(100ms)
-  call = Exec.calls.last() else panic("the recorder didn't start")
-  write_file("{call[1]}/clip", "data")
-  process
-}
-
-fn stop(processes: [HostProcess]) {
-  for process in processes { process.signal(:term) }
-  wait(1s)
-}
-
-// Returns a sheet with no date, and with its times cut to whole seconds.
-fn sheet_of(name: Str) -> Text {
-  result = run_command("stage sheet {name}")
-  expect result.exit_code == 0
-  var lines = List<Text>()
-  for line in result.stdout.lines() {
-    words = line.split(' ').filter(word => not word.ends_with("Z"))
-    lines.push(words.map(without_fraction).join(" ").trim_end())
-  }
-
-  lines.join("\n")
-}
-
-fn without_fraction(word: Str) -> Text {
-  if word.cut('.') is (whole, some(rest)) and rest.get(3) == 's' {
-    "{whole}{rest[3..]}"
-  } else {
-    word
-  }
 }
 
 test "the sheet shows a restart, under the name that the take began with" {
@@ -404,10 +357,6 @@ test "a witness that starts early is alone in its take, which is still rolling" 
   })
 }
 
-// This was saved before takes could be rolled afresh. Sound joined T001 after its cut, and the
-// camera was put in a take that only a witness was recording.
-const earlier_record: [u8] = embed "earlier_stage.json"
-
 test "a stage that an earlier version saved still has its sheets" {
   on_stage(() => {
     write_record(earlier_record)
@@ -464,37 +413,6 @@ test "a crew makes the roll in a take that a restarting witness has kept open" {
     stop([start("camera"), start("sound")])
     expect sheet_of("").starts_with("12A_T001  complete")
   })
-}
-
-// Saves a stage with one take, which needs camera and sound, as an earlier version would have. Each
-// run is a recorder, its start, its end and its exit code, and has a file.
-fn save_take(runs: [(Text, Duration, Duration, Int)], fresh_roll: Str = "null") {
-  opened = Moment.from_ms(1_799_402_460_250)
-  var parts = List<Text>()
-  for at, (recorder, from, to, code) in runs {
-    number = runs[..at].count(run => run.0 == recorder) + 1
-    write_file("stage/12A/T001/{recorder}.{number}/f", "x\n")
-    state = if code == 0 { "stopped" } else { "crashed" }
-    parts.push("""
-      \{"recorder":"{recorder}","arrived":"{opened + from}","progress":\{"state":\{"{state}":{code}},
-      "recorded":\{"from":"{opened + from}","to":"{opened + to}"},"was_suspended":false}}
-      """)
-  }
-
-  setup = `{"required":["camera","sound"],"window":2000}`
-  write_record("""
-      \{"setup":{setup},"shot":"12A","takes":[\{"label":\{"shot":"12A","number":1},"setup":{setup},
-      "stragglers":[],"opened":\{"date":"{opened}","boot":"a","uptime":60000},
-      "parts":[{parts.join(",")}],"fresh_roll":{fresh_roll}}]}
-      """)
-}
-
-// Returns the exact sheet of that take, less its files.
-fn saved_sheet() -> Text {
-  run_command("stage sheet").stdout
-    .lines()
-    .filter(line => not line.ends_with("/f  2 bytes"))
-    .join("\n")
 }
 
 test "in a saved take, the roll closes exactly one window after the first required start" {
@@ -575,12 +493,6 @@ test "in a saved take, nobody is late until a required recorder has started" {
         witness part 2: 1.500s to 9.000s, stopped, not required
       """
   })
-}
-
-fn freeze(wrapper: HostProcess, meanwhile: fn()) {
-  wrapper.signal(:stop)
-  meanwhile()
-  wrapper.signal(:cont)
 }
 
 test "a camera that was frozen while the sound recorded doesn't make a take complete" {
@@ -715,20 +627,6 @@ test "a sheet that's asked for by name has that shot or take, and none with a lo
     headings = sheet_of(each("12", "12_T001")).lines().filter(line => line.starts_with("12"))
     expect headings == ["12_T001  incomplete"]
   })
-}
-
-// Returns each recorder's take. They all have to have had {take} as their first argument.
-fn takes_given() -> List<Text> {
-  given: List<Text> = Exec.calls.map(call => call[1])
-  expect given.all(name => not name.contains("/"))
-  given
-}
-
-// Returns each recorder's folder. They all have to have had {dir} first, as they do from `start`.
-fn folders_given() -> List<Text> {
-  given: List<Text> = Exec.calls.map(call => call[1])
-  expect given.all(folder => folder.starts_with("/"))
-  given
 }
 
 test "three wrappers that race, with a change of shot, agree on one take" {
@@ -937,11 +835,6 @@ test "once cut has printed, the take stays closed, whatever fails" {
     expect sheet_of("").starts_with("12A_T001  incomplete\n  cut: ")
   })
 }
-
-// Returns the signals that recorders were sent, less the SIGCONT that follows each.
-fn signals_sent() -> List<unix.SignalKind> { Exec.signals.filter(kind => kind is not :cont) }
-
-fn call_cut(name: Str = "") { expect run_command("stage cut {name}").exit_code == 0 }
 
 test "a cut stops each recorder of its take within a second, with the signal that it asked for" {
   on_stage(() => {
@@ -1268,15 +1161,6 @@ test "cut --wait runs out on time even if the stage is locked, and lists the par
   })
 }
 
-fn hold_lock(time: Duration) {
-  on_host(() => {
-    file = io.open_to_write("stage/.slate/lock")
-    file.lock()
-    _ = tasks.sleep(time)
-    file.unlock()
-  })
-}
-
 test "a start that was held up, and reaches the record between two others, joins their take" {
   on_stage(() => {
     run_quietly(["setup camera sound"])
@@ -1339,20 +1223,6 @@ test "two who call cut at once both get the sheet's answer, and each recorder ge
     expect one == CommandResult { stdout: "12A_T001 complete\n" } and other == one
     expect signals_sent() == [:term, :term]
   })
-}
-
-// Runs commands that have to succeed and print nothing.
-fn run_quietly(commands: [Text], on: Str = "stage") {
-  for command in commands { expect run_command("{on} {command}") == CommandResult {} }
-}
-
-// Rolls the camera once the last take is over, and returns the name of the take that it's given.
-fn next_take() -> Text {
-  wait(5s)
-  expect run_command(`stage roll camera quick {take} {number}`).exit_code == 0
-  [_, name, number] = Exec.calls[Exec.calls.size - 1] else panic("the recorder has two arguments")
-  expect name.ends_with("_T{number.pad_start(3, '0')}")
-  name
 }
 
 test "a saved stage takes up the clapperboard's number, after a slip and a take of another shot" {
@@ -1486,12 +1356,6 @@ test "the record only has a field that earlier versions refuse while a number is
     expect next_take() == "12A_T007"
     expect not saved_record().contains("next_numbers")
   })
-}
-
-fn write_record(contents: [u8]) { write_file("stage/.slate/stage.json", contents) }
-
-fn saved_record() -> Text {
-  read_file("stage/.slate/stage.json") else panic("there's no record")
 }
 
 test "a restart is numbered past a part that the record has lost, which gets no line" {
