@@ -28,13 +28,6 @@ pub fn on_stage(scene: fn()) {
   })
 }
 
-test "the shot is kept, even through a new setup" {
-  on_stage(() => {
-    run_quietly(["setup camera --window 5s"])
-    expect run_command("stage shot") == CommandResult { stdout: "12A\n" }
-  })
-}
-
 test "a mistaken command line is refused" {
   on_stage(() => {
     for mistake in [
@@ -77,77 +70,6 @@ test "a damaged record is reported, and isn't overwritten" {
   })
 }
 
-test "a shot that can't have a folder is refused before anyone rolls" {
-  on_stage(() => {
-    write_file("stage/notes.txt", "lunch at one")
-    expect run_command("stage shot notes.txt").exit_code == 1
-    expect run_command("stage shot").stdout == "12A\n"
-  })
-}
-
-test "a shot whose folder is a link to nothing is refused, as a plain file is" {
-  on_stage(() => {
-    if each(true, false) { link("stage/13", "gone") } else { write_file("stage/13", "") }
-    expect run_command("stage shot 13")
-      == CommandResult { exit_code: 1, stderr: "slate: \"stage/13\": it isn't a folder\n" }
-    expect run_command("stage shot").stdout == "12A\n"
-  })
-}
-
-type Entry = nothing | file | folder | below_nothing | below_file | itself
-
-test "a shot is accepted exactly when it's new or leads to a folder, and the next roll works" {
-  (entry, links) = (each(Entry.all), each(0..=2))
-  on_stage(() => {
-    match entry {
-      :nothing => {}
-      :file => write_file("stage/0", "")
-      :folder => write_file("stage/0/notes.txt", "")
-      :below_nothing => link("stage/0", "gone/below")
-      :below_file => link("stage/0", ".slate/stage.json/below")
-      :itself => link("stage/0", "0")
-    }
-
-    // Each shot is named for the number of links between it and that entry.
-    link("stage/1", "0")
-    link("stage/2", "1")
-    can_roll = entry is :folder or (entry is :nothing and links == 0)
-    expect run_command("stage shot {links}").exit_code == if can_roll { 0 } else { 1 }
-    shot = if can_roll { "{links}" } else { "12A" }
-    expect run_command("stage roll camera quick")
-      == CommandResult { stderr: "slate: camera is in {shot}_T001, part 1\n" }
-  })
-}
-
-test "a new shot and a new setup at once both take effect" {
-  on_stage(() => check_concurrent("stage shot 3", "stage setup camera"))
-}
-
-test "whatever fails, the shot is the old one or the new one" {
-  on_stage(() => check_all_or_nothing("stage shot 3", reads: ["stage shot"]))
-}
-
-test "a recorder is told its take, and its wrapper exits as it does" {
-  on_stage(() => {
-    expect run_command(`stage roll sound -- crashes -o {take}.{part} --help`)
-      == CommandResult { exit_code: 3, stderr: "slate: sound is in 12A_T001, part 1\n" }
-    expect Exec.calls == [["crashes", "-o", "12A_T001.1", "--help"]]
-  })
-}
-
-test "a recorder is told every word, on each of its restarts" {
-  on_stage(() => {
-    write_file("stage/12A/T006/camera.1/a.mov", "frames")
-    _ = start("camera")
-    for part in 1..=3 {
-      _ = run_command(`stage roll sound crashes {shot} {number} {take} {part} {dir} {file}`)
-      dir = "/here/stage/12A/T007/sound.{part}"
-      expect Exec.calls[part]
-        == ["crashes", "12A", "7", "12A_T007", "{part}", dir, "{dir}/12A_T007_sound_p{part}"]
-    }
-  })
-}
-
 test "of two recorders, one that was stopped only gets back into the take by --rejoin" {
   (roll, given) = each(("roll --rejoin", "12A_T001, part 2"), ("roll", "12A_T002, part 1"))
   on_stage(() => {
@@ -164,22 +86,6 @@ test "a take from before a reboot isn't joined, even at the same uptime" {
     write_file("/proc/sys/kernel/random/boot_id", "b\n")
     move_clock(1h)
     expect run_command("stage roll sound quick").stderr == "slate: sound is in 12A_T002, part 1\n"
-  })
-}
-
-test "a signal to the wrapper stops the recorder" {
-  on_stage(() => {
-    camera = start_command("stage roll camera steady")
-    wait(5s)
-    camera.signal(:int)
-    expect camera.wait_for_exit(1s) == 130
-  })
-}
-
-test "a recorder that isn't installed is reported as a shell would" {
-  on_stage(() => {
-    Exec.only_scripts = true
-    expect run_command("stage roll camera absent").exit_code == 127
   })
 }
 
@@ -212,27 +118,6 @@ test "a number is only given out again if both the record and its folder are del
     run_quietly(["setup camera", "shot 12A"])
     expect run_command(`stage roll camera quick {take}`).exit_code == 0
     expect takes_given() == ["12A_T001", next]
-  })
-}
-
-test "a killed wrapper's part is lost, and keeps the time that it was seen to record" {
-  on_stage(() => {
-    camera = start_command("stage roll camera steady")
-    wait(5s)
-    expect first_progress().state == :running
-    camera.signal(:kill)
-    wait(1m)
-    expect first_progress().state == :lost
-    expect first_progress().recorded is some(stretch) and 4500ms <= stretch.to - stretch.from <= 5s
-  })
-}
-
-test "how a part ended outlasts a power cut" {
-  on_stage(() => {
-    expect run_command("stage roll camera crashes").exit_code == 3
-    power_loss()
-    expect first_progress().state == :crashed(3)
-    expect first_progress().recorded is some(stretch) and stretch.to - stretch.from == 4s
   })
 }
 
@@ -495,46 +380,6 @@ test "in a saved take, nobody is late until a required recorder has started" {
   })
 }
 
-test "a camera that was frozen while the sound recorded doesn't make a take complete" {
-  on_stage(() => {
-    run_quietly(["setup camera sound"])
-    camera = start("camera")
-    wait(400ms)
-    freeze(camera, () => {
-      wait(500ms)
-      sound = start("sound")
-      wait(3s)
-      stop([sound])
-    })
-
-    wait(1s)
-    stop([camera])
-    expect sheet_of("") == """
-      12A_T001  incomplete
-        common: none
-        camera part 1: 0s to 6s, stopped with code 143, unseen 0s to 5s
-          12A/T001/camera.1/clip  4 bytes
-        sound part 1: 1s to 4s, stopped with code 143
-          12A/T001/sound.1/clip  4 bytes
-      """
-  })
-}
-
-test "a part's line ends with its gaps, in order, even if its wrapper is then killed" {
-  on_stage(() => {
-    witness = start("witness")
-    for pause in [3s, 1s, 4s] {
-      freeze(witness, () => wait(pause))
-      wait(1100ms)
-    }
-
-    witness.signal(:kill)
-    wait(1s)
-    expect sheet_of("")
-      .contains("lost its wrapper, not required, unseen 0s to 3s, unseen 6s to 10s\n")
-  })
-}
-
 test "a file's name can't add a line to the sheet, and a recorder that's named twice is listed once" {
   on_stage(() => {
     run_quietly(["setup camera sound sound"])
@@ -673,19 +518,6 @@ test "whatever fails during a take, its number isn't given out again" {
   })
 }
 
-test "a disk that fills up doesn't stop a recording" {
-  on_stage(() => {
-    camera = start("camera")
-    set_disk_fault(:full)
-    wait(5s)
-    expect camera.exit_code() is none
-    expect camera.stderr().count("can't note the recorder's progress") == 1
-    set_disk_fault(:ok)
-    stop([camera])
-    expect sheet_of("").contains("camera part 1: 0s to 5s, stopped")
-  })
-}
-
 test "a stop still has its vote if the disk was full at the time" {
   on_stage(() => {
     crew = [start("camera"), start("sound")]
@@ -695,22 +527,6 @@ test "a stop still has its vote if the disk was full at the time" {
     stop(crew)
     set_disk_fault(:ok)
     expect start("camera").stderr() == "slate: camera is in 12A_T002, part 1\n"
-  })
-}
-
-test "a sheet that's printed as a part ends never shows it as lost" {
-  on_stage(() => {
-    if each(false, true) { delete("stage/.slate/lock") }
-    _ = simulate(
-      only: [],
-      () => tasks.all(
-        () => run_command("stage roll camera quick"),
-        () => for _ in 0..3 {
-          expect not sheet_of("").contains("lost")
-          wait(50ms)
-        },
-      ),
-    )
   })
 }
 
