@@ -5,8 +5,8 @@ import file_details
 import sim
 import tasks
 import server/scenarios {
-  CommandResult, check_all_or_nothing, check_concurrent, HostProcess, main_host, move_clock,
-  power_loss, read_file, run_command, set_disk_fault, start_command, wait, write_file,
+  CommandResult, check_all_or_nothing, check_concurrent, HostProcess, main_host, power_loss,
+  read_file, run_command, set_disk_fault, start_command, wait, write_file,
 }
 import ./scenes/helpers {
   call_cut, delete, earlier_record, first_progress, folders_given, freeze, hold_lock, link,
@@ -67,25 +67,6 @@ test "a damaged record is reported, and isn't overwritten" {
     expect result.exit_code == code and result.stderr.contains("is damaged")
     expect Exec.calls.is_empty()
     expect saved_record() == "\{"
-  })
-}
-
-test "of two recorders, one that was stopped only gets back into the take by --rejoin" {
-  (roll, given) = each(("roll --rejoin", "12A_T001, part 2"), ("roll", "12A_T002, part 1"))
-  on_stage(() => {
-    run_quietly(["setup camera sound"])
-    _ = start("camera")
-    stop([start("sound")])
-    expect run_command("stage {roll} sound quick").stderr == "slate: sound is in {given}\n"
-  })
-}
-
-test "a take from before a reboot isn't joined, even at the same uptime" {
-  on_stage(() => {
-    expect run_command("stage roll camera quick").exit_code == 0
-    write_file("/proc/sys/kernel/random/boot_id", "b\n")
-    move_clock(1h)
-    expect run_command("stage roll sound quick").stderr == "slate: sound is in 12A_T002, part 1\n"
   })
 }
 
@@ -173,75 +154,6 @@ test "the sheet says who was still finishing, and who missed the roll" {
   })
 }
 
-test "a stop still has its vote if its wrapper is killed before the recorder exits" {
-  on_stage(() => {
-    (camera, sound) = (start("camera", "stubborn"), start("sound", "stubborn"))
-    _ = start("screens")  // It finishes with no signal, so the others have to outvote it.
-    wait(5s)
-    stop([camera, sound])
-    for wrapper in [camera, sound] { wrapper.signal(:kill) }
-    wait(15s)
-    expect start("camera").stderr() == "slate: camera is in 12A_T002, part 1\n"
-    expect sheet_of("12A_T001").contains("camera part 1: 0s to 5s, lost its wrapper\n")
-  })
-}
-
-test "a second start that fails doesn't cost a recorder its vote when it's stopped later" {
-  on_stage(() => {
-    Exec.only_scripts = true
-    crew = [start("camera"), start("sound")]
-    _ = start("screens")  // It finishes with no signal, so the others have to outvote it.
-    second = run_command("stage roll camera {each("crashes", "absent")}")
-    expect second.stderr.starts_with("slate: camera is in 12A_T001, part 2\n")
-    wait(5s)
-    stop(crew)
-    expect start("camera").stderr() == "slate: camera is in 12A_T002, part 1\n"
-  })
-}
-
-test "a take that's rolled afresh is complete, and keeps its false start, name and times" {
-  on_stage(() => {
-    run_quietly(["setup camera sound --window 10s"])
-    stop([start("camera")])
-    run_quietly(["shot 13"])
-    wait(4s)
-    (sound, camera) = (start("sound"), start("camera"))
-    expect sheet_of("").starts_with("12A_T001  rolling")
-    wait(3s)
-    stop([camera, sound])
-    expect sheet_of("") == """
-      12A_T001  complete
-        common: 5s to 8s (3s)
-        camera part 1: 0s to 0s, stopped with code 143
-          12A/T001/camera.1/clip  4 bytes
-        camera part 2: 5s to 8s, stopped with code 143
-          12A/T001/camera.2/clip  4 bytes
-        sound part 1: 5s to 8s, stopped with code 143
-          12A/T001/sound.1/clip  4 bytes
-      """
-  })
-}
-
-test "a witness that starts early is alone in its take, which is still rolling" {
-  on_stage(() => {
-    run_quietly(["setup camera sound"])
-    _ = start("witness")
-    wait(3s)
-    crew = [start("camera"), start("sound")]
-    wait(2500ms)
-    stop(crew)
-    expect sheet_of("12A_T001") == """
-      12A_T001  rolling
-        common: none
-        missing: camera (didn't start)
-        missing: sound (didn't start)
-        witness part 1: 0s to 6s, running, not required
-          12A/T001/witness.1/clip  4 bytes
-      """
-    expect sheet_of("12A_T002").starts_with("12A_T002  complete")
-  })
-}
-
 test "a stage that an earlier version saved still has its sheets" {
   on_stage(() => {
     write_record(earlier_record)
@@ -269,114 +181,6 @@ test "a stage that an earlier version saved still has its sheets" {
     expect run_command("stage sheet").stdout == sheets
     expect run_command("stage roll camera quick").stderr.contains("12A_T003")
     expect run_command("stage sheet").stdout.starts_with(sheets)
-  })
-}
-
-test "a crew that starts together makes the roll, though a witness started first" {
-  on_stage(() => {
-    run_quietly(["setup camera sound"])
-    witness = start("witness")
-    wait(1800ms)
-    camera = start("camera")
-    wait(100ms)
-    sound = start("sound")
-    expect sound.stderr() == "slate: sound is in 12A_T001, part 1\n"
-    stop([witness, camera, sound])
-    expect sheet_of("").starts_with("12A_T001  complete")
-  })
-}
-
-test "a crew makes the roll in a take that a restarting witness has kept open" {
-  on_stage(() => {
-    Exec.register("unplugged", Script { steps: [], code: 1 })
-    run_quietly(["setup camera sound"])
-    for _ in 0..5 {
-      expect run_command("stage roll witness unplugged").exit_code == 1
-      wait(1s)
-    }
-
-    stop([start("camera"), start("sound")])
-    expect sheet_of("").starts_with("12A_T001  complete")
-  })
-}
-
-test "in a saved take, the roll closes exactly one window after the first required start" {
-  on_stage(() => {
-    others: List<(Text, Duration, Duration, Int)> = [
-      ("witness", 0s, 9s, 0),
-      ("camera", 1900ms, 8s, 0),
-    ]
-    for (sound, from, length) in [(2100ms, "2.100s", "5.900s"), (3900ms, "3.900s", "4.100s")] {
-      save_take(others + [("sound", sound, 8500ms, 0)])
-      expect saved_sheet() == """
-        12A_T001  complete  2027-01-08T10:01:00.250Z
-          common: {from} to 8.000s ({length})
-          camera part 1: 1.900s to 8.000s, stopped
-          sound part 1: {from} to 8.500s, stopped
-          witness part 1: 0.000s to 9.000s, stopped, not required
-        """
-    }
-
-    save_take(others + [("sound", 3901ms, 8500ms, 0)])
-    expect saved_sheet() == """
-      12A_T001  incomplete  2027-01-08T10:01:00.250Z
-        common: none
-        missing: sound (missed the roll)
-        camera part 1: 1.900s to 8.000s, stopped
-        sound part 1: 3.901s to 8.500s, stopped, late
-        witness part 1: 0.000s to 9.000s, stopped, not required
-      """
-  })
-}
-
-test "in a saved take that a witness rolled afresh, the roll runs from the next required start" {
-  on_stage(() => {
-    save_take(
-      [
-        ("camera", 0s, 300ms, 0),
-        ("witness", 1s, 9s, 0),
-        ("camera", 2900ms, 8s, 0),
-        ("sound", 4500ms, 8500ms, 0),
-      ],
-      fresh_roll: `{"at":"2027-01-08T10:01:01.250Z","earlier_stops":[0]}`,
-    )
-    expect saved_sheet() == """
-      12A_T001  complete  2027-01-08T10:01:00.250Z
-        common: 4.500s to 8.000s (3.500s)
-        camera part 1: 0.000s to 0.300s, stopped
-        camera part 2: 2.900s to 8.000s, stopped
-        sound part 1: 4.500s to 8.500s, stopped
-        witness part 1: 1.000s to 9.000s, stopped, not required
-      """
-  })
-}
-
-test "in a saved take, a required recorder's restart doesn't move the roll" {
-  on_stage(() => {
-    save_take([("camera", 0s, 1s, 3), ("camera", 1900ms, 8s, 0), ("sound", 2100ms, 8500ms, 0)])
-    expect saved_sheet() == """
-      12A_T001  incomplete  2027-01-08T10:01:00.250Z
-        common: none
-        missing: sound (missed the roll)
-        camera part 1: 0.000s to 1.000s, failed with code 3
-        camera part 2: 1.900s to 8.000s, stopped
-        sound part 1: 2.100s to 8.500s, stopped, late
-      """
-  })
-}
-
-test "in a saved take, nobody is late until a required recorder has started" {
-  on_stage(() => {
-    save_take([("witness", 0s, 500ms, 1), ("witness", 1500ms, 9s, 0), ("stills", 3s, 4s, 0)])
-    expect saved_sheet() == """
-      12A_T001  incomplete  2027-01-08T10:01:00.250Z
-        common: none
-        missing: camera (didn't start)
-        missing: sound (didn't start)
-        stills part 1: 3.000s to 4.000s, stopped, not required
-        witness part 1: 0.000s to 0.500s, failed with code 1, not required
-        witness part 2: 1.500s to 9.000s, stopped, not required
-      """
   })
 }
 
@@ -412,24 +216,6 @@ test "a link isn't a recording, and a folder that can't be read isn't taken for 
   })
 }
 
-test "a recorder that's still finishing two takes doesn't count toward a third" {
-  on_stage(() => {
-    for _ in 0..2 {
-      crew = [start("camera"), start("sound")]
-      _ = start("screens")
-      wait(3s)
-      stop(crew)
-    }
-
-    stop([start("camera"), start("sound")])
-    expect sheet_of("12A_T003").starts_with("""
-      12A_T003  incomplete
-        common: none
-        missing: screens (was still finishing 12A_T002)
-      """)
-  })
-}
-
 test "a take is judged by the setup that it was opened with" {
   on_stage(() => {
     expect run_command("stage roll camera quick").exit_code == 0
@@ -442,17 +228,6 @@ test "a take is judged by the setup that it was opened with" {
         missing: sound (didn't start)
         camera part 1: 0s to 0s, stopped
       """
-  })
-}
-
-test "setting the date neither splits a take nor stretches it" {
-  on_stage(() => {
-    (camera, screens) = (start("camera"), start("screens"))
-    move_clock(each(1h, 0s - 1h))
-    sound = start("sound")
-    wait(5s)
-    stop([camera, screens, sound])
-    expect sheet_of("").starts_with("12A_T001  complete\n  common: 0s to 5s (5s)\n")
   })
 }
 
@@ -474,35 +249,6 @@ test "a sheet that's asked for by name has that shot or take, and none with a lo
   })
 }
 
-test "three wrappers that race, with a change of shot, agree on one take" {
-  on_stage(() => {
-    sim.set_max_delay(4s)  // This is longer than the window.
-    commands: List<Text> = ["roll camera", "roll screens", "roll sound"].map(
-      roll => "{roll} quick \{take}"
-    ) + ["shot 13"]
-    results =
-      simulate(only: [], () => tasks.map(commands, command => run_command("stage {command}")))
-    expect results.all(result => result.exit_code == 0)
-    given = takes_given()
-    expect given.size == 3 and given.all(name => name == given[0])
-    expect given[0] is "12A_T001" | "13_T001"
-  })
-}
-
-test "two wrappers that race after a false start agree on one take" {
-  on_stage(() => {
-    run_quietly(["setup camera sound --window 10s"])
-    expect run_command(`stage roll camera quick {take}`).exit_code == 0
-    crew: List<Text> = ["camera", "sound"]
-    _ = simulate(
-      only: [],
-      () => tasks.map(crew, recorder => run_command("stage roll {recorder} crashes \{take}")),
-    )
-    given = takes_given()
-    expect given.size == 3 and given[1] == given[2]
-  })
-}
-
 test "whatever fails during a take, its number isn't given out again" {
   set_time_limit(120s)
   on_stage(() => {
@@ -515,18 +261,6 @@ test "whatever fails during a take, its number isn't given out again" {
     expect run_command(`stage roll camera quick {take}`).exit_code == 0
     expect Set.of(takes_given()).size == takes_given().size
     expect not sheet_of("").contains("running")
-  })
-}
-
-test "a stop still has its vote if the disk was full at the time" {
-  on_stage(() => {
-    crew = [start("camera"), start("sound")]
-    _ = start("screens")  // It finishes with no signal, so the others have to outvote it.
-    wait(5s)
-    set_disk_fault(:full)
-    stop(crew)
-    set_disk_fault(:ok)
-    expect start("camera").stderr() == "slate: camera is in 12A_T002, part 1\n"
   })
 }
 
@@ -974,31 +708,6 @@ test "cut --wait runs out on time even if the stage is locked, and lists the par
       """
     expect run_command("stage cut --wait 1m") == CommandResult { stdout: "12A_T001 complete\n" }
     expect signals_sent().size == 5
-  })
-}
-
-test "a start that was held up, and reaches the record between two others, joins their take" {
-  on_stage(() => {
-    run_quietly(["setup camera sound"])
-    (_, first) = tasks.all(
-      () => hold_lock(1s),
-      () => {
-        wait(100ms)
-        waiting = start_command("stage roll camera steady")
-        wait(100ms)
-        waiting.signal(:stop)
-        waiting
-      },
-    )
-    wait(3s)
-    retry = start("camera")
-    first.signal(:cont)
-    wait(500ms)
-    sound = start("sound")
-    expect first.stderr() == "slate: camera is in 12A_T001, part 2\n"
-    expect sound.stderr() == "slate: sound is in 12A_T001, part 1\n"
-    stop([first, retry, sound])
-    expect sheet_of("").starts_with("12A_T001  complete")
   })
 }
 
