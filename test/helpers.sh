@@ -6,12 +6,24 @@ trap 'kill -KILL $wrappers 2> /dev/null || true' EXIT
 
 slate() { "$PROGRAM" stage "$@"; }
 
-# Starts a wrapper in the background, and sets $wrapper to its process id.
-start() {
-  "$PROGRAM" stage roll "$1" "${2:-./recorder}" 2>> log &
+# Begins a scene in an empty folder of its own. What the script made before that is in `..`.
+top=$PWD
+scene() {
+  echo "$1"
+  cd "$(mktemp -d "$top/scene.XXXXXX")"
+}
+
+# Starts a wrapper in the background on the stage $1, and sets $wrapper to its process id. The other
+# arguments are for `roll`.
+start_on() {
+  folder=$1
+  shift
+  "$PROGRAM" "$folder" roll "$@" &
   wrapper=$!
   wrappers="$wrappers $wrapper"
 }
+
+start() { start_on stage "$@" 2>> log; }
 
 eventually() {
   for _ in $(seq 400); do

@@ -11,29 +11,70 @@ trap 'while [ -e "hold.$$" ]; do sleep 0.05; done; echo closed >> "$SLATE_DIR/cl
 echo $$ > "$SLATE_DIR/clip"
 for _ in $(seq 1200); do sleep 0.05; done
 END
-chmod +x recorder
 
+# This one dies of any signal.
+cat > plain <<'END'
+#!/bin/sh
+echo $$ > "$SLATE_DIR/clip"
+exec sleep 60
+END
+
+# This one only ends once a signal has reached its child.
+cat > parent <<'END'
+#!/bin/sh
+trap : INT TERM HUP QUIT
+ulimit -c 0
+sh -c 'echo $$ > "$SLATE_DIR/clip"; exec sleep 60'
+exit 9
+END
+
+# This one's child notes every signal, and ends once it has had one and there's no file named `hold`.
+cat > counter <<'END'
+#!/bin/sh
+trap : INT TERM HUP QUIT
+ulimit -c 0
+sh -c 'for kind in INT TERM HUP QUIT; do trap "echo $kind >> \"\$SLATE_DIR/heard\"" $kind; done
+  echo $$ > "$SLATE_DIR/clip"
+  for _ in $(seq 1200); do
+    if [ -e "$SLATE_DIR/heard" ] && [ ! -e hold ]; then break; fi
+    sleep 0.05
+  done'
+exit 9
+END
+
+chmod +x recorder plain parent counter
+
+# Starts a wrapper that joins its take, but doesn't start its recorder until `unblock`. It names the
+# take in between, and that blocks while its standard error is a full pipe.
+start_blocked() {
+  mkfifo errors
+  exec 8<> errors
+  dd if=/dev/zero of=errors bs=1 oflag=nonblock 2>> log || true
+  start_on stage "$@" 2> errors
+}
+
+unblock() { dd if=errors of=/dev/null bs=64k count=1 2>> log; }
+
+scene "Three start together, and one crashes and restarts after the shot has changed."
 slate setup camera screens sound --window 30s
 slate shot 12A
-
-echo "Three start together, and one crashes and restarts after the shot has changed."
-start camera; camera=$wrapper
-start screens; screens=$wrapper
-start sound; sound=$wrapper
+start camera ../recorder; camera=$wrapper
+start screens ../recorder; screens=$wrapper
+start sound ../recorder; sound=$wrapper
 for name in camera screens sound; do is_up 12A/T001/$name.1; done
 slate shot 13
 kill -KILL "$(recorder_of 12A/T001/sound.1)"
 expect_exit 137 wait $sound
-start sound; sound=$wrapper
+start sound ../recorder; sound=$wrapper
 is_up 12A/T001/sound.2
 
-echo "The screens are slow to finish, and are kept apart from the next take."
+echo "Then the screens are slow to finish, and are kept apart from the next take."
 touch "hold.$(recorder_of 12A/T001/screens.1)"
 kill -INT $camera $screens $sound
 wait $camera
 wait $sound
-start camera; camera=$wrapper
-start sound; sound=$wrapper
+start camera ../recorder; camera=$wrapper
+start sound ../recorder; sound=$wrapper
 for name in camera sound; do is_up 13/T001/$name.1; done
 sheet_has 13 'missing: screens (was still finishing 12A_T001)'
 eventually sheet_has 12A '^12A_T001  finishing'
@@ -41,13 +82,23 @@ rm hold.*
 wait $screens
 sheet_has 12A '^12A_T001  complete'
 sheet_has 12A '12A/T001/sound.2/clip'
+kill -TERM $camera $sound
+wait $camera
+wait $sound
+sheet_has 13 '^13_T001  incomplete'
+test -z "$(ls stage/.slate/live)"
 
-echo "A recorder whose wrapper is killed gets to close its file."
+scene "A recorder whose wrapper is killed gets to close its file."
+slate setup camera screens sound --window 30s
+slate shot 13
+start camera ../recorder; camera=$wrapper
+start sound ../recorder; sound=$wrapper
+for name in camera sound; do is_up 13/T001/$name.1; done
 kill -KILL $camera
 eventually sheet_has 13 'camera part 1: .*lost its wrapper'
 eventually grep -q closed stage/13/T001/camera.1/clip
 
-echo "A suspended recorder is noticed, and can still be stopped."
+echo "Then the other is suspended, which is noticed, and it can still be stopped."
 kill -STOP "$(recorder_of 13/T001/sound.1)"
 eventually sheet_has 13 'sound part 1: .*was suspended'
 kill -TERM $sound
@@ -55,25 +106,24 @@ wait $sound
 sheet_has 13 '^13_T001  incomplete'
 test -z "$(ls stage/.slate/live)"
 
-echo "A process that a recorder leaves behind doesn't count as recording."
-"$PROGRAM" littered setup camera
-"$PROGRAM" littered roll camera -- sh -c 'trap "" TERM; sleep 6 &' 2>> log
-"$PROGRAM" littered sheet | grep -q 'camera part 1: .* to [0-4]\.[0-9]*s, stopped'
+scene "A process that a recorder leaves behind doesn't count as recording."
+slate setup camera
+slate roll camera -- sh -c 'trap "" TERM; sleep 6 &' 2>> log
+sheet_has untitled 'camera part 1: .* to [0-4]\.[0-9]*s, stopped'
 
-echo "Nor does one that soon ends, so recorders that never overlapped don't make a complete take."
-"$PROGRAM" apart setup camera sound --window 1h
-"$PROGRAM" apart roll camera -- sh -c \
-  'trap "" TERM; until [ -e done ]; do sleep 0.01; done & echo $$ > "$SLATE_DIR/clip"' 2>> log &
-camera=$!
-wrappers="$wrappers $camera"
-eventually test -s apart/untitled/T001/camera.1/clip
-eventually test ! -e "/proc/$(cat apart/untitled/T001/camera.1/clip)/exe"
+scene "Nor does one that soon ends, so recorders that never overlapped don't make a complete take."
+slate setup camera sound --window 1h
+start camera -- sh -c \
+  'trap "" TERM; until [ -e done ]; do sleep 0.01; done & echo $$ > "$SLATE_DIR/clip"'
+is_up untitled/T001/camera.1
+eventually test ! -e "/proc/$(recorder_of untitled/T001/camera.1)/exe"
 sleep 0.25
-"$PROGRAM" apart roll sound -- sh -c 'echo samples > "$SLATE_FILE"; sleep 0.05; touch done' 2>> log
-wait $camera
-"$PROGRAM" apart sheet | grep -q '^untitled_T001  incomplete'
+slate roll sound -- sh -c 'echo samples > "$SLATE_FILE"; sleep 0.05; touch done' 2>> log
+wait $wrapper
+sheet_has untitled '^untitled_T001  incomplete'
 
-echo "Input, arguments and exit codes pass through."
+scene "Input, arguments and exit codes pass through."
+slate setup camera screens sound --window 30s
 slate shot 14
 echo samples | slate roll sound -- tee -a '{file}.wav' > heard 2>> log
 cmp heard stage/14/T001/sound.1/14_T001_sound_p1.wav
@@ -83,36 +133,22 @@ expect_exit 7 slate roll camera -- sh -c 'exit 7'
 expect_exit 127 slate roll camera ./absent
 expect_exit 125 "$PROGRAM" elsewhere roll camera true
 
-echo "Each signal is a stop, and reaches the processes that the recorder has started."
-cat > parent <<'END'
-#!/bin/sh
-trap : INT TERM HUP QUIT
-ulimit -c 0
-sh -c 'echo $$ > "$SLATE_DIR/clip"; exec sleep 60'
-exit 9
-END
-chmod +x parent
-rm -r stage
+scene "Each signal is a stop, and reaches the processes that the recorder has started."
 slate setup camera
 for signal in INT TERM HUP QUIT; do
   slate shot $signal
-  start camera ./parent
+  start camera ../parent
   is_up $signal/T001/camera.1
   kill -$signal $wrapper
   eventually sheet_has $signal 'camera part 1: .*stopped with code 9'
   expect_exit 9 wait $wrapper
 done
 
-echo "A stop counts even if the wrapper learns of it together with the recorder's exit."
-cat > plain <<'END'
-#!/bin/sh
-echo $$ > "$SLATE_DIR/clip"
-exec sleep 60
-END
-chmod +x plain
+scene "A stop counts even if the wrapper learns of it together with the recorder's exit."
+slate setup camera
 for try in $(seq 20); do
   slate shot both$try
-  start camera ./plain
+  start camera ../plain
   is_up both$try/T001/camera.1
   eventually sheet_has both$try 'camera part 1: .* to .*running'
   recorder=$(recorder_of both$try/T001/camera.1)
@@ -125,10 +161,10 @@ for try in $(seq 20); do
   sheet_has both$try 'stopped with code 143'
 done
 
-echo "A camera that's frozen with its wrapper has nothing in common with what ran meanwhile."
+scene "A camera that's frozen with its wrapper has nothing in common with what ran meanwhile."
 slate setup camera sound --window 1h
 slate shot frozen
-start camera ./plain
+start camera ../plain
 is_up frozen/T001/camera.1
 eventually sheet_has frozen 'camera part 1: .* to .*running'
 recorder=$(recorder_of frozen/T001/camera.1)
@@ -145,13 +181,13 @@ expect_exit 143 wait $wrapper
 sheet_has frozen '^frozen_T001  incomplete'
 sheet_has frozen 'common: none'
 
-echo "A recorder that's new to a false start rolls it afresh, and only later stops have a vote."
+scene "A recorder that's new to a false start rolls it afresh, and only later stops have a vote."
 # Rolls recorder $1, which exits with $2, and checks that it's given the take and part in $3.
 rolls_as() {
-  expect_exit "$2" "$PROGRAM" afresh roll "$1" -- sh -c 'echo $SLATE_TAKE $SLATE_PART; exit '"$2" > told
+  expect_exit "$2" slate roll "$1" -- sh -c 'echo $SLATE_TAKE $SLATE_PART; exit '"$2" > told
   [ "$(cat told)" = "$3" ] || { echo "$1 was given $(cat told), and not $3"; exit 1; }
 }
-"$PROGRAM" afresh setup camera sound --window 1h
+slate setup camera sound --window 1h
 rolls_as camera 0 'untitled_T001 1'
 rolls_as sound 3 'untitled_T001 1'
 rolls_as camera 0 'untitled_T001 2'
@@ -159,47 +195,31 @@ rolls_as camera 0 'untitled_T002 1'
 rolls_as sound 0 'untitled_T002 1'
 rolls_as sound 0 'untitled_T003 1'
 
-echo "Fifty that start at once get one take."
-"$PROGRAM" crowded setup r1 --window 60s
+scene "Fifty that start at once get one take."
+slate setup r1 --window 60s
 crowd=
 for n in $(seq 50); do
-  "$PROGRAM" crowded roll "r$n" echo '{take}' >> given 2>> log &
-  crowd="$crowd $!"
+  start "r$n" echo '{take}' >> given
+  crowd="$crowd $wrapper"
 done
 for one in $crowd; do wait "$one"; done
 test "$(grep -cx untitled_T001 given)" = 50
 
-echo "A cut sends each recorder's group one signal, the one that it asked for."
-# Its child notes every signal, and only ends once it has had one and there's no file named `hold`.
-cat > counter <<'END'
-#!/bin/sh
-trap : INT TERM HUP QUIT
-ulimit -c 0
-sh -c 'for kind in INT TERM HUP QUIT; do trap "echo $kind >> \"\$SLATE_DIR/heard\"" $kind; done
-  echo $$ > "$SLATE_DIR/clip"
-  for _ in $(seq 1200); do
-    if [ -e "$SLATE_DIR/heard" ] && [ ! -e hold ]; then break; fi
-    sleep 0.05
-  done'
-exit 9
-END
-chmod +x counter
-rm -r stage
+scene "A cut sends each recorder's group one signal, the one that it asked for."
 slate setup TERM INT --window 1h
 slate shot cut
 touch hold
 crew=
 for signal in TERM INT HUP QUIT; do
-  "$PROGRAM" stage roll --cut-signal $signal $signal ./counter 2>> log &
-  crew="$crew $!"
-  wrappers="$wrappers $!"
+  start --cut-signal $signal $signal ../counter
+  crew="$crew $wrapper"
   is_up cut/T001/$signal.1
 done
 test "$(slate cut)" = 'cut_T001 cut'
 for signal in TERM INT HUP QUIT; do eventually test -s stage/cut/T001/$signal.1/heard; done
 
 echo "While they finish, the next take goes ahead, and cutting theirs again doesn't stop it."
-start TERM ./counter
+start TERM ../counter
 is_up cut/T002/TERM.1
 expect_exit 4 slate cut cut_T001 --wait 500ms > told
 test "$(head -n 2 told)" = 'cut_T001 finishing
@@ -210,36 +230,35 @@ test "$(cat told)" = 'cut_T001 complete'
 for one in $crew; do expect_exit 9 wait "$one"; done
 for signal in TERM INT HUP QUIT; do test "$(cat stage/cut/T001/$signal.1/heard)" = $signal; done
 test ! -e stage/cut/T002/TERM.1/heard
+kill -TERM $wrapper
+expect_exit 9 wait $wrapper
 
-echo "A held-up wrapper signals when it can, even while the stage is locked."
+scene "A held-up wrapper signals when it can, even while the stage is locked."
+slate setup camera
+start camera ../counter
+is_up untitled/T001/camera.1
 kill -STOP $wrapper
-test "$(slate cut)" = 'cut_T002 cut'
+test "$(slate cut)" = 'untitled_T001 cut'
 exec 9< stage/.slate/lock
 flock 9
 kill -CONT $wrapper
-eventually test -s stage/cut/T002/TERM.1/heard
+eventually test -s stage/untitled/T001/camera.1/heard
 exec 9<&-
 expect_exit 9 wait $wrapper
 
-echo "A recorder that has joined but not yet started is signaled as it starts, and has no time."
-# The wrapper names its take in between, and that blocks while its standard error is a full pipe.
-mkfifo errors
-exec 8<> errors
-dd if=/dev/zero of=errors bs=1 oflag=nonblock 2>> log || true
-"$PROGRAM" stage roll TERM sleep 60 2> errors &
-wrapper=$!
-wrappers="$wrappers $wrapper"
-eventually sheet_has cut_T003 'TERM part 1: running'
-test "$(slate cut)" = 'cut_T003 cut'
-dd if=errors of=/dev/null bs=64k count=1 2>> log
+scene "A recorder that has joined but not yet started is signaled as it starts, and has no time."
+slate setup camera
+start_blocked camera sleep 60
+eventually sheet_has untitled_T001 'camera part 1: running'
+test "$(slate cut)" = 'untitled_T001 cut'
+unblock
 expect_exit 143 wait $wrapper
-exec 8<&-
-sheet_has cut_T003 '^  TERM part 1: stopped with code 143$'
+sheet_has untitled_T001 '^  camera part 1: stopped with code 143$'
 
-echo "One cut stops fifty, and each ends at the cut."
+scene "One cut stops fifty, and each ends at the cut."
 slate setup r1 r50 --window 1h
 slate shot fifty
-for n in $(seq 50); do start "r$n" ./plain; done
+for n in $(seq 50); do start "r$n" ../plain; done
 for n in $(seq 50); do is_up fifty/T001/r$n.1; done
 all_started() { ! sheet_has fifty ": running"; }
 eventually all_started
@@ -248,14 +267,11 @@ cut=$(slate sheet fifty | sed -n '2s/^  cut: //p')
 test "$(slate sheet fifty | grep -c " to $cut, stopped with code 143")" = 50
 wait
 
-echo "A wrapper stays with its stage when its link is changed, and then its folder is renamed."
-rm -r stage
+scene "A wrapper stays with its stage when its link is changed, and then its folder is renamed."
 slate setup camera
 "$PROGRAM" other setup camera
 ln -s stage today
-"$PROGRAM" today roll camera ./plain 2> warnings &
-wrapper=$!
-wrappers="$wrappers $wrapper"
+start_on today camera ../plain 2> warnings
 is_up untitled/T001/camera.1
 ln -sfn other today
 mv stage moved
@@ -267,17 +283,12 @@ expect_exit 143 wait $wrapper
 test "$(ls -liR --full-time stage other)" = "$before"
 test "$(wc -l < warnings)" = 2
 
-echo "If its stage is replaced before its recorder starts, that isn't let into the new one's folder."
-slate cut >> log
-exec 8<> errors
-dd if=/dev/zero of=errors bs=1 oflag=nonblock 2>> log || true
-"$PROGRAM" stage roll camera touch '{dir}/clip' 2> errors &
-wrapper=$!
-wrappers="$wrappers $wrapper"
-eventually test -d stage/untitled/T002/camera.1
+scene "If its stage is replaced before its recorder starts, that isn't let into the new one's folder."
+slate setup camera
+start_blocked camera touch '{dir}/clip'
+eventually test -d stage/untitled/T001/camera.1
 mv stage replaced
 cp -r replaced stage
-dd if=errors of=/dev/null bs=64k count=1 2>> log
+unblock
 expect_exit 125 wait $wrapper
-exec 8<&-
-test ! -e stage/untitled/T002/camera.1/clip
+test ! -e stage/untitled/T001/camera.1/clip

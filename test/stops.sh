@@ -43,12 +43,11 @@ heard() { test "$(xargs < "$1")" = "$2" || { echo "$1 has $(xargs < "$1"), and n
 echo "Processes that outlast a stopped recorder have time to finish, and only its group is signaled."
 crew=
 for signal in INT TERM HUP QUIT; do
-  "$PROGRAM" stage roll $signal -- sh -c \
-    "ulimit -c 0; setsid -f ./listener outside.$signal 120; ./listener inside.$signal 120; :" 2>> log &
-  crew="$crew $!"
-  wrappers="$wrappers $!"
+  start $signal -- sh -c \
+    "ulimit -c 0; setsid -f ./listener outside.$signal 120; ./listener inside.$signal 120; :"
+  crew="$crew $wrapper"
   eventually test -s inside.$signal -a -s outside.$signal
-  kill -$signal $!
+  kill -$signal $wrapper
 done
 
 echo "With no stop, they get SIGTERM at once, wherever they are, and are killed 10 s later."
