@@ -6,12 +6,13 @@ import io
 import ./sites { Site }
 import ./store
 import ./takes { Take }
+import ./warnings { Warning }
 
 pub type Lookout {
   joined: Take,
   // The record as it was when it last showed no cut. It isn't read again until it changes.
   open_in: io.Stat? = none,
-  has_warned: Bool = false,
+  warning: Warning = Warning(),
 }
 
 pub fn Lookout.new(joined: Take) -> Lookout { Lookout { joined } }
@@ -29,11 +30,11 @@ pub fn Lookout.sees_cut(edit self, site: Site) -> Bool {
 
   // A stage that has moved is still watched, but whoever calls cut may not know where it is.
   site.check_path() catch e {
-    @warn("slate: can't hear a cut at the stage's old path: {e}")
+    @warning.give("slate: can't hear a cut at the stage's old path: {e}")
   }
 
   @check(site) catch e {
-    @warn("slate: can't check for a cut: {e}")
+    @warning.give("slate: can't check for a cut: {e}")
     false
   }
 }
@@ -47,9 +48,4 @@ fn Lookout.check(edit self, site: Site) -> Bool {
   @open_in = version
   if latest is none { fail store.lost_take(@joined) }
   false
-}
-
-fn Lookout.warn(edit self, line: LogLine) {
-  if not @has_warned { Log.line(line) }
-  @has_warned = true
 }

@@ -7,9 +7,10 @@ import json
 import ./progress { Progress }
 import ./sites { Site }
 import ./takes { Part }
+import ./warnings { Warning }
 
 // Its folder is held open, since a record that has lost this part may give its key to another.
-pub type Presence { folder: io.Folder, lock: io.File, has_warned: Bool = false }
+pub type Presence { folder: io.Folder, lock: io.File, warning: Warning = Warning() }
 
 fn folder_of(key: Str) -> Text { "live/{key}" }
 
@@ -34,8 +35,7 @@ pub fn announce(site: Site, key: Str, part: Part) -> Presence {
 // A failure here, as on a full disk, mustn't stop a recording. The part just gets less credit.
 pub fn Presence.publish(edit self, latest: Progress) {
   @folder.save("progress", json.encode(latest), durable: false) catch e {
-    if not @has_warned { Log.line("slate: can't note the recorder's progress: {e}") }
-    @has_warned = true
+    @warning.give("slate: can't note the recorder's progress: {e}")
 
     // Without its stop, the next take could be merged into this one. An empty file takes no room.
     if latest.state.is_stop() {

@@ -7,6 +7,7 @@ import tasks
 import unix { Machine, ProcessControl }
 import ./progress { Event, beat }
 import ./tty { Tty }
+import ./warnings { Warning }
 
 // Something that the recorder is told, as `{word}` in its arguments and in a variable.
 pub data Fact { word: Text, variable: Setting, value: Text }
@@ -126,7 +127,7 @@ fn supervise(
   // `Exec.wait` lasts until the recorder's leftover processes have gone too, and those aren't
   // recording. So its own process is watched as well, and no event is dated after that has gone.
   var gone_at: Moment? = none, was_signaled = false, kill_at: MonotonicTime? = none
-  var has_warned = false
+  var suspension = Warning()
   loop {
     invariant if pass_on called { was_signaled }
 
@@ -169,10 +170,9 @@ fn supervise(
       }
     }
 
-    if not has_warned
+    if not suspension.was_given
         and (status is :stopped(_) or (gone_at is none and has_suspended_child(pid))) {
-      Log.line("slate: the recorder, or a process that it started, was suspended")
-      has_warned = true
+      suspension.give("slate: the recorder, or a process that it started, was suspended")
     }
 
     code = match status {
