@@ -5,6 +5,7 @@ import sockets
 import system
 import tasks
 import unix { Machine, ProcessControl }
+import ./leftovers { Leftovers }
 import ./progress { Event, beat }
 import ./tty { Tty }
 import ./warnings { Warning }
@@ -18,14 +19,6 @@ pub data Invocation {
   facts: List<Fact>,
   cut_signal: unix.SignalKind,
 }
-
-// How long a recorder's processes have to close their files, once they're left with no wrapper or
-// with no parent.
-const orphan_grace = 10s
-
-// How long they're left alone before that, if they outlast a recorder that was told to stop. A
-// shell exits at once, while the program inside it is still finishing.
-const finishing_time = 60s
 
 // Once the take is closed, a check only waits long enough to hear of an exit or a suspension.
 const glance = 10ms
@@ -55,18 +48,14 @@ pub fn run(
 
 fn start(invocation: Invocation, has_terminal: Bool) -> exec.StartResult {
   arguments = invocation.arguments.map(argument => fill_in(argument, invocation.facts))
-  options = exec.Start {
+  options = leftovers.as_tree(exec.Start {
     // The recorder has a process group of its own, so it can't read the terminal.
     input: if Terminal.is_terminal(:input) { :discard } else { :inherit },
     output: :inherit,
     error: :inherit,
     passes_inherited_fds: true,
     env: invocation.facts.map(fact => exec.Variable { name: fact.variable, value: fact.value }),
-    // Nothing that it starts can go on writing after its part has ended.
-    group: :tree(finishing_time),
-    ends_group: :after(orphan_grace),
-    parent_death_signal: :term,
-  }
+  })
 
   command = exec.any_program(invocation.program, arguments)
   if not has_terminal { return exec.start(command, options) }
@@ -126,7 +115,7 @@ fn supervise(
 
   // `Exec.wait` lasts until the recorder's leftover processes have gone too, and those aren't
   // recording. So its own process is watched as well, and no event is dated after that has gone.
-  var gone_at: Moment? = none, was_signaled = false, kill_at: MonotonicTime? = none
+  var gone_at: Moment? = none, was_signaled = false, left_behind = Leftovers()
   var suspension = Warning()
   loop {
     invariant if pass_on called { was_signaled }
@@ -160,15 +149,7 @@ fn supervise(
       was_signaled = true
     }
 
-    // After a stop, the tree ends the leftovers. Otherwise they aren't finishing, and needn't wait.
-    if gone_at is not none and not has_exited {
-      if kill_at is some(time) {
-        if Clock.monotonic() >= time { signal_leftovers(child, :kill) }
-      } else if not was_signaled {
-        signal_leftovers(child, :term)
-        kill_at = Clock.monotonic() + orphan_grace
-      }
-    }
+    if gone_at is not none and not has_exited { left_behind.tend(child, was_signaled) }
 
     if not suspension.was_given
         and (status is :stopped(_) or (gone_at is none and has_suspended_child(pid))) {
@@ -227,11 +208,6 @@ fn pass_on(pid: Int, signal: unix.SignalKind) {
       Log.line("slate: can't signal the recorder: {cause}")
     }
   }
-}
-
-// This reaches them in any group or session. If it fails, the tree still ends them later.
-fn signal_leftovers(child: exec.Child, signal: unix.SignalKind) {
-  _ = Exec.signal(child, signal, true)
 }
 
 test "only the known words are filled in, and a value isn't read again" {
