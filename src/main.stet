@@ -18,7 +18,7 @@ import ./store
 import ./takes { Recorders, Setup }
 import ./tty
 import ./wrapper
-import ./recorder
+import ./watches
 
 // Lets recorders that are started separately agree on one take. STAGE is the folder that they
 // share.
@@ -121,7 +121,7 @@ claim before ProcessControl.signal_group(group, _) {
   last Exec.pid(_) returned pid and group == pid
 }
 
-claim before Exec.signal(_, _, _) { recorder.is_running returned false }
+claim before Exec.signal(_, _, _) { watches.is_running returned false }
 
 const first_shot: Name = "untitled"
 

@@ -3,12 +3,11 @@ import exec
 import io
 import sockets
 import system
-import tasks
-import unix { Machine, ProcessControl }
+import unix
 import ./leftovers { Leftovers }
 import ./progress { Event, beat }
 import ./tty { Tty }
-import ./warnings { Warning }
+import ./watches { Watch }
 
 // Something that the recorder is told, as `{word}` in its arguments and in a variable.
 pub data Fact { word: Text, variable: Setting, value: Text }
@@ -24,18 +23,18 @@ pub data Invocation {
 const glance = 10ms
 
 // Runs the recorder to its end, and returns its exit code as a shell would. `witness` is told what
-// happens, at the times that `clock` gives. `is_closed` says whether its take has been closed.
+// happens, at the times that `clock` gives. `sees_cut` says whether its take has been closed.
 pub fn run(
   invocation: Invocation,
   clock: fn() -> Moment,
   witness: fn(Event),
-  is_closed: fn() -> Bool,
+  sees_cut: fn() -> Bool,
 ) -> u8 {
   terminal = tty.open()
   sockets.receive_signals([:int, :term, :hup, :quit], signals => {
     code = match start(invocation, has_terminal: terminal is not none) {
       :started(child) =>
-        return supervise(child, terminal, signals, invocation.cut_signal, clock, witness, is_closed)
+        return supervise(child, terminal, signals, invocation.cut_signal, clock, witness, sees_cut)
       :failed(:missing) => io.report(127, "slate: can't find {invocation.program}")
       :failed(cause) => io.report(126, "slate: can't run {invocation.program}: {cause}")
       :not_runnable => io.report(126, "slate: {invocation.program} isn't a program")
@@ -105,107 +104,43 @@ fn supervise(
   cut_signal: unix.SignalKind,
   clock: fn() -> Moment,
   witness: fn(Event),
-  is_closed: fn() -> Bool,
+  sees_cut: fn() -> Bool,
 ) -> u8 {
   // A cut sends one signal at most, and none to a recorder that has had one of its wrapper's.
-  claim before signal_cut(_, _) { not pass_on called }
+  claim before Watch.stop(_, cause) {
+    if cause is :cut { not Watch.stop called }
+  }
 
   witness(:started(clock()))
-  pid = Exec.pid(child)
-
-  // `Exec.wait` lasts until the recorder's leftover processes have gone too, and those aren't
-  // recording. So its own process is watched as well, and no event is dated after that has gone.
-  var gone_at: Moment? = none, was_signaled = false, left_behind = Leftovers()
-  var suspension = Warning()
+  var watch = Watch(Exec.pid(child), cut_signal), left_behind = Leftovers()
   loop {
-    invariant if pass_on called { was_signaled }
+    invariant if Watch.stop called { watch.was_signaled }
 
     if terminal is some(own) { own.keep_interrupt_key() }
 
     // This comes first, so that the check below is after the cut, and the credit reaches that far.
-    hears_cut = not was_signaled and gone_at is none and is_closed()
+    owes_cut = not watch.was_signaled and not watch.has_gone() and sees_cut()
+    found = watch.check(child, signals, if owes_cut { glance } else { beat }, clock)
+    if found.exit_code is some(code) {
+      if found.signal is not none { witness(:told_to_stop(found.ended)) }
+      witness(:exited(found.ended, code))
+      return code
+    }
 
-    // A wait that doesn't see the recorder end shows only that it was alive when the wait began.
-    began = clock()
-    (status, signal, _) = tasks.race(
-      () => Exec.wait(child),
-      () => signals.next(wait: if hears_cut { glance } else { beat }),
-      () => if gone_at is not none or not wait_until_gone(pid) { _ = tasks.sleep(forever) },
-    )
-
-    now = gone_at else clock()
-    if not is_running(pid) { gone_at = now }
-
-    has_exited = status is :exited(_) | :killed(_)
-
-    // An exit can win the race against a signal that came before it.
-    if (signal else signals.next(wait: 0s)) is some(kind) {
-      if not has_exited { pass_on(pid, kind) }
-      was_signaled = true
-      witness(:told_to_stop(now))
-    } else if hears_cut and not has_exited and gone_at is none {
+    if found.signal is some(kind) {
+      watch.stop(:signal(kind))
+      witness(:told_to_stop(found.ended))
+    } else if owes_cut and not watch.has_gone() {
       // There's nothing to note, since the record has stopped the part, and ends it at the cut.
-      signal_cut(pid, cut_signal)
-      was_signaled = true
+      watch.stop(:cut)
     }
 
-    if gone_at is not none and not has_exited { left_behind.tend(child, was_signaled) }
-
-    if not suspension.was_given
-        and (status is :stopped(_) or (gone_at is none and has_suspended_child(pid))) {
-      suspension.give("slate: the recorder, or a process that it started, was suspended")
-    }
-
-    code = match status {
-      :exited(number) => u8(number)
-      :killed(number) => u8(128 + number)
-      :stopped(_) => {
-        witness(:suspended(now))
-        continue
-      }
-      :timed_out | :canceled => {
-        if gone_at is none { witness(:seen_alive(began)) }
-        continue
-      }
-      :closed | :malformed => panic("lost track of the recorder's process")
-    }
-
-    witness(:exited(now, code))
-    return code
-  }
-}
-
-fn is_running(pid: Int) -> Bool { pid > 0 and Machine.process(pid) is not :failed(:missing) }
-
-// It looks at any depth. Only a process's parent is told of its suspension, and a shell keeps
-// quiet.
-fn has_suspended_child(pid: Int) -> Bool {
-  // A process may have exited by now, or be hidden.
-  children = io.read_text("/proc/{pid}/task/{pid}/children") catch _ { return false }
-  children.words().filter_map(word => word.to_int()).any(child => {
-    status = io.read("/proc/{child}/status") catch _ { return false }
-    status.contains("\nState:\tT") or has_suspended_child(child)
-  })
-}
-
-// Returns false if the wait is canceled, or if the system hides the process.
-fn wait_until_gone(pid: Int) -> Bool {
-  if pid > 0 and Machine.process(pid) is :ok(process) {
-    // Only a system other than Linux gives no start time.
-    return ProcessControl.wait_for_exit(pid, process.start_time else return false) is :exited
-  }
-
-  not is_running(pid)
-}
-
-fn signal_cut(pid: Int, signal: unix.SignalKind) { pass_on(pid, signal) }
-
-// The recorder isn't reaped until its leftovers have gone, so no other group can have its number.
-fn pass_on(pid: Int, signal: unix.SignalKind) {
-  // A recorder that's suspended can't act on the signal until it's continued.
-  for kind in [signal, :cont] {
-    if ProcessControl.signal_group(pid, kind) is :failed(cause) and cause is not :missing {
-      Log.line("slate: can't signal the recorder: {cause}")
+    if watch.has_gone() { left_behind.tend(child, watch.was_signaled) }
+    watch.warn_of_suspension(found)
+    if found.is_suspended {
+      witness(:suspended(found.ended))
+    } else if not watch.has_gone() {
+      witness(:seen_alive(found.began))
     }
   }
 }

@@ -2,7 +2,8 @@ import exec { FakeExec, FakeStreams, Script, Scripts }
 import sim
 import sockets { FakeSignals }
 import system { FakeDisk }
-import unix { Children, FakeMachine, FakeProcess, Process, ProcessControl }
+import tasks
+import unix { Children, FakeMachine, FakeProcess, Machine, Process, ProcessControl }
 import ./progress { Progress }
 
 // The recorder's own process. What it leaves behind may outlast it.
