@@ -17,8 +17,8 @@ import ./stage { BoardNumber, Stage }
 import ./store
 import ./takes { Recorders, Setup }
 import ./tty
-import ./wrapper
 import ./watches
+import ./wrapper
 
 // Lets recorders that are started separately agree on one take. STAGE is the folder that they
 // share.
@@ -128,7 +128,9 @@ const first_shot: Name = "untitled"
 fn set_up(folder: Path, options: SetupOptions) {
   var required = List<Name>()
   for recorder in options.required { required.push_unique(recorder) }
-  store.set_up(Site.create(folder), Stage(Setup { required, window: options.window }, first_shot))
+  fresh = Stage(Setup { required, window: options.window }, first_shot)
+  sites.prepare(folder)
+  store.set_up(Site.open(folder, :to_edit), fresh)
 }
 
 fn name_shot(site: Site, name: Name) {
@@ -220,14 +222,15 @@ fn print_sheets(site: Site, name: Text?) {
 fn run(folder: Path, action: Action) -> u8 {
   match action {
     :setup(options) => set_up(folder, options)
-    :shot(ShotOptions { name: some(name), next: none }) => name_shot(Site.open(folder), name)
+    :shot(ShotOptions { name: some(name), next: none }) =>
+      name_shot(Site.open(folder, :to_edit), name)
     :shot(ShotOptions { name: some(name), next: some(number) }) =>
-      set_next(Site.open(folder), name, number)
+      set_next(Site.open(folder, :to_edit), name, number)
     :shot(ShotOptions { name: none, .. }) =>
-      Console.print(store.look(Site.open_to_read(folder)).shot)
+      Console.print(store.look(Site.open(folder, :to_read)).shot)
     :roll(options) => return roll(folder, options)
     :cut(options) => return cut(Site.resolve(folder), options.name, options.wait)
-    :sheet(name) => print_sheets(Site.open_to_read(folder), name)
+    :sheet(name) => print_sheets(Site.open(folder, :to_read), name)
   }
 
   0

@@ -3,7 +3,10 @@ import ./stretches { Stretch }
 
 with Fs, Disk, FileInfo, FileControl = FakeDisk.new()
 
-fn site() -> Site { Site.create("stage") }
+fn site() -> Site {
+  sites.prepare("stage")
+  Site.open("stage", :to_edit)
+}
 
 fn camera(progress: Progress = Progress {}) -> Part {
   Part { recorder: "camera", arrived: Moment.epoch(), progress }

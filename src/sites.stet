@@ -10,35 +10,36 @@ pub type Site {
   pub readonly own: io.Folder,
 }
 
-pub fn Site.open(folder: Path) -> Site {
-  own = io.Folder.open_to_edit(own_path(folder)) catch io.Error { reason: :missing, .. } {
-    fail not_set_up(folder)
-  }
+// Reading needs no right to write, so it works on an archived stage too.
+pub type Access = to_read | to_edit
 
-  Site { path: folder, own }
-}
+// Makes the folders that a new stage needs before it can be opened.
+pub fn prepare(folder: Path) { io.make_folders(own_path(folder)) }
 
-pub fn Site.open_to_read(folder: Path) -> Site {
+// Keeps the path as it was typed, links and all, so that's what its messages name. If a link in it
+// is changed meanwhile, the command fails. That suits `shot` and `sheet`, which are over at once,
+// and can just be run again.
+pub fn Site.open(folder: Path, access: Access) -> Site {
   claim before not_set_up(_) {
     io.Folder.open_to_read failed io.Error { reason: :missing, .. }
+      or io.Folder.open_to_edit failed io.Error { reason: :missing, .. }
   }
 
-  own = io.Folder.open_to_read(own_path(folder)) catch io.Error { reason: :missing, .. } {
+  own = match access {
+    :to_read => io.Folder.open_to_read(own_path(folder))
+    :to_edit => io.Folder.open_to_edit(own_path(folder))
+  } catch io.Error { reason: :missing, .. } {
     fail not_set_up(folder)
   }
 
   Site { path: folder, own }
 }
 
-pub fn Site.create(folder: Path) -> Site {
-  io.make_folders(own_path(folder))
-  Site.open(folder)
-}
-
-// Opens a stage by a path with no links in it, for a command that has to outlast a change of one.
+// Opens a stage by a path with no links in it. That's for `roll` and `cut`, which may still need
+// the take's folders when a link such as `today` has long been pointed elsewhere.
 pub fn Site.resolve(folder: Path) -> Site {
   if not io.exists(own_path(folder)) { fail not_set_up(folder) }
-  Site.open(system.any_path(io.real_path(folder)))
+  Site.open(system.any_path(io.real_path(folder)), :to_edit)
 }
 
 // Fails unless its path still leads to it.

@@ -103,7 +103,7 @@ pub fn write_record(contents: [u8]) { write_file("stage/.slate/stage.json", cont
 
 // Returns what the next command would find of the newest take.
 pub fn newest_take() -> takes.Take {
-  current = on_host(() => store.look(Site.open("stage")))
+  current = on_host(() => store.look(Site.open("stage", :to_read)))
   current.takes[current.takes.size - 1]
 }
 
