@@ -29,7 +29,7 @@ pub fn Lookout.sees_cut(edit self, site: Site) -> Bool {
   }
 
   // A stage that has moved is still watched, but whoever calls cut may not know where it is.
-  site.check_path() catch e {
+  site.check_unmoved() catch e {
     @warning.give("slate: can't hear a cut at the stage's old path: {e}")
   }
 

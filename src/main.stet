@@ -12,7 +12,7 @@ import ./names { Name }
 import ./outcome
 import ./presence
 import ./sheet
-import ./sites { Site }
+import ./sites { Site, path_of }
 import ./stage { BoardNumber, Stage }
 import ./store
 import ./takes { Recorders, Setup }
@@ -134,15 +134,12 @@ fn set_up(folder: Path, options: SetupOptions) {
 }
 
 fn name_shot(site: Site, name: Name) {
-  store.change(
-    site,
-    (edit current) => {
-      // Every roll uses the shot's folder, so find out now if it can't, and not on "action".
-      layout.check_shot(site.path, name)
-      current.name_shot(name)
-    },
-    _ => {},
-  )
+  var draft = store.begin(site)
+
+  // Every roll uses the shot's folder, so find out now if it can't, and not on "action".
+  layout.check_shot(site.checked_path(), name)
+  draft.stage.name_shot(name)
+  store.commit(site, draft)
 }
 
 fn set_next(site: Site, name: Name, number: BoardNumber) {
@@ -162,15 +159,17 @@ fn set_next(site: Site, name: Name, number: BoardNumber) {
   // The number is checked against the folders of the shot that it's for.
   claim before Stage.set_next(_, shot, _, highest) {
     last layout.highest_number(searched, listed) returned found
-      and searched == site.path
+      and searched == path_of(site)
       and listed == shot
       and found == highest
   }
 
-  store.change_or_undo(site, (edit current) => {
-    layout.check_shot(site.path, name)
-    current.set_next(name, number, layout.highest_number(site.path, name))
-  })
+  var draft = store.begin(site)
+  was = copy draft.stage
+  folder = site.checked_path()
+  layout.check_shot(folder, name)
+  draft.stage.set_next(name, number, layout.highest_number(folder, name))
+  store.commit_or_undo(site, draft, was)
 }
 
 fn roll(folder: Path, options: RollOptions) -> u8 {
@@ -203,19 +202,19 @@ fn print_sheets(site: Site, name: Text?) {
   claim before Console.print(printed) {
     printed.is_empty()
       or (last store.look(site) returned looked
-        and last layout.inspect(site.path, _) returned found
+        and last layout.inspect(path_of(site), _) returned found
         and looked.takes.has(found.of)
         and printed == sheet.text(found))
   }
 
   current = store.look(site)
-  site.check_path()
+  folder = site.checked_path()
   chosen =
     current.takes.filter(one => name is none or name == one.label.shot or name == one.label.name())
   if name is not none and chosen.is_empty() { fail store.no_take(name) }
   for at, one in chosen {
     if at > 0 { Console.print("") }
-    Console.print(sheet.text(layout.inspect(site.path, one)))
+    Console.print(sheet.text(layout.inspect(folder, one)))
   }
 }
 

@@ -4,7 +4,7 @@ import ./coverage { Findings, is_complete }
 import ./layout
 import ./presence
 import ./sheet
-import ./sites { Site }
+import ./sites { Site, path_of }
 import ./stage { Stage }
 import ./store
 import ./takes { Take }
@@ -17,20 +17,20 @@ pub fn report(site: Site, closed: Take, limit: Duration) -> u8 {
   claim before Console.print(printed) {
     if printed == "{closed.label.name()} complete" {
       last store.look(site) returned looked
-        and last layout.inspect(site.path, _) returned found
+        and last layout.inspect(path_of(site), _) returned found
         and shows_complete(looked, found, closed)
     }
   }
 
   claim if succeeds and result == 0 {
     last store.look(site) returned looked
-      and last layout.inspect(site.path, _) returned found
+      and last layout.inspect(path_of(site), _) returned found
       and shows_complete(looked, found, closed)
   }
 
   // And it never calls a complete take incomplete.
   claim if succeeds and result == 3 {
-    last layout.inspect(site.path, _) returned found and not is_complete(found)
+    last layout.inspect(path_of(site), _) returned found and not is_complete(found)
   }
 
   name = closed.label.name()
@@ -45,8 +45,8 @@ pub fn report(site: Site, closed: Take, limit: Duration) -> u8 {
   }
 
   current = store.look(site)
-  site.check_path()
-  found = layout.inspect(site.path, current.latest_of(closed) else fail store.no_take(name))
+  folder = site.checked_path()
+  found = layout.inspect(folder, current.latest_of(closed) else fail store.no_take(name))
   if found.verdict() is :complete {
     Console.print("{name} complete")
     return 0

@@ -4,8 +4,8 @@ import io
 import system
 
 pub type Site {
-  // The way to its shots, which may be links. Call `check_path` before you go by it.
-  pub readonly path: Path,
+  // The way to its shots, which may be links. It's only given out once it has been checked.
+  path: Path,
   // Its .slate folder. That's held open, so nothing in it is ever another stage's.
   pub readonly own: io.Folder,
 }
@@ -20,7 +20,7 @@ pub fn prepare(folder: Path) { io.make_folders(own_path(folder)) }
 // is changed meanwhile, the command fails. That suits `shot` and `sheet`, which are over at once,
 // and can just be run again.
 pub fn Site.open(folder: Path, access: Access) -> Site {
-  claim before not_set_up(_) {
+  claim before not_a_stage(_) {
     io.Folder.open_to_read failed io.Error { reason: :missing, .. }
       or io.Folder.open_to_edit failed io.Error { reason: :missing, .. }
   }
@@ -29,7 +29,7 @@ pub fn Site.open(folder: Path, access: Access) -> Site {
     :to_read => io.Folder.open_to_read(own_path(folder))
     :to_edit => io.Folder.open_to_edit(own_path(folder))
   } catch io.Error { reason: :missing, .. } {
-    fail not_set_up(folder)
+    fail not_a_stage(folder)
   }
 
   Site { path: folder, own }
@@ -38,12 +38,22 @@ pub fn Site.open(folder: Path, access: Access) -> Site {
 // Opens a stage by a path with no links in it. That's for `roll` and `cut`, which may still need
 // the take's folders when a link such as `today` has long been pointed elsewhere.
 pub fn Site.resolve(folder: Path) -> Site {
-  if not io.exists(own_path(folder)) { fail not_set_up(folder) }
+  if not io.exists(own_path(folder)) { fail not_a_stage(folder) }
   Site.open(system.any_path(io.real_path(folder)), :to_edit)
 }
 
+// Returns the stage's path, if that still leads to it. Ask again after any wait.
+pub fn Site.checked_path(self) -> Path {
+  claim if succeeds { result == path_of(self) }
+
+  @check_unmoved()
+  @path
+}
+
+pub spec fn path_of(site: Site) -> Path { site.path }
+
 // Fails unless its path still leads to it.
-pub fn Site.check_path(self) {
+pub fn Site.check_unmoved(self) {
   is_there = io.stat(own_path(@path)) is some(there)
     and @own.stat() is some(held)
     and there.is_same_file(held)
@@ -52,7 +62,9 @@ pub fn Site.check_path(self) {
   }
 }
 
-pub fn not_set_up(folder: Path) -> error.Error {
+pub fn Site.not_set_up(self) -> error.Error { not_a_stage(@path) }
+
+fn not_a_stage(folder: Path) -> error.Error {
   error.other("{folder} isn't a stage yet. Run its setup command first")
 }
 

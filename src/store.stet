@@ -4,7 +4,7 @@ import io
 import json
 import ./clocks
 import ./presence
-import ./sites { Site, not_set_up }
+import ./sites { Site }
 import ./stage { Stage }
 import ./takes { Take }
 
@@ -19,32 +19,23 @@ pub fn set_up(site: Site, fresh: Stage) {
   save(site, current, turn)
 }
 
-// `finish` runs once the change is on disk, and before any other can begin.
-pub fn change<T: Owned, E>(
-  site: Site,
-  apply: fn(edit Stage) -> T fails E,
-  finish: fn(T) fails E,
-) -> T {
+// The latest stage, for a command to change and then save. It holds the stage's lock until it's
+// dropped, so no other change can begin before then.
+pub type Draft { pub stage: Stage, turn: io.File }
+
+pub fn begin(site: Site) -> Draft {
   turn = take_turn(site)
-  var current = load_latest(site)
-  site.check_path()
-  answer = apply(edit current)
-  save(site, current, turn)
-  finish(answer)
-  answer
+  Draft { stage: load_latest(site), turn }
 }
 
-// Like `change`, but a failure leaves the record as it was, if the disk allows that.
-pub fn change_or_undo<E>(site: Site, apply: fn(edit Stage) fails E) {
-  turn = take_turn(site)
-  was = load_latest(site)
-  site.check_path()
-  var current = copy was
-  apply(edit current)
-  save(site, current, turn) catch e {
-    // A save's last sync can fail when it has already replaced the record.
-    save(site, was, turn) catch _ {
-      if current != was and load(site) == current {
+// If only the save's last sync fails, it has already replaced the record.
+pub fn commit(site: Site, draft: Draft) { save(site, draft.stage, draft.turn) }
+
+// If the draft can't be saved, this puts `was` back, so long as the disk allows that.
+pub fn commit_or_undo(site: Site, draft: Draft, was: Stage) {
+  commit(site, draft) catch e {
+    save(site, was, draft.turn) catch _ {
+      if draft.stage != was and load(site) == draft.stage {
         fail error.other("{e}. The change couldn't be undone, and may or may not last")
       }
     }
@@ -76,21 +67,20 @@ pub fn close(site: Site, name: Text?) -> Take {
     }
   }
 
-  turn = take_turn(site)
-  var current = load_latest(site)
-  at = current.takes.find_last_where(one => name is none or name == one.label.name())
+  var draft = begin(site)
+  at = draft.stage.takes.find_last_where(one => name is none or name == one.label.name())
     else fail no_take(name)
 
-  if current.takes[at].closed is none {
+  if draft.stage.takes[at].closed is none {
     // The clocks are read under the lock, so that all that's in the record came before the cut.
-    current.close(at, clocks.read_now(clocks.boot_id()))
-    save(site, current, turn)
+    draft.stage.close(at, clocks.read_now(clocks.boot_id()))
+    commit(site, draft)
   } else {
     // Whoever closed it may have been killed before the record's new name was synced.
     site.own.sync()
   }
 
-  current.takes[at]
+  draft.stage.takes[at]
 }
 
 pub fn no_take(name: Text?) -> error.Error {
@@ -112,11 +102,10 @@ pub fn settle(site: Site, joined: Take) {
     any one in saved.takes { one.label == joined.label and one.opened == joined.opened }
   }
 
-  turn = take_turn(site)
-  current = load_latest(site)
-  if current.latest_of(joined) is none { fail lost_take(joined) }
-  save(site, current, turn)
-  presence.remove_all_but(site, current.alive_parts().map(id => current.part_key(id)))
+  draft = begin(site)
+  if draft.stage.latest_of(joined) is none { fail lost_take(joined) }
+  commit(site, draft)
+  presence.remove_all_but(site, draft.stage.alive_parts().map(id => draft.stage.part_key(id)))
 }
 
 // This needs no right to write, so it works on an archived stage too.
@@ -124,7 +113,7 @@ pub fn look(site: Site) -> Stage {
   claim never uses files except [files.read, io.File.lock]
 
   // Only a folder with no record is said not to be a stage.
-  claim before not_set_up(_) { last load(_) returned loaded and loaded is none }
+  claim before sites.not_a_stage(_) { last load(_) returned loaded and loaded is none }
 
   file = find_lock(site) else {
     // A writer makes the lock file first, so if there's still none, nobody wrote during this read.
@@ -146,7 +135,7 @@ fn take_turn(site: Site) -> io.File {
   claim if succeeds { io.File.lock(shared: false) returned _ }
 
   file = site.own.open_to_write(lock_name, durable: false) catch io.Error { reason: :missing, .. } {
-    fail not_set_up(site.path)
+    fail site.not_set_up()
   }
 
   file.lock()
@@ -155,7 +144,7 @@ fn take_turn(site: Site) -> io.File {
 
 // Returns the saved stage, brought up to date with what its wrappers have done since.
 fn load_latest(site: Site) -> Stage {
-  var current = load(site) else fail not_set_up(site.path)
+  var current = load(site) else fail site.not_set_up()
   spec loaded = current
   for id in current.alive_parts() {
     invariant stage.keeps_takes(loaded, current)

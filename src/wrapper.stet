@@ -11,18 +11,13 @@ import ./names { Name }
 import ./presence { Presence }
 import ./progress { Progress }
 import ./recorder { Fact, Invocation }
-import ./sites { Site }
+import ./sites { Site, path_of }
 import ./stage { Stage }
 import ./store
 import ./takes { Arrival, Take }
 
 // A wrapper's place in a take. Dropping it ends the part.
-type Place { joined: Take, part_at: Size, presence: Presence }
-
-fn Place.folder(self, site: Site) -> Path {
-  name = @joined.parts[@part_at].recorder
-  layout.part_folder(site.path, @joined.label, name, @joined.part_number(@part_at))
-}
+type Place { joined: Take, part_at: Size, folder: Path, presence: Presence }
 
 // Returns the recorder's exit code.
 pub fn roll(
@@ -50,7 +45,7 @@ pub fn roll(
   claim before record(site, place, _, _, _, _) {
     any io.make_folders(made, durable) returned _ {
       made == layout.part_folder(
-        site.path,
+        path_of(site),
         place.joined.label,
         name,
         place.joined.part_number(place.part_at),
@@ -61,7 +56,7 @@ pub fn roll(
   // A take is numbered past the folders of the shot that it's opened in.
   claim before Stage.admit(current, _, highest, _) {
     last layout.highest_number(searched, shot) returned found
-      and (any Site.resolve(_) returned site { searched == site.path })
+      and (any Site.resolve(_) returned site { searched == path_of(site) })
       and shot == current.shot
       and found == highest
   }
@@ -70,7 +65,7 @@ pub fn roll(
   claim before Stage.admit(current, arrival, _, skipped) {
     if current.takes.last() is some(newest) and newest.accepts(arrival) {
       last layout.numbers_to_skip(searched, newest, arrival.recorder) returned found
-        and (any Site.resolve(_) returned site { searched == site.path })
+        and (any Site.resolve(_) returned site { searched == path_of(site) })
         and found == skipped
     }
   }
@@ -104,29 +99,26 @@ spec fn tells(told: [exec.Variable], name: Str, value: [u8]) -> Bool {
 }
 
 fn join(site: Site, arrival: Arrival) -> Place {
-  store.change(
-    site,
-    (edit current) => {
-      // A take that isn't joined isn't listed, so an unreadable one doesn't hold up the next.
-      skipped = if current.takes.last() is some(newest) and newest.accepts(arrival) {
-        layout.numbers_to_skip(site.path, newest, arrival.recorder)
-      } else {
-        0
-      }
+  var draft = store.begin(site)
+  folder = site.checked_path()
 
-      id = current.admit(arrival, layout.highest_number(site.path, current.shot), skipped)
-      Place {
-        joined: current.takes[id.take_at],
-        part_at: id.part_at,
-        presence: presence.announce(site, current.part_key(id), current.part(id)),
-      }
-    },
-    place => {
-      // The next start has to find this folder, even if an older record is put back first.
-      site.check_path()
-      io.make_folders(place.folder(site))
-    },
-  )
+  // A take that isn't joined isn't listed, so an unreadable one doesn't hold up the next.
+  skipped = if draft.stage.takes.last() is some(newest) and newest.accepts(arrival) {
+    layout.numbers_to_skip(folder, newest, arrival.recorder)
+  } else {
+    0
+  }
+
+  id = draft.stage.admit(arrival, layout.highest_number(folder, draft.stage.shot), skipped)
+  joined = draft.stage.takes[id.take_at]
+  announced = presence.announce(site, joined.part_key(id.part_at), joined.parts[id.part_at])
+  store.commit(site, draft)
+
+  // The stage is still locked, so the next start finds this even if an older record is put back.
+  number = joined.part_number(id.part_at)
+  destination = layout.part_folder(site.checked_path(), joined.label, arrival.recorder, number)
+  io.make_folders(destination)
+  Place { joined, part_at: id.part_at, folder: destination, presence: announced }
 }
 
 fn record(
@@ -144,17 +136,16 @@ fn record(
   claim before exec.start(_, options) { tells(options.env, "SLATE_TAKE", label.name()) }
   claim before exec.start(_, options) { tells(options.env, "SLATE_PART", signed_decimal(part)) }
 
-  destination = place.folder(site)
   joined = take place.joined
   number = joined.part_number(place.part_at)
-  facts = facts_for(joined, arrival.recorder, number, io.real_path(destination))
+  facts = facts_for(joined, arrival.recorder, number, io.real_path(place.folder))
   Log.line("slate: {arrival.recorder} is in {joined.label.name()}, part {number}")
   if not joined.made_roll(arrival.recorder) {
     Log.line("slate: {arrival.recorder} missed the roll, and won't count toward this take")
   }
 
   // Those lines can block, and by now the recorder's path might be a part of another stage.
-  site.check_path()
+  site.check_unmoved()
 
   var latest = Progress {}, lookout = Lookout(joined)
   recorder.run(
