@@ -44,12 +44,11 @@ pub fn Presence.publish(edit self, latest: Progress) {
   }
 }
 
-// Returns the latest on a part that was alive when it was saved. Call this with the stage locked.
-pub fn check(site: Site, key: Str, part: Part) -> Progress {
-  // A stop that has reached the record stays, whatever is left of the presence.
-  claim if succeeds and part.progress.state.is_stop() { result.state.is_stop() }
+// What a part's presence shows.
+data Sighting { has_wrapper: Bool, progress: Progress }
 
-  saved = part.progress
+// Returns none if the presence with that key is another part's.
+fn observe(site: Site, key: Str, part: Part) -> Sighting? {
   folder = folder_of(key)
 
   // The lock is tested first. The other way round, a wrapper could finish in between, and seem
@@ -59,27 +58,41 @@ pub fn check(site: Site, key: Str, part: Part) -> Progress {
 
   // An earlier version left it empty.
   signed = site.own.read("{folder}/lock") catch io.Error { reason: :missing, .. } { [] }
-  if not signed.is_empty() and signed != owner(part).bytes {
+  if not signed.is_empty() and signed != owner(part).bytes { return none }
+
+  // This file isn't synced, so a power cut may leave it unreadable, or out of date.
+  latest = json.try_decode<Progress>(published.utf8_lossy()) else part.progress
+  Sighting { has_wrapper, progress: latest }
+}
+
+// Says whether a part that's in the record has yet to end. This doesn't need the stage's lock,
+// since a presence is only removed once its part has ended.
+pub fn is_alive(site: Site, key: Str, part: Part) -> Bool {
+  observe(site, key, part) is some(seen) and seen.has_wrapper and seen.progress.state.is_alive()
+}
+
+// Returns the latest on a part that was alive when it was saved. Keep writers out from when the
+// record is read, or one could save the part's end and remove its presence, and it would seem lost.
+pub fn check(site: Site, key: Str, part: Part) -> Progress {
+  // A stop that has reached the record stays, whatever is left of the presence.
+  claim if succeeds and part.progress.state.is_stop() { result.state.is_stop() }
+
+  saved = part.progress
+  seen = observe(site, key, part) else {
     var lost = saved
     lost.lose_wrapper()
     return lost
   }
 
-  // This file isn't synced, so a power cut may leave it unreadable, or out of date.
-  var latest = json.try_decode<Progress>(published.utf8_lossy()) else saved
-  if not latest.state.is_stop() and (saved.state.is_stop() or site.own.exists("{folder}/stopped")) {
+  var latest = seen.progress
+  if not latest.state.is_stop()
+      and (saved.state.is_stop() or site.own.exists("{folder_of(key)}/stopped")) {
     // A cut can reach the record first, and then the recorder may exit before its wrapper hears.
     latest.state = if latest.state is :crashed(code) { :stopped(code) } else { :stopping }
   }
 
-  if not has_wrapper { latest.lose_wrapper() }
+  if not seen.has_wrapper { latest.lose_wrapper() }
   latest
-}
-
-// Says whether a part that's in the record has yet to end. This needs no lock, since its presence
-// is only removed once it has.
-pub fn is_alive(site: Site, key: Str, part: Part) -> Bool {
-  check(site, key, part).state.is_alive()
 }
 
 fn is_locked(site: Site, path: Str) -> Bool {

@@ -36,6 +36,7 @@ test "a part gets no credit from another's presence, but does from one of an ear
   var presence = announce(site(), "key", other)
   presence.publish(running_for(5s))
   expect check(site(), "key", camera()) == Progress { state: :lost }
+  expect not is_alive(site(), "key", camera())
   presence.lock.resize(0)
   expect check(site(), "key", camera()) == running_for(5s)
 }
@@ -64,9 +65,11 @@ test "others see a stop exactly when the wrapper has noted one, whenever the dis
     }
 
     expect check(site(), "key", camera()).state.is_stop() == latest.state.is_stop()
+    expect is_alive(site(), "key", camera()) == latest.state.is_alive()
   }
 
   _ = take presence
   found = check(site(), "key", camera()).state
   expect not found.is_alive() and found.is_stop() == latest.state.is_stop()
+  expect not is_alive(site(), "key", camera())
 }
