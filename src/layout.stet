@@ -29,6 +29,10 @@ pub proof fn places_differ(
 
 fn shot_folder(stage: Path, shot: Str) -> Path { "{stage}/{shot}" }
 
+fn take_folder(stage: Path, label: Label) -> Path {
+  "{shot_folder(stage, label.shot)}/{take_folder_name(label.number)}"
+}
+
 pub fn part_folder(stage: Path, label: Label, recorder: Str, part_number: Int) -> Path {
   stage.inside(part_place(label, recorder, part_number)) else panic("a Name stays in its folder")
 }
@@ -50,7 +54,7 @@ pub fn inspect(stage: Path, of: Take) -> Findings {
 
 // Fails unless the shot has no folder yet, or has one that can be listed.
 pub fn check_shot(stage: Path, shot: Str) {
-  _ = highest_number(stage, shot)
+  _ = highest_take_on_disk(stage, shot)
 
   // A link to nothing lists as a new shot does, but no folder can be made in its place.
   folder = shot_folder(stage, shot)
@@ -58,7 +62,7 @@ pub fn check_shot(stage: Path, shot: Str) {
 }
 
 // Returns the highest take number that has a folder in this shot, or 0.
-pub fn highest_number(stage: Path, shot: Str) -> Int {
+pub fn highest_take_on_disk(stage: Path, shot: Str) -> Int {
   // Only a shot with no folder counts as empty. Any other failure to list it is passed on.
   claim if succeeds {
     (any io.list_names(listed) returned found {
@@ -99,7 +103,7 @@ fn number_of(folder: Str) -> Int? { (try folder.strip_prefix("T")).to_int() }
 // Returns how many numbers the recorder's next part in this take has to pass over, for the folders
 // that the record doesn't know of.
 pub fn numbers_to_skip(stage: Path, of: Take, recorder: Str) -> Size {
-  folder: Path = "{stage}/{of.label.shot}/{take_folder_name(of.label.number)}"
+  folder = take_folder(stage, of.label)
   entries = io.list(folder) catch io.Error { reason: :missing, .. } { return 0 }
   recorded = takes.highest_part(of.parts, recorder)
   Size.of(next_part(entries, recorder, recorded) - recorded - 1)

@@ -158,7 +158,7 @@ fn set_next(site: Site, name: Name, number: BoardNumber) {
 
   // The number is checked against the folders of the shot that it's for.
   claim before Stage.set_next(_, shot, _, highest) {
-    last layout.highest_number(searched, listed) returned found
+    last layout.highest_take_on_disk(searched, listed) returned found
       and searched == path_of(site)
       and listed == shot
       and found == highest
@@ -168,7 +168,7 @@ fn set_next(site: Site, name: Name, number: BoardNumber) {
   was = copy draft.stage
   folder = site.checked_path()
   layout.check_shot(folder, name)
-  draft.stage.set_next(name, number, layout.highest_number(folder, name))
+  draft.stage.set_next(name, number, layout.highest_take_on_disk(folder, name))
   store.commit_or_undo(site, draft, was)
 }
 

@@ -119,7 +119,7 @@ pub fn Stage.set_next(edit self, shot: Name, number: BoardNumber, highest_on_dis
   claim keeps_other_numbers(old self, self) and @setup == old @setup and @takes == old @takes
 
   // Later takes count on from it, so even a free number below the highest would lead to a used one.
-  highest = max(highest_number(@takes, shot), highest_on_disk)
+  highest = max(highest_take_in_record(@takes, shot), highest_on_disk)
   if number <= highest {
     fail NumberPassed { highest: Label { shot, number: highest } }
   }
@@ -383,7 +383,7 @@ pub fn Stage.admit(edit self, arrival: Arrival, highest_on_disk: Int, skipped: S
   }
 
   if not (@takes.last() is some(newest) and newest.accepts(arrival)) {
-    var number = max(highest_number(@takes, @shot), highest_on_disk).checked_add(1)
+    var number = max(highest_take_in_record(@takes, @shot), highest_on_disk).checked_add(1)
       else fail OutOfNumbers {}
 
     // A folder may have overtaken the waiting number since it was set.
@@ -426,7 +426,7 @@ fn Stage.stragglers(self) -> List<Straggler> {
     .map(id => Straggler { recorder: @part(id).recorder, finishing: @takes[id.take_at].label })
 }
 
-fn highest_number(all: [Take], shot: Str) -> Int {
+fn highest_take_in_record(all: [Take], shot: Str) -> Int {
   claim result >= 0
   claim result == 0 or any one in all { one.label.shot == shot and one.label.number == result }
   claim every one in all {

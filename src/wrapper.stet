@@ -55,7 +55,7 @@ pub fn roll(
 
   // A take is numbered past the folders of the shot that it's opened in.
   claim before Stage.admit(current, _, highest, _) {
-    last layout.highest_number(searched, shot) returned found
+    last layout.highest_take_on_disk(searched, shot) returned found
       and (any Site.resolve(_) returned site { searched == path_of(site) })
       and shot == current.shot
       and found == highest
@@ -109,7 +109,7 @@ fn join(site: Site, arrival: Arrival) -> Place {
     0
   }
 
-  id = draft.stage.admit(arrival, layout.highest_number(folder, draft.stage.shot), skipped)
+  id = draft.stage.admit(arrival, layout.highest_take_on_disk(folder, draft.stage.shot), skipped)
   joined = draft.stage.takes[id.take_at]
   announced = presence.announce(site, joined.part_key(id.part_at), joined.parts[id.part_at])
   store.commit(site, draft)
