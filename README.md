@@ -75,16 +75,18 @@ If the newest take is closed, the next start opens the next take. Cuts and start
 
 A recorder is *stopped on purpose* if its wrapper is signaled, or if it exits with 0. A take is *voted over* once some required recorders were stopped on purpose, and they're at least as many as those still recording. A recorder with several parts is recording if any of them is. Otherwise a stop of any part counts, unless one that started later ran at least as far, by the sheet's times. The first row that fits decides.
 
-| A recorder starts | It |
-|-|-|
-| within the window of the newest take, and isn't in it yet | joins that take, and rolls it afresh if it was voted over |
-| with `--rejoin`, while anyone is recording that take | adds a part to it |
-| after that take was voted over | opens the next take |
-| within the window of any start in that take | adds a part to it |
-| before any one of that take's starts, and reaches the record while anyone is recording it | adds a part to it |
-| while a required recorder is recording that take, and it isn't | adds a part to it |
-| at any other time | opens the next take |
+| Row | A recorder starts | It |
+|-|-|-|
+| 1 | after the newest take was closed | opens the next take |
+| 2 | within the window of the newest take, and isn't in it yet | joins that take, and rolls it afresh if it was voted over |
+| 3 | with `--rejoin`, while anyone is recording that take | adds a part to it |
+| 4 | after that take was voted over | opens the next take |
+| 5 | within the window of any start in that take | adds a part to it |
+| 6 | before any one of that take's starts, and reaches the record while anyone is recording it | adds a part to it |
+| 7 | while a required recorder is recording that take, and it isn't | adds a part to it |
+| 8 | at any other time | opens the next take |
 
+### Rolling a take afresh
 A take is *rolled afresh* so that a false start doesn't split the crew. Any recorder can do it, required or not. Stops from before its start no longer have a vote, and the window for joining runs again from that start. The take keeps its name, setup and earlier parts, and the sheet's times still count from its opening.
 
 The *roll* closes one window after the take's first start by a required recorder, which is the first to reach the record. If the take was rolled afresh, that's the first such start from its latest fresh roll on, unless that one was held up, and would close it sooner. Until there's one, nobody is late, and the roll never closes before the window for joining does. A recorder whose first part began after it closed has missed the roll. Its files are kept with the take, but it's listed as missing.

@@ -100,17 +100,17 @@ fn highest_among(folders: [Text]) -> Int {
 
 fn number_of(folder: Str) -> Int? { (try folder.strip_prefix("T")).to_int() }
 
-// Returns how many numbers the recorder's next part in this take has to pass over, for the folders
-// that the record doesn't know of.
-pub fn numbers_to_skip(stage: Path, of: Take, recorder: Str) -> Size {
+// Returns the number for the recorder's next part in this take. That's past its parts in the
+// record, and past any folders that the record doesn't know of.
+pub fn next_part_number(stage: Path, of: Take, recorder: Str) -> Int {
   folder = take_folder(stage, of.label)
-  entries = io.list(folder) catch io.Error { reason: :missing, .. } { return 0 }
-  recorded = takes.highest_part(of.parts, recorder)
-  Size.of(next_part(entries, recorder, recorded) - recorded - 1)
-    else fail io.error(folder, :too_large)
+  entries = io.list(folder) catch io.Error { reason: :missing, .. } { [] }
+  number = next_among(entries, recorder, of.last_part_number(recorder))
+  if not of.can_number(recorder, number) { fail io.error(folder, :too_large) }
+  number
 }
 
-fn next_part(entries: [io.Entry], recorder: Str, recorded: Int) -> Int {
+fn next_among(entries: [io.Entry], recorder: Str, recorded: Int) -> Int {
   // It's past the parts in the record, and nothing that's there has its folder's name.
   claim result > recorded
   claim every entry in entries { entry.name != part_folder_name(recorder, result) }

@@ -224,75 +224,123 @@ pub fn Stage.close(edit self, take_at: Size, now: Reading) {
   @takes[take_at].close(now)
 }
 
-// Adds a part for the arrival, to the newest take or else to a new one. `highest_on_disk` is the
-// highest number that has a folder in the current shot, which this record may not know of. The
-// part passes over `skipped` numbers.
-pub fn Stage.admit(edit self, arrival: Arrival, highest_on_disk: Int, skipped: Size = 0) -> PartId {
-  spec count = old @takes.size
+// A start is admitted in two steps. `take_to_join` decides where it belongs, and then `join_newest`
+// or `open_take` gives it a part.
 
-  // Nobody joins a closed take, so if that's the newest, a start opens the next.
-  claim if succeeds { @takes[result.take_at].closed is none }
+// Returns the newest take if the arrival belongs to it, and none if it has to open the next. The
+// claims follow the rows of README.md's table under "Who belongs together".
+pub fn Stage.take_to_join(self, arrival: Arrival) -> read Take? {
+  // Only the newest take can be joined.
+  claim result is none or result == @takes.last()
 
-  // The part goes in the newest take, and no earlier part is touched.
-  claim if succeeds {
-    result.take_at == @takes.size - 1
-      and @takes[result.take_at].parts.size == result.part_at + 1
-      and @takes[result.take_at].parts[result.part_at] == Part {
-        recorder: arrival.recorder,
-        arrived: arrival.at.on_clock_of(@takes[result.take_at].opened),
-        skipped,
-      }
+  // Row 1: nobody joins a closed take.
+  claim if result is some(newest) { newest.closed is none }
+
+  // Row 2: a newcomer that starts within the window joins, whatever the others have done since.
+  claim if @takes.last() is some(newest)
+      and newest.closed is none
+      and is_in_window(newest, arrival)
+      and is_new_to(newest, arrival) {
+    result is not none
   }
 
-  claim every at, was in old @takes {
-    if succeeds and at == result.take_at {
-      @takes[at].parts[..result.part_at] == was.parts
-    } else {
-      @takes[at] == was
-    }
+  // Row 3: with `--rejoin`, a start joins while anyone is recording.
+  claim if @takes.last() is some(newest) and can_rejoin(newest, arrival) { result is not none }
+
+  // Row 4: once the take is voted over, any other start opens the next.
+  claim if @takes.last() is some(newest)
+      and vote.says_over(newest)
+      and not (is_in_window(newest, arrival) and is_new_to(newest, arrival))
+      and not can_rejoin(newest, arrival) {
+    result is none
   }
 
-  // The take that it joins keeps its name, setup and opening, and at most one is opened.
-  claim @takes.size <= count + 1
-  claim every at, was in old @takes {
-    @takes[at] == Take { ..was, parts: @takes[at].parts, fresh_roll: @takes[at].fresh_roll }
+  // Row 5: otherwise, whoever starts together with anyone who's in it joins.
+  claim if @takes.last() is some(newest)
+      and newest.closed is none
+      and not vote.says_over(newest)
+      and any part in newest.parts { starts_within(newest, part.arrived, arrival) } {
+    result is not none
   }
 
-  // The window only runs again for a newcomer to a take that's voted over, and never ends sooner.
-  claim every at, was in old @takes {
-    if succeeds
-        and at == result.take_at
-        and was.is_voted_over()
-        and is_in_window(was, arrival)
-        and is_new_to(was, arrival) {
-      window_start(@takes[at]) == max(window_start(was), arrival.at.on_clock_of(was.opened))
-    } else {
-      @takes[at].fresh_roll == was.fresh_roll
-    }
+  // Row 6: so does one that began before any of its starts, while anyone is recording it.
+  claim if @takes.last() is some(newest)
+      and not vote.says_over(newest)
+      and was_overtaken(newest, arrival) {
+    result is not none
   }
 
-  // Such a fresh roll sets aside every stop so far, and no other part, so later stops still count.
-  claim if succeeds
-      and (old @takes).last() is some(was)
-      and was.closed is none
-      and was.is_voted_over()
-      and is_in_window(was, arrival)
-      and is_new_to(was, arrival) {
+  // Rows 7 and 8: past the windows, only a required recorder keeps a take open.
+  claim if @takes.last() is some(newest)
+      and not can_rejoin(newest, arrival)
+      and not was_overtaken(newest, arrival)
+      and not is_in_window(newest, arrival)
+      and every part in newest.parts { not starts_within(newest, part.arrived, arrival) } {
+    (result is not none)
+      == (not vote.says_over(newest)
+        and not is_running(newest, arrival.recorder)
+        and any recorder in newest.setup.required { is_running(newest, recorder) })
+  }
+
+  if @takes.last() is some(newest) and newest.accepts(arrival) { newest } else { none }
+}
+
+pub fn Stage.join_newest(edit self, arrival: Arrival, part_number: Int) -> PartId {
+  proved require @take_to_join(arrival) is not none
+  spec newest = old @takes.size - 1
+  spec was = (old @takes)[newest]
+
+  // A start that belongs to the newest take is never refused.
+  claim succeeds
+
+  // README.md's "Part numbers": the part goes after the earlier ones, and has the given number.
+  claim result.take_at == newest and result.part_at == was.parts.size
+  claim @takes[newest].parts[..result.part_at] == was.parts and ends_with(self, result, arrival)
+  claim if @takes[newest].part_number(result.part_at) returns given { given == part_number }
+
+  // README.md's "Rolling a take afresh": the window only runs again for a newcomer to a take that's
+  // voted over, and never ends any sooner.
+  claim if rolls_afresh(was, arrival) {
+    window_start(@takes[newest]) == max(window_start(was), arrival.at.on_clock_of(was.opened))
+  } else {
+    @takes[newest].fresh_roll == was.fresh_roll
+  }
+
+  // That sets aside every stop so far, and no other part, so later stops still count.
+  claim if rolls_afresh(was, arrival) {
     every at: Int {
-      vote.is_set_aside(@takes[result.take_at], at)
+      vote.is_set_aside(@takes[newest], at)
         == (0 <= at < was.parts.size and vote.is_on_purpose(was.parts[at].progress.state))
     }
   }
 
-  // A new take is in the current shot, and doesn't take over a folder.
-  claim if succeeds and result.take_at >= count {
-    @takes[result.take_at].label.shot == @shot
-      and @takes[result.take_at].label.number > highest_on_disk
-  }
+  // So nobody is left in a take that's voted over, where those who start with it couldn't follow,
+  // unless it asked to rejoin one that already was.
+  claim if vote.says_over(@takes[newest]) { arrival.rejoins and vote.says_over(was) }
 
-  // It gets the waiting number if that's still free, and otherwise the lowest that's above all.
-  claim if succeeds and result.take_at >= count {
-    given = @takes[result.take_at].label.number
+  // Nothing else changes. The take keeps its name, setup and opening, and a number goes on waiting.
+  claim @takes.size == old @takes.size and every at in 0..newest { @takes[at] == (old @takes)[at] }
+  claim @takes[newest]
+    == Take { ..was, parts: @takes[newest].parts, fresh_roll: @takes[newest].fresh_roll }
+  claim @shot == old @shot and identical(@next_numbers, old @next_numbers)
+
+  take_at = @takes.size - 1
+  edit joined = @takes[take_at]
+  joined.join(arrival, part_number)
+  PartId { take_at, part_at: joined.parts.size - 1 }
+}
+
+// `highest_on_disk` is the highest number that has a folder in the current shot, which this record
+// may not know of.
+pub fn Stage.open_take(edit self, arrival: Arrival, highest_on_disk: Int) -> PartId {
+  proved require @take_to_join(arrival) is none
+  spec count = old @takes.size
+
+  // README.md's "Take numbers": the take is in the current shot. It gets the waiting number if
+  // that's still free, and otherwise the lowest that's above all in the record and on disk.
+  claim if succeeds { @takes[count].label.shot == @shot }
+  claim if succeeds {
+    given = @takes[count].label.number
     if (old @next_numbers).get(@shot) is some(waiting)
         and is_above_all(old @takes, @shot, highest_on_disk, waiting) {
       given == waiting
@@ -304,98 +352,61 @@ pub fn Stage.admit(edit self, arrival: Arrival, highest_on_disk: Int, skipped: S
 
   // A number waits until a take opens in its own shot, and no longer.
   claim @shot == old @shot and keeps_other_numbers(old self, self)
-  claim if @takes.size > count {
-    not @next_numbers.has(@shot)
-  } else {
-    identical(@next_numbers, old @next_numbers)
-  }
+  claim if succeeds { not @next_numbers.has(@shot) }
 
-  // A new take has the current setup, and only this part, whoever is still finishing.
-  claim if succeeds and result.take_at >= count {
-    result.part_at == 0
-      and @takes[result.take_at].setup == old @setup
-      and @takes[result.take_at].opened == arrival.at
-      and @takes[result.take_at].fresh_roll is none
-  }
-
-  // Once it's voted over, a start opens the next take, unless it rolls this one afresh or rejoins.
-  claim if succeeds
-      and (old @takes).last() is some(newest)
-      and vote.says_over(newest)
-      and not (is_in_window(newest, arrival) and is_new_to(newest, arrival))
-      and not can_rejoin(newest, arrival) {
-    result.take_at == count
-  }
-
-  claim if (old @takes).last() is some(newest) and can_rejoin(newest, arrival) {
-    succeeds and result.take_at == count - 1
-  }
-
-  // A start is only refused if its shot has used the highest number that there is.
+  // It's only refused if its shot has used the highest number there is, and then nothing changes.
+  claim if fails { identical(self, old self) }
   claim if fails {
     highest_on_disk == Int.max_value() or any one in old @takes {
       one.label.shot == @shot and one.label.number == Int.max_value()
     }
   }
 
-  // Until it's closed, whoever starts within the window joins, whatever the others have done since.
-  claim if (old @takes).last() is some(newest)
-      and newest.closed is none
-      and is_in_window(newest, arrival)
-      and is_new_to(newest, arrival) {
-    succeeds and result.take_at == count - 1
+  // README.md's "Who belongs together": a new take has only this part, whoever is still finishing.
+  claim if succeeds {
+    result.take_at == count
+      and result.part_at == 0
+      and ends_with(self, result, arrival)
+      and @takes[count].parts[0].skipped == 0
   }
 
-  // Unless it's voted over, so does whoever starts together with anyone who's in it.
-  claim if (old @takes).last() is some(newest)
-      and newest.closed is none
-      and (any part in newest.parts { starts_within(newest, part.arrived, arrival) })
-      and not newest.is_voted_over() {
-    succeeds and result.take_at == count - 1
+  // It has the current setup, and is open to those who start with it.
+  claim if succeeds {
+    @takes[count].setup == old @setup
+      and @takes[count].opened == arrival.at
+      and @takes[count].fresh_roll is none
+      and @takes[count].closed is none
+      and not vote.says_over(@takes[count])
   }
 
-  // And so does one that began before any of its starts, while anyone is recording it.
-  claim if (old @takes).last() is some(newest)
-      and was_overtaken(newest, arrival)
-      and not newest.is_voted_over() {
-    succeeds and result.take_at == count - 1
-  }
+  // No earlier take is touched.
+  claim every at, was in old @takes { @takes[at] == was }
 
-  // Past the windows, only a required recorder keeps a take open, until that's voted over.
-  claim if succeeds
-      and (old @takes).last() is some(newest)
-      and not can_rejoin(newest, arrival)
-      and not was_overtaken(newest, arrival)
-      and not is_in_window(newest, arrival)
-      and every part in newest.parts { not starts_within(newest, part.arrived, arrival) } {
-    (result.take_at == count - 1)
-      == (not newest.is_voted_over()
-        and not is_running(newest, arrival.recorder)
-        and any recorder in newest.setup.required { is_running(newest, recorder) })
-  }
+  var number = max(highest_take_in_record(@takes, @shot), highest_on_disk).checked_add(1)
+    else fail OutOfNumbers {}
 
-  // Nobody is left in a take that's voted over, where those who start with it couldn't follow.
-  claim if succeeds and not arrival.rejoins { not @takes[result.take_at].is_voted_over() }
+  // A folder may have overtaken the waiting number since it was set.
+  if @next_numbers.swap_remove(@shot) is some(waiting) { number = max(number, waiting) }
+  label = Label { shot: @shot, number }
+  var opened = Take { label, setup: @setup, stragglers: @stragglers(), opened: arrival.at }
+  opened.join(arrival, part_number: 1)
+  @takes.push(opened)
+  PartId { take_at: @takes.size - 1, part_at: 0 }
+}
 
-  // Not even a `--rejoin` gets a take voted over.
-  claim if succeeds and (old @takes).last() is some(newest) and not newest.is_voted_over() {
-    not @takes[result.take_at].is_voted_over()
-  }
+// It's the last part of the newest take, is the arrival's, and has yet to start.
+spec fn ends_with(current: Stage, id: PartId, arrival: Arrival) -> Bool {
+  id.take_at == current.takes.size - 1
+    and current.takes.last() is some(newest)
+    and id.part_at == newest.parts.size - 1
+    and newest.parts.last() is some(part)
+    and part.recorder == arrival.recorder
+    and part.arrived == arrival.at.on_clock_of(newest.opened)
+    and part.progress == Progress {}
+}
 
-  if not (@takes.last() is some(newest) and newest.accepts(arrival)) {
-    var number = max(highest_take_in_record(@takes, @shot), highest_on_disk).checked_add(1)
-      else fail OutOfNumbers {}
-
-    // A folder may have overtaken the waiting number since it was set.
-    if @next_numbers.swap_remove(@shot) is some(waiting) { number = max(number, waiting) }
-    label = Label { shot: @shot, number }
-    @takes.push(Take { label, setup: @setup, stragglers: @stragglers(), opened: arrival.at })
-  }
-
-  take_at = @takes.size - 1
-  edit joined = @takes[take_at]
-  joined.join(arrival, skipped)
-  PartId { take_at, part_at: joined.parts.size - 1 }
+spec fn rolls_afresh(one: Take, arrival: Arrival) -> Bool {
+  vote.says_over(one) and is_in_window(one, arrival) and is_new_to(one, arrival)
 }
 
 spec fn starts_within(one: Take, other_start: Moment, arrival: Arrival) -> Bool {

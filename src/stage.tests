@@ -11,6 +11,11 @@ fn reading(time: Duration) -> Reading {
   Reading { date: Moment.epoch() + time, boot: "a", uptime: time }
 }
 
+fn Stage.admit(edit self, arrival: Arrival, highest_on_disk: Int) -> PartId {
+  newest = @take_to_join(arrival) else return @open_take(arrival, highest_on_disk)
+  @join_newest(arrival, newest.last_part_number(arrival.recorder) + 1)
+}
+
 // Returns the name of the take that the recorder is given.
 fn Stage.start(edit self, recorder: Name, time: Duration, highest_on_disk: Int = 0) -> Text {
   id = @admit(Arrival { recorder, at: reading(time) }, highest_on_disk)

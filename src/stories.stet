@@ -15,6 +15,12 @@ pub type Change =
   | progresses(PartId, Progress)
   | closes(take_at: Size, Reading)
 
+// Admits a start as a wrapper does, when the record knows of every part's folder.
+fn admit(edit current: Stage, arrival: Arrival, highest_on_disk: Int) -> PartId {
+  newest = current.take_to_join(arrival) else return current.open_take(arrival, highest_on_disk)
+  current.join_newest(arrival, newest.last_part_number(arrival.recorder) + 1)
+}
+
 // Whatever went before, those who start within the window of the first of them all get its take,
 // in any order, and none is refused. The shot, its next number, the setup and the folders on disk
 // may change in between. The window is that take's own. A start that began earlier still, however
@@ -28,7 +34,7 @@ pub fn crew_stays_together(
   require not first.rejoins
   claim if succeeds { result }
 
-  take_at = current.admit(first, first_highest_on_disk).take_at
+  take_at = admit(edit current, first, first_highest_on_disk).take_at
   shared = copy current.takes[take_at]
   began = first.at.on_clock_of(shared.opened)
   spec first_at = shared.parts.size - 1
@@ -45,7 +51,7 @@ pub fn crew_stays_together(
       :starts(other, highest_on_disk) => {
         time = other.at.on_clock_of(shared.opened)
         is_crew = time < began or time - began <= shared.setup.window
-        id = current.admit(other, highest_on_disk) catch _ { return not is_crew }
+        id = admit(edit current, other, highest_on_disk) catch _ { return not is_crew }
 
         // A start after the window may open the next take, and then this one can't be joined.
         if id.take_at != take_at { return not is_crew }
@@ -94,7 +100,7 @@ pub fn finishing_holds_up_nobody(
 
   var finished = copy waiting
   finished.set_progress(slow, exited)
-  waiting.admit(arrival, highest_on_disk) == finished.admit(arrival, highest_on_disk)
+  admit(edit waiting, arrival, highest_on_disk) == admit(edit finished, arrival, highest_on_disk)
 }
 
 // Giving one shot a number makes no difference to a start in another: it gets the same take, with
@@ -113,7 +119,7 @@ pub fn other_shots_keep_their_numbers(
   var numbered = copy plain
   numbered.set_next(numbered_shot, number, numbered_on_disk)
   numbered.name_shot(plain.shot)
-  id = plain.admit(arrival, highest_on_disk)
-  numbered.admit(arrival, highest_on_disk) == id
+  id = admit(edit plain, arrival, highest_on_disk)
+  admit(edit numbered, arrival, highest_on_disk) == id
     and numbered.takes[id.take_at].label == plain.takes[id.take_at].label
 }

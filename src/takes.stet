@@ -26,7 +26,8 @@ pub data Part {
   recorder: Name,
   arrived: Moment,
   progress: Progress = Progress {},
-  // How many numbers it passed over, as those of parts that the record had lost.
+  // How many numbers it passed over, as those of parts that the record had lost. That's only how
+  // its number is saved, so use `Take.part_number`.
   skipped: Size = 0,
 }
 
@@ -71,12 +72,24 @@ pub fn Take.has_part_of(self, recorder: Str) -> Bool {
 
 // Each recorder's parts are numbered from 1.
 pub fn Take.part_number(self, part_at: Size) -> Int {
-  highest_part(@parts[..part_at + 1], @parts[part_at].recorder)
+  last_number(@parts[..part_at + 1], @parts[part_at].recorder)
 }
 
-// Returns the number of the recorder's last part among a take's first parts, or 0.
-pub fn highest_part(parts: [Part], recorder: Str) -> Int {
+// Returns 0 if the recorder has no part.
+pub fn Take.last_part_number(self, recorder: Str) -> Int { last_number(@parts, recorder) }
+
+// Says whether the record could hold this number for the recorder's next part.
+pub fn Take.can_number(self, recorder: Str, number: Int) -> Bool {
+  skipped_for(@parts, recorder, number) is not none
+}
+
+// These two turn the record's `skipped` into a number, and back.
+fn last_number(parts: [Part], recorder: Str) -> Int {
   parts.sum(part => if part.recorder == recorder { part.skipped + 1 } else { 0 })
+}
+
+fn skipped_for(earlier: [Part], recorder: Str, number: Int) -> Size? {
+  Size.of(number - last_number(earlier, recorder) - 1)
 }
 
 // So a restart never gets the folder of an earlier part.
@@ -263,7 +276,7 @@ pub fn Take.accepts(self, arrival: Arrival) -> Bool {
 }
 
 // Adds a part for an arrival that this take accepts, or that has just opened it.
-pub fn Take.join(edit self, arrival: Arrival, skipped: Size) {
+pub fn Take.join(edit self, arrival: Arrival, part_number: Int) {
   // A start never gets a take voted over, and a fresh roll always undoes the vote.
   claim if not (old self).is_voted_over() or (old self).awaits(arrival) { not @is_voted_over() }
 
@@ -287,6 +300,8 @@ pub fn Take.join(edit self, arrival: Arrival, skipped: Size) {
     }
   }
 
+  skipped = skipped_for(@parts, arrival.recorder, part_number)
+    else panic("a part's number has passed `can_number`")
   @parts.push(Part { recorder: arrival.recorder, arrived: now, skipped })
 
   prove @parts[was.parts.size].arrived == now

@@ -12,7 +12,7 @@ import ./presence { Presence }
 import ./progress { Progress }
 import ./recorder { Fact, Invocation }
 import ./sites { Site, path_of }
-import ./stage { Stage }
+import ./stage { PartId, Stage }
 import ./store
 import ./takes { Arrival, Take }
 
@@ -54,7 +54,7 @@ pub fn roll(
   }
 
   // A take is numbered past the folders of the shot that it's opened in.
-  claim before Stage.admit(current, _, highest, _) {
+  claim before Stage.open_take(current, _, highest) {
     last layout.highest_take_on_disk(searched, shot) returned found
       and (any Site.resolve(_) returned site { searched == path_of(site) })
       and shot == current.shot
@@ -62,12 +62,11 @@ pub fn roll(
   }
 
   // A part is numbered past its recorder's folders in the take that it joins.
-  claim before Stage.admit(current, arrival, _, skipped) {
-    if current.takes.last() is some(newest) and newest.accepts(arrival) {
-      last layout.numbers_to_skip(searched, newest, arrival.recorder) returned found
-        and (any Site.resolve(_) returned site { searched == path_of(site) })
-        and found == skipped
-    }
+  claim before Stage.join_newest(current, arrival, number) {
+    current.takes.last() is some(newest)
+      and last layout.next_part_number(searched, newest, arrival.recorder) returned found
+      and (any Site.resolve(_) returned site { searched == path_of(site) })
+      and found == number
   }
 
   // It finds its stage once, and stays with it.
@@ -100,16 +99,7 @@ spec fn tells(told: [exec.Variable], name: Str, value: [u8]) -> Bool {
 
 fn join(site: Site, arrival: Arrival) -> Place {
   var draft = store.begin(site)
-  folder = site.checked_path()
-
-  // A take that isn't joined isn't listed, so an unreadable one doesn't hold up the next.
-  skipped = if draft.stage.takes.last() is some(newest) and newest.accepts(arrival) {
-    layout.numbers_to_skip(folder, newest, arrival.recorder)
-  } else {
-    0
-  }
-
-  id = draft.stage.admit(arrival, layout.highest_take_on_disk(folder, draft.stage.shot), skipped)
+  id = admit(edit draft.stage, site.checked_path(), arrival)
   joined = draft.stage.takes[id.take_at]
   announced = presence.announce(site, joined.part_key(id.part_at), joined.parts[id.part_at])
   store.commit(site, draft)
@@ -119,6 +109,19 @@ fn join(site: Site, arrival: Arrival) -> Place {
   destination = layout.part_folder(site.checked_path(), joined.label, arrival.recorder, number)
   io.make_folders(destination)
   Place { joined, part_at: id.part_at, folder: destination, presence: announced }
+}
+
+// Gives the arrival a part, numbered past the folders that the stage has.
+fn admit(edit current: Stage, folder: Path, arrival: Arrival) -> PartId {
+  newest = current.take_to_join(arrival)
+    else return current.open_take(arrival, layout.highest_take_on_disk(folder, current.shot))
+
+  // A take is only listed if it's joined, so an unreadable one doesn't hold up the next.
+  number = layout.next_part_number(folder, newest, arrival.recorder)
+
+  // Nobody rolls while the current shot can't be listed, even to join a take.
+  _ = layout.highest_take_on_disk(folder, current.shot)
+  current.join_newest(arrival, number)
 }
 
 fn record(

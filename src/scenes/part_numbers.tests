@@ -98,6 +98,26 @@ test "a take whose folder can't be listed isn't joined blindly, and doesn't hold
   })
 }
 
+test "a start that would join a take is refused too if the current shot can't be listed" {
+  on_stage(() => {
+    _ = start("camera")
+    run_quietly(["shot 13"])
+    write_file("stage/13", "")
+    expect run_command("stage roll sound quick").exit_code == 125
+    expect newest_take().parts.size == 1
+  })
+}
+
+test "a part's number that's too large for the record is refused" {
+  on_stage(() => {
+    _ = start("camera")
+    write_file("stage/12A/T001/sound.{1 << 56}/clip", "data")
+    write_file("stage/12A/T001/sound.{(1 << 56) + 1}", "")
+    refused = run_command("stage roll sound quick")
+    expect refused.exit_code == 125 and refused.stderr.contains("too large")
+  })
+}
+
 test "restarts that race with an older record being put back get different folders" {
   on_stage(() => {
     run_quietly(["setup camera --window 24h"])
