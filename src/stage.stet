@@ -24,13 +24,8 @@ pub type Stage {
       every part in one.parts { part.progress.is_over_by(cut) }
     }
   }
-  // No take is ever dropped or relabeled.
-  claim every method {
-    @takes.size >= (old @takes).size
-      and every at, was in old @takes { @takes[at].label == was.label }
-  }
-  // A take keeps its setup, its opening and its parts, so a part never moves to a later take. A
-  // closed one keeps its cut, and never gains a part.
+  // No take is ever dropped or relabeled. Each keeps its setup, its opening and its parts, so a
+  // part never moves to a later take. A closed one keeps its cut, and never gains a part.
   claim every method { keeps_takes(old self, self) }
   // A new take's number is above all the others in its shot.
   claim every method {
