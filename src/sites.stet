@@ -20,6 +20,12 @@ pub fn prepare(folder: Path) { io.make_folders(own_path(folder)) }
 // is changed meanwhile, the command fails. That suits `shot` and `sheet`, which are over at once,
 // and can just be run again.
 pub fn Site.open(folder: Path, access: Access) -> Site {
+  // Its path and the .slate folder that it holds are both those of the given folder.
+  claim if succeeds { path_of(result) == folder }
+  claim before io.Folder.open_to_read(opened) { opened == own_path(folder) }
+  claim before io.Folder.open_to_edit(opened) { opened == own_path(folder) and access is :to_edit }
+
+  // A stage that can't be opened never passes for a missing one.
   claim before not_a_stage(_) {
     io.Folder.open_to_read failed io.Error { reason: :missing, .. }
       or io.Folder.open_to_edit failed io.Error { reason: :missing, .. }
@@ -38,6 +44,11 @@ pub fn Site.open(folder: Path, access: Access) -> Site {
 // Opens a stage by a path with no links in it. That's for `roll` and `cut`, which may still need
 // the take's folders when a link such as `today` has long been pointed elsewhere.
 pub fn Site.resolve(folder: Path) -> Site {
+  // It's the stage that the given folder leads to now.
+  claim if succeeds {
+    last io.real_path(folder) returned real and path_of(result) == system.any_path(real)
+  }
+
   if not io.exists(own_path(folder)) { fail not_a_stage(folder) }
   Site.open(system.any_path(io.real_path(folder)), :to_edit)
 }

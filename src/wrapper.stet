@@ -28,6 +28,10 @@ pub fn roll(
   arguments: [Text],
   cut_signal: SignalKind,
 ) -> u8 {
+  // It finds the stage in the folder that it was given, once, and stays with it.
+  claim Site.open.calls.size <= 1
+  claim before record(site, _, _, _, _, _) { was_resolved_to(folder, path_of(site)) }
+
   // No recorder starts until the record with its part in it has been saved, and synced.
   claim never uses programs except [record]
   claim before record(site, place, arrival, _, _, _) {
@@ -49,14 +53,16 @@ pub fn roll(
         place.joined.label,
         name,
         place.joined.part_number(place.part_at),
-      ) and durable
+      )
+        and made == place.folder
+        and durable
     }
   }
 
   // A take is numbered past the folders of the shot that it's opened in.
   claim before Stage.open_take(current, _, highest) {
     last layout.highest_take_on_disk(searched, shot) returned found
-      and (any Site.resolve(_) returned site { searched == path_of(site) })
+      and was_resolved_to(folder, searched)
       and shot == current.shot
       and found == highest
   }
@@ -65,12 +71,9 @@ pub fn roll(
   claim before Stage.join_newest(current, arrival, number) {
     current.takes.last() is some(newest)
       and last layout.next_part_number(searched, newest, arrival.recorder) returned found
-      and (any Site.resolve(_) returned site { searched == path_of(site) })
+      and was_resolved_to(folder, searched)
       and found == number
   }
-
-  // It finds its stage once, and stays with it.
-  claim Site.open.calls.size <= 1
 
   // The clocks are read before any file, so that a slow disk or a busy lock can't make it late.
   launched = clocks.read_now(boot: "")
@@ -83,6 +86,10 @@ pub fn roll(
   // The recording is over either way, and the next command will find how it ended.
   store.settle(site, joined) catch e { Log.line("slate: can't save the end of the part: {e}") }
   code
+}
+
+spec fn was_resolved_to(folder: Path, path: Path) -> Bool {
+  any Site.resolve(given) returned site { given == folder and path == path_of(site) }
 }
 
 // The place is in the stage's newest take, whose last part is this recorder's and has yet to start.
