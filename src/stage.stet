@@ -265,11 +265,11 @@ pub fn Stage.take_to_join(self, arrival: Arrival) -> read Take? {
     result is not none
   }
 
-  // Rows 7 and 8: past the windows, only a required recorder keeps a take open.
+  // Rows 7 and 8: for any other start, only a required recorder keeps a take open.
   claim if @takes.last() is some(newest)
       and not can_rejoin(newest, arrival)
       and not was_overtaken(newest, arrival)
-      and not is_in_window(newest, arrival)
+      and not (is_in_window(newest, arrival) and is_new_to(newest, arrival))
       and every part in newest.parts { not starts_within(newest, part.arrived, arrival) } {
     (result is not none)
       == (not vote.says_over(newest)
