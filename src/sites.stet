@@ -63,7 +63,8 @@ pub fn Site.checked_path(self) -> Path {
 
 pub spec fn path_of(site: Site) -> Path { site.path }
 
-// Fails unless its path still leads to it.
+// Fails unless its path still leads to it. This is for when others go by that path, as a recorder
+// does.
 pub fn Site.check_unmoved(self) {
   is_there = io.stat(own_path(@path)) is some(there)
     and @own.stat() is some(held)

@@ -11,6 +11,7 @@ fn reading(time: Duration) -> Reading {
   Reading { date: Moment.epoch() + time, boot: "a", uptime: time }
 }
 
+// Admits a start as a wrapper does, when the record knows of every part's folder.
 fn Stage.admit(edit self, arrival: Arrival, highest_on_disk: Int) -> PartId {
   newest = @take_to_join(arrival) else return @open_take(arrival, highest_on_disk)
   @join_newest(arrival, newest.last_part_number(arrival.recorder) + 1)

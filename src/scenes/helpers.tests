@@ -130,10 +130,10 @@ pub fn save_take(runs: [(Text, Duration, Duration, Int)], fresh_roll: Str = "nul
 
   setup = `{"required":["camera","sound"],"window":2000}`
   write_record("""
-      \{"setup":{setup},"shot":"12A","takes":[\{"label":\{"shot":"12A","number":1},"setup":{setup},
-      "stragglers":[],"opened":\{"date":"{opened}","boot":"a","uptime":60000},
-      "parts":[{parts.join(",")}],"fresh_roll":{fresh_roll}}]}
-      """)
+    \{"setup":{setup},"shot":"12A","takes":[\{"label":\{"shot":"12A","number":1},"setup":{setup},
+    "stragglers":[],"opened":\{"date":"{opened}","boot":"a","uptime":60000},
+    "parts":[{parts.join(",")}],"fresh_roll":{fresh_roll}}]}
+    """)
 }
 
 // --- Sheets
