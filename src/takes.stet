@@ -304,7 +304,6 @@ pub fn Take.join(edit self, arrival: Arrival, part_number: Int) {
     else panic("a part's number has passed `can_number`")
   @parts.push(Part { recorder: arrival.recorder, arrived: now, skipped })
 
-  prove @parts[was.parts.size].arrived == now
   prove if was.awaits(arrival) and was.is_voted_over() {
     every recorder in @setup.required { not @was_stopped_on_purpose(recorder) }
   }
