@@ -54,18 +54,24 @@ test "others see a stop exactly when the wrapper has noted one, whenever the dis
   steps: List<Step>,
 ) {
   var presence = announce(site(), "key", camera()), latest = Progress {}
+  var is_exit_unsaved = false
   for step in steps {
     match step {
       :notes(event) => if latest.state.is_alive() {
         latest.note(event)
         presence.publish(latest)
+        is_exit_unsaved = event is :exited(_, _) and Disk.fullness is not :not_full
       }
       :disk_fills => Disk.fullness = :filling
       :disk_is_cleared => Disk.fullness = :not_full
     }
 
     expect check(site(), "key", camera()).state.is_stop() == latest.state.is_stop()
-    expect is_alive(site(), "key", camera()) == latest.state.is_alive()
+
+    // If an exit can't be saved, the part only ends when its wrapper lets go.
+    seems_alive = latest.state.is_alive() or is_exit_unsaved
+    expect is_alive(site(), "key", camera()) == seems_alive
+    expect check(site(), "key", camera()).state.is_alive() == seems_alive
   }
 
   _ = take presence
